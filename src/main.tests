@@ -1,0 +1,39 @@
+// These tests run the real main on a simulated machine.
+import server/scenarios { CommandResult, run_command }
+
+const town = """
+  home 1 Elm Row
+  walk 1 Elm Row -3- Mill Lane
+  walk Market -2> School
+  line Tram 2
+    wait 4
+    color #d7263d
+    stops Mill Lane -5- Bridge -2- Market -6- Harbor
+  line Ferry
+    wait 10
+    stops Harbor -12- Work
+  destination School
+  destination Work
+  """
+
+fn with_tool(scene: fn()) {
+  scenarios.run(main, autostart: false, files: [("town", town)], scene)
+}
+
+fn refusal(exit_code: u8, message: Str) -> CommandResult {
+  CommandResult { exit_code, stderr: "journeys: {message}\n" }
+}
+
+test "a good file is accepted" with scenarios {
+  with_tool(() => { expect run_command("town") == CommandResult {} })
+}
+
+test "a mistake in the file exits with 1, and a file that can't be read with 2" with scenarios {
+  with_tool(() => {
+    expect run_command("-", input: "home A\nwalk A -x1- B")
+      == refusal(1, "row 2: expected a whole number of minutes")
+    expect run_command("-", input: "") == refusal(1, "there's no home")
+    expect run_command("-", input: [0xff]) == refusal(1, "the file isn't UTF-8 text")
+    expect run_command("x") == refusal(2, "\"x\": no such file or folder")
+  })
+}

@@ -1,0 +1,39 @@
+// The neighborhood around one home, as the listing editor describes it.
+import unicode
+
+pub type PlaceId = index of Places.names
+pub type LineId = index of Network.lines
+
+pub data Network {
+  places: Places,
+  home: PlaceId,
+  walks: List<Link>,
+  lines: List<Line>,
+  destinations: List<PlaceId>,
+}
+
+// A walk between two places, or a line's hop from one stop to the next.
+pub data Link { from: PlaceId, to: PlaceId, minutes: u32, is_two_way: Bool }
+
+// Each hop starts where the one before it ends.
+pub data Line { name: Text, wait: u32, color: Color?, hops: List<Link> }
+
+// Red, green and blue, as in 0xd7263d.
+pub type Color = Int where 0 <= it <= 0xffffff
+
+pub type Places { pub readonly names: List<Text> = [], ids: Map<Text, PlaceId> = Map() }
+
+pub fn Places.new() -> Places { Places {} }
+
+pub fn Places.name(self, place: PlaceId) -> Str { @names[place] }
+
+// A place keeps the spelling that it was first given.
+pub fn Places.find_or_add(edit self, name: Str) -> PlaceId {
+  key = unicode.name_key(name)
+  if @ids.get(key) is some(known) { return known }
+
+  @names.push(name)
+  place = PlaceId.at(@names, @names.size - 1)
+  @ids[key] = place
+  place
+}

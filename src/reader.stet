@@ -1,0 +1,194 @@
+// Reads the listing editor's file. README.md describes its format.
+import unicode
+import ./network { Color, Line, Link, Network, PlaceId, Places }
+
+// `row` counts from 1, and is none if the mistake is something that the file leaves out.
+pub data Mistake { row: Int?, message: Text }
+
+pub fn read(text: Str) -> Network {
+  var reader = Reader {}
+  for index, row in text.trim_prefix("\u{feff}").lines() {
+    reader.row = index + 1
+    reader.read_row(unicode.words(row))
+  }
+
+  reader.close_line()
+  reader.finish()
+}
+
+// A line whose rows are still being read.
+type LineDraft {
+  name: Text,
+  row: Int,
+  wait: u32? = none,
+  color: Color? = none,
+  hops: List<Link> = [],
+}
+
+type Reader {
+  row: Int = 0,
+  places: Places = Places.new(),
+  home: PlaceId? = none,
+  walks: List<Link> = [],
+  lines: List<Line> = [],
+  line_keys: Set<Text> = Set(),
+  open_line: LineDraft? = none,  // The line that `wait`, `color` and `stops` describe.
+  destinations: Set<PlaceId> = Set(),
+}
+
+fn Reader.mistake(self, message: Str) -> Mistake { Mistake { row: @row, message } }
+
+fn Reader.read_row(edit self, words: [Str]) {
+  keyword = words.first() else return
+  if keyword.starts_with("#") { return }
+  rest = words[1..]
+
+  if keyword is "wait" | "color" | "stops" { return @read_line_detail(keyword, rest) }
+  @close_line()
+  match keyword {
+    "home" => {
+      if @home is not none { fail @mistake("there's already a home") }
+      @home = @read_place(rest)
+    }
+    "walk" => {
+      links = @read_links(rest)
+      @walks.append(links)
+    }
+    "line" => {
+      name = @read_name(rest)
+      if not @line_keys.add(unicode.name_key(name)) {
+        fail @mistake("there's already a line called {name}")
+      }
+
+      @open_line = LineDraft { name, row: @row }
+    }
+    "destination" => {
+      place = @read_place(rest)
+      if not @destinations.add(place) {
+        fail @mistake("{@places.name(place)} is already a destination")
+      }
+    }
+    else => fail @mistake(
+      "expected home, walk, line, wait, color, stops or destination, but found {keyword}"
+    )
+  }
+}
+
+fn Reader.read_line_detail(edit self, keyword: Str, rest: [Str]) {
+  var line = @open_line.take() else fail @mistake("{keyword} belongs under a line")
+  match keyword {
+    "wait" => {
+      if line.wait is not none { fail @mistake("{line.name} already has a wait") }
+      line.wait = @read_minutes(rest.join(" "))
+    }
+    "color" => {
+      if line.color is not none { fail @mistake("{line.name} already has a color") }
+      line.color = parse_color(rest.join(" ")) else fail @mistake("expected a color like #d7263d")
+    }
+    else => {
+      hops = @read_links(rest)
+      if line.hops.last() is some(last) and last.to != hops[0].from {
+        fail @mistake("these stops have to go on from {@places.name(last.to)}")
+      }
+
+      line.hops.append(hops)
+    }
+  }
+
+  @open_line = line
+}
+
+fn Reader.close_line(edit self) {
+  line = @open_line.take() else return
+  wait = line.wait else fail Mistake { row: line.row, message: "{line.name} has no wait" }
+  if line.hops.is_empty() {
+    fail Mistake { row: line.row, message: "{line.name} has no stops" }
+  }
+
+  @lines.push(Line { name: line.name, wait, color: line.color, hops: line.hops })
+}
+
+// Reads a chain such as `Mill Lane -3- Canal Bridge -2> Market`, which has at least one link.
+fn Reader.read_links(edit self, words: [Str]) -> List<Link> {
+  var arrows = List<Arrow>()
+  for word in words {
+    if is_like_arrow(word) { arrows.push(@read_arrow(word)) }
+  }
+
+  if arrows.is_empty() {
+    fail @mistake("expected places with minutes between them, as in A -4- B")
+  }
+
+  var stops = List<PlaceId>()
+  for name in words.split_where(word => is_like_arrow(word)) { stops.push(@read_place(name)) }
+
+  var links = List<Link>()
+  for at, arrow in arrows {
+    from = stops[at]
+    to = stops[at + 1]
+    if from == to { fail @mistake("{@places.name(from)} is linked to itself") }
+    links.push(Link { from, to, minutes: arrow.minutes, is_two_way: arrow.is_two_way })
+  }
+
+  links
+}
+
+type Arrow { minutes: u32, is_two_way: Bool }
+
+fn Reader.read_arrow(self, word: Str) -> Arrow {
+  digits = inside_arrow(word)
+    else fail @mistake("expected minutes as -4-, or as -4> for one way, but found {word}")
+  minutes = @read_minutes(digits)
+  if minutes == 0 { fail @mistake("a walk or a ride takes at least 1 minute") }
+  Arrow { minutes, is_two_way: word.ends_with("-") }
+}
+
+// This also matches a mistyped arrow such as `-4`, `4>` or `<4-`, which would otherwise join two
+// names into one place, and lose its minutes without a word.
+fn is_like_arrow(word: Str) -> Bool {
+  word.bytes.any(byte => byte.is_digit())
+    and (word.starts_with("-") or word.ends_with("-") or word.ends_with(">"))
+}
+
+fn inside_arrow(arrow: Str) -> Str? {
+  rest = try arrow.strip_prefix("-")
+  rest.strip_suffix("-") else rest.strip_suffix(">")
+}
+
+fn Reader.read_minutes(self, digits: Str) -> u32 {
+  number = digits.to_u64() else fail @mistake("expected a whole number of minutes")
+  u32.of(number) else fail @mistake("that's too many minutes")
+}
+
+fn parse_color(text: Str) -> Color? {
+  digits = try text.strip_prefix("#")
+  if digits.size != 6 { return none }
+  Color.of(try digits.parse_digits(16))
+}
+
+fn Reader.read_name(self, words: [Str]) -> Text {
+  if words.is_empty() { fail @mistake("a name is missing") }
+  name = words.join(" ")
+  if name.char_list().any(char => unicode.category(char) is :control) {
+    fail @mistake("a name has a control character in it")
+  }
+
+  name
+}
+
+fn Reader.read_place(edit self, words: [Str]) -> PlaceId { @places.find_or_add(@read_name(words)) }
+
+fn Reader.finish(self) -> Network {
+  home = @home else fail Mistake { row: none, message: "there's no home" }
+  if @destinations.is_empty() {
+    fail Mistake { row: none, message: "there's no destination" }
+  }
+
+  Network {
+    places: @places,
+    home,
+    walks: @walks,
+    lines: @lines,
+    destinations: @destinations.keys(),
+  }
+}

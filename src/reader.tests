@@ -1,0 +1,91 @@
+fn links_of(network: Network, links: [Link]) -> List<Text> {
+  links.map(link => {
+    arrow = if link.is_two_way { "-" } else { ">" }
+    "{network.places.name(link.from)} -{link.minutes}{arrow} {network.places.name(link.to)}"
+  })
+}
+
+fn mistake_in(text: Str) -> Mistake? {
+  _ = read(text) catch mistake { return mistake }
+  none
+}
+
+test "every kind of row is read" {
+  network = read("""
+    # A comment
+    home 12-14 Alder Street, Flat #4
+
+    walk 12-14 Alder Street, Flat #4 -4- Mill Lane -2> Park - North Gate
+    line Tram 2
+      wait 0
+      color #D7263d
+      stops Mill Lane -3- Market
+      stops Market -5> School
+    line Bus
+      stops School -9- Market
+      wait 7
+    destination School
+    destination Market
+    """)
+
+  expect network.places.name(network.home) == "12-14 Alder Street, Flat #4"
+  expect links_of(network, network.walks)
+    == ["12-14 Alder Street, Flat #4 -4- Mill Lane", "Mill Lane -2> Park - North Gate"]
+  expect network.lines.map(line => "{line.name} {line.wait}") == ["Tram 2 0", "Bus 7"]
+  expect network.lines[0].color == 0xd7263d and network.lines[1].color is none
+  expect links_of(network, network.lines[0].hops) == ["Mill Lane -3- Market", "Market -5> School"]
+  expect network.destinations.map(place => copy network.places.name(place)) == ["School", "Market"]
+}
+
+test "a name is the same whatever its case, its spacing and how its accents were typed" {
+  network = read("\u{feff}home Café Row\r\nwalk CAFE\u{301}\t row -1- Pool\r\ndestination pool")
+  expect network.places.names == ["Café Row", "Pool"]
+}
+
+test "a mistake is reported with its row" {
+  (rows, message) = each(
+    ("bus 4", "expected home, walk, line, wait, color, stops or destination, but found bus"),
+    ("home B", "there's already a home"),
+    ("destination a", "A is already a destination"),
+    ("destination", "a name is missing"),
+    ("destination B\u{1b}", "a name has a control character in it"),
+    ("walk A B", "expected places with minutes between them, as in A -4- B"),
+    ("walk A -4-", "a name is missing"),
+    ("walk -4- A", "a name is missing"),
+    ("walk A -4- -5- B", "a name is missing"),
+    ("walk A -4- a", "A is linked to itself"),
+    ("walk A -0- B", "a walk or a ride takes at least 1 minute"),
+    ("walk A -2.5- B", "expected a whole number of minutes"),
+    ("walk A --2- B", "expected a whole number of minutes"),
+    ("walk A -4294967296- B", "that's too many minutes"),
+    ("walk A -1- B -4 C", "expected minutes as -4-, or as -4> for one way, but found -4"),
+    ("walk A -1- B <4- C", "expected minutes as -4-, or as -4> for one way, but found <4-"),
+    ("walk A -1- B-4- C", "expected minutes as -4-, or as -4> for one way, but found B-4-"),
+    ("wait 3", "wait belongs under a line"),
+    ("line L\nwait 1\nstops A -1- B\nwalk A -1- B\nstops B -1- C", "stops belongs under a line"),
+    ("line L\nwait 1\nstops A -1- B\nline l", "there's already a line called l"),
+    ("line L\nwait -1", "expected a whole number of minutes"),
+    ("line L\nwait 1\nwait 2", "L already has a wait"),
+    ("line L\ncolor red", "expected a color like #d7263d"),
+    ("line L\ncolor #fff", "expected a color like #d7263d"),
+    ("line L\ncolor #000000\ncolor #111111", "L already has a color"),
+    ("line L\nstops A -1- B\nstops A -1- C", "these stops have to go on from B"),
+  )
+
+  text = "home A\ndestination A\n{rows}"
+  expect mistake_in(text) == Mistake { row: text.lines().size, message }
+}
+
+test "what the file leaves out is reported" {
+  expect read("") fails Mistake { row: none, message: "there's no home" }
+  expect read("home A") fails Mistake { row: none, message: "there's no destination" }
+  expect read("home A\ndestination A\nline L\nstops A -1- B") fails Mistake {
+    row: some(3),
+    message: "L has no wait",
+  }
+
+  expect read("home A\ndestination A\nline L\nwait 1") fails Mistake {
+    row: some(3),
+    message: "L has no stops",
+  }
+}
