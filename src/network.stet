@@ -37,3 +37,8 @@ pub fn Places.find_or_add(edit self, name: Str) -> PlaceId {
   @ids[key] = place
   place
 }
+
+// One step of a journey. It starts where the step before it ended, or at home. A ride covers one
+// hop, so that a rider who gets off early still has the same first legs as one who stays on.
+pub data Leg { way: Way, to: PlaceId, minutes: u32 }
+pub type Way = walk | wait(LineId) | ride(LineId)
