@@ -24,8 +24,34 @@ fn refusal(exit_code: u8, message: Str) -> CommandResult {
   CommandResult { exit_code, stderr: "journeys: {message}\n" }
 }
 
-test "a good file is accepted" with scenarios {
-  with_tool(() => { expect run_command("town") == CommandResult {} })
+const town_journeys = """
+  School: 16 min
+     3  walk to Mill Lane
+     4  wait for Tram 2
+     7  ride Tram 2 to Market
+     2  walk to School
+
+  Work: 42 min
+     3  walk to Mill Lane
+     4  wait for Tram 2
+    13  ride Tram 2 to Harbor
+    10  wait for Ferry
+    12  ride Ferry to Work
+
+  """
+
+test "the journeys are listed" with scenarios {
+  with_tool(() => {
+    expect run_command("town") == CommandResult { stdout: town_journeys }
+  })
+}
+
+test "every destination that can't be reached is named" with scenarios {
+  with_tool(() => {
+    file = "{town}\nwalk Hill -2> Market\ndestination Hill\ndestination Scool"
+    expect run_command("-", input: file)
+      == refusal(1, "there's no way from home to Hill, or to Scool")
+  })
 }
 
 test "a mistake in the file exits with 1, and a file that can't be read with 2" with scenarios {

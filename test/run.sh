@@ -20,6 +20,7 @@ expect_text() {
 
 printf 'home A\nwalk A -4- B\ndestination B\n' > in
 expect_exit 0 "$PROGRAM" in
+expect_text out "B: 4 min"
 
 expect_exit 2 "$PROGRAM" missing
 expect_text err 'no such file or folder'

@@ -1,0 +1,88 @@
+// Generated neighborhoods, and a slow model of their travel times that shares no code with the
+// program.
+
+// There are only a few places, so that walks and lines often meet. Place 0 is the home.
+pub type Spot = Int where 0 <= it <= 6
+pub type Minutes = Int where 1 <= it <= 9
+pub type Wait = Int where 0 <= it <= 6
+
+pub data Hop { to: Spot, minutes: Minutes, is_two_way: Bool }
+pub data Chain { start: Spot, hops: List<Hop> } where hops.size <= 8
+pub data Service { wait: Wait, chain: Chain }
+
+pub data Town { walks: List<Chain>, services: List<Service> }
+  where walks.size <= 3, services.size <= 4
+
+// The format has no way to link a place to itself, so this leaves out such hops.
+fn Chain.real_hops(self) -> List<Hop> {
+  var hops = List<Hop>()
+  for hop in @hops {
+    if hop.to != (hops.last()?.to else @start) { hops.push(hop) }
+  }
+
+  hops
+}
+
+fn Chain.text(self) -> Text {
+  var text = "P{@start}"
+  for hop in @real_hops() {
+    text.add(" -{hop.minutes}{if hop.is_two_way { "-" } else { ">" }} P{hop.to}")
+  }
+
+  text
+}
+
+pub fn Town.file(self, destinations: [Int]) -> Text {
+  var text = "home P0\n"
+  for walk in @walks {
+    if not walk.real_hops().is_empty() { text.add("walk {walk.text()}\n") }
+  }
+
+  for at, service in @services {
+    if service.chain.real_hops().is_empty() { continue }
+    text.add("line L{at}\nwait {service.wait}\nstops {service.chain.text()}\n")
+  }
+
+  for spot in destinations { text.add("destination P{spot}\n") }
+  text
+}
+
+// Going from one place to another along one chain, without leaving it.
+data Trip { from: Int, to: Int, minutes: Int }
+
+fn Chain.trips(self, wait: Int) -> List<Trip> {
+  var hops = @real_hops()
+  if hops.last()?.to == @start { hops += copy hops }  // Twice around covers every trip on a loop.
+  stops = [Int(@start)][..] + hops.map(hop => Int(hop.to))
+
+  var trips = List<Trip>()
+  for first in 0..hops.size {
+    for last in first + 1..stops.size {
+      between = hops[first..last]
+      minutes = wait + between.sum(hop => Int(hop.minutes))
+      trips.push(Trip { from: stops[first], to: stops[last], minutes })
+      if between.all(hop => hop.is_two_way) {
+        trips.push(Trip { from: stops[last], to: stops[first], minutes })
+      }
+    }
+  }
+
+  trips
+}
+
+// The least time to each place that can be reached, where a whole ride has one wait.
+pub fn Town.least_times(self) -> Map<Int, Int> {
+  trips = @walks.flat_map(walk => walk.trips(0))
+    + @services.flat_map(service => service.chain.trips(service.wait))
+
+  var times = Map<Int, Int>()
+  times[0] = 0
+  for _ in 0..7 {
+    for trip in trips {
+      arrival = (times.get(trip.from) else continue) + trip.minutes
+      times[trip.to] = min(arrival, times.get(trip.to) else arrival)
+    }
+  }
+
+  times
+}
