@@ -1,5 +1,6 @@
 // Generated neighborhoods, and a slow model of their travel times that shares no code with the
 // program.
+import random
 
 // There are only a few places, so that walks and lines often meet. Place 0 is the home.
 pub type Spot = Int where 0 <= it <= 6
@@ -85,4 +86,36 @@ pub fn Town.least_times(self) -> Map<Int, Int> {
   }
 
   times
+}
+
+// A larger neighborhood that's already a tree. Each item adds a place, which is reached from an
+// earlier one by a walk or by a line.
+pub data Twig { from: u8, minutes: Minutes, wait: Wait?, is_destination: Bool }
+
+pub fn bush_file(twigs: [Twig]) -> Text {
+  var text = "home P0\ndestination P{twigs.size}\n"
+  for at, twig in twigs {
+    link = "P{Int(twig.from) % (at + 1)} -{twig.minutes}- P{at + 1}"
+    text.add(
+      if twig.wait is some(wait) {
+        "line L{at}\nwait {wait}\nstops {link}\n"
+      } else {
+        "walk {link}\n"
+      }
+    )
+    if twig.is_destination { text.add("destination P{at}\n") }
+  }
+
+  text
+}
+
+// A bush of this size that's the same on every run.
+pub fn seeded_bush_file(seed: Int, size: Size) -> Text {
+  var rng = random.new(seed)
+  bush_file(List.filled_by(size, _ => Twig {
+    from: u8(rng.below(256)),
+    minutes: 1 + rng.below(9),
+    wait: if rng.below(3) == 0 { rng.below(7) } else { none },
+    is_destination: rng.below(3) > 0,
+  }))
 }

@@ -1,0 +1,48 @@
+// The scale from minutes to pixels, and the time rings.
+
+pub type Dial { pub readonly rings: List<Int>, pixels_per_minute: F64 }
+
+const max_rings = 7
+const usual_radius = 440.0
+const radius_per_destination = 14.0
+
+// The dial grows to keep a minute this long, so that a short walk can be seen, until it's
+// `max_stretched_radius`. Past that, text would be too small to read with the whole page in view.
+const readable_minute = 10.0
+const max_stretched_radius = 1500.0
+
+pub fn Dial.new(longest_minutes: Int, destination_count: Size) -> Dial {
+  interval = ring_interval(longest_minutes)
+  ring_count = max(longest_minutes.ceil_div(interval), 1)
+  horizon = F64(ring_count * interval)
+
+  for_time = (horizon * readable_minute).clamp(usual_radius, max_stretched_radius)
+  radius = max(for_time, F64(destination_count) * radius_per_destination)
+  Dial {
+    rings: List.filled_by(ring_count, at => (at + 1) * interval),
+    pixels_per_minute: radius / horizon,
+  }
+}
+
+pub fn Dial.radius(self, minutes: Int) -> F64 { F64(minutes) * @pixels_per_minute }
+
+pub fn Dial.outer_radius(self) -> F64 { @radius(@rings[@rings.size - 1]) }
+
+fn ring_interval(longest_minutes: Int) -> Int {
+  for interval in [1, 2, 5, 10, 15, 30] {
+    if longest_minutes <= interval * max_rings { return interval }
+  }
+
+  longest_minutes.ceil_div(max_rings).round_up(60)
+}
+
+expect Dial.new(0, 1).rings == [1]
+expect Dial.new(35, 9).rings == [5, 10, 15, 20, 25, 30, 35]
+expect Dial.new(36, 9).rings == [10, 20, 30, 40]
+expect Dial.new(211, 9).rings == [60, 120, 180, 240]
+
+test "the last ring is the first that holds the longest journey" (longest: u32, count: u8) {
+  rings = Dial.new(longest, count).rings
+  expect rings.size <= max_rings and rings[rings.size - 1] >= longest
+  expect rings[..rings.size - 1].all(ring => ring < longest)
+}

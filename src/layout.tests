@@ -1,0 +1,86 @@
+import ./journeys
+import ./reader
+import ./towns { Town, Twig }
+import ./tree
+
+fn turn(a: Point, b: Point, c: Point) -> F64 { (b - a).cross(c - a) }
+
+fn are_opposite(a: F64, b: F64) -> Bool { min(a, b) < -1e-6 and max(a, b) > 1e-6 }
+
+fn do_cross(a: [Point], b: [Point]) -> Bool {
+  for i in 1..a.size {
+    for j in 1..b.size {
+      if are_opposite(turn(a[i - 1], a[i], b[j - 1]), turn(a[i - 1], a[i], b[j]))
+          and are_opposite(turn(b[j - 1], b[j], a[i - 1]), turn(b[j - 1], b[j], a[i])) {
+        return true
+      }
+    }
+  }
+
+  false
+}
+
+fn angle_of(point: Point) -> F64 { point.x.atan2(-point.y).floor_mod(tau) }
+
+fn expect_sound_layout(file: Str) {
+  planned = journeys.plan(reader.read(file))
+  steps = tree.merge(planned).tree.steps
+  dial = Dial.new(planned.map(journey => journey.minutes).max() else 0, planned.size)
+  minute = dial.outer_radius() / F64(dial.rings[dial.rings.size - 1])
+  drawn = paths(steps, dial)
+  ends = drawn.map(path => path[path.size - 1])
+
+  for at, step in steps {
+    // A step starts where the one before it ends, goes outward, and ends at its minute.
+    path = drawn[at]
+    start = if step.previous is some(previous) { ends[previous] } else { polar(0.0, 0.0) }
+    expect (path[0] - start).length() < 1e-6
+    expect (ends[at].length() - F64(step.end) * minute).abs() < 1e-6
+    for i in 1..path.size { expect path[i].length() >= path[i - 1].length() }
+    expect path.all(
+      point => point.length() == 0.0 or top_gap / 2.0 < angle_of(point) < tau - top_gap / 2.0
+    )
+
+    for other in 0..at {
+      if steps[other].end <= step.start() or step.end <= steps[other].start() { continue }
+      expect not do_cross(path, drawn[other])
+    }
+  }
+
+  // The tips beyond a step are next to each other around the page, and no two have one angle.
+  var tips =
+    List.filled_by(steps.size, at => at).filter(at => not steps.any(step => step.previous == at))
+  tips.sort_by(tip => angle_of(ends[tip]))
+  for i in 1..tips.size {
+    expect angle_of(ends[tips[i]]) - angle_of(ends[tips[i - 1]]) > 1e-6
+  }
+
+  for at, step in steps {
+    if step.leg.minutes == 0 { continue }
+    expect tips
+        .chunks_by(tip => is_beyond(steps, tip, at))
+        .count(run => is_beyond(steps, run[0], at))
+      == 1
+  }
+}
+
+fn is_beyond(steps: [Step], step: Size, ancestor: Size) -> Bool {
+  step == ancestor
+    or (steps[step].previous is some(previous) and is_beyond(steps, previous, ancestor))
+}
+
+test "distance shows minutes, and branches keep to their own wedges" (twigs: List<Twig>) {
+  expect_sound_layout(towns.bush_file(twigs))
+}
+
+test "that holds where lines run both ways, with or without a wait" (town: Town) {
+  expect_sound_layout(town.file(town.least_times().keys()))
+}
+
+test "that holds for large trees" { expect_sound_layout(towns.seeded_bush_file(each(0..12), 80)) }
+
+test "that holds when many branches leave one fork, and each is short" {
+  var file = "home A\nwalk A -40- B\n"
+  for n in 0..40 { file.add("walk B -1- C{n}\ndestination C{n}\n") }
+  expect_sound_layout(file)
+}
