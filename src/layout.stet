@@ -25,7 +25,7 @@ pub fn paths(steps: [Step], dial: Dial) -> List<List<Point>> {
   for at, step in steps {
     result.push(match forest.limb_of[at] {
       some(limb) => forest.limbs[limb].path(dial.radius(step.start()), dial.radius(step.end))
-      none => [polar(0.0, 0.0)]
+      none => [geometry.home]
     })
   }
 

@@ -33,7 +33,7 @@ fn expect_sound_layout(file: Str) {
   for at, step in steps {
     // A step starts where the one before it ends, goes outward, and ends at its minute.
     path = drawn[at]
-    start = if step.previous is some(previous) { ends[previous] } else { polar(0.0, 0.0) }
+    start = if step.previous is some(previous) { ends[previous] } else { geometry.home }
     expect (path[0] - start).length() < 1e-6
     expect (ends[at].length() - F64(step.end) * minute).abs() < 1e-6
     for i in 1..path.size { expect path[i].length() >= path[i - 1].length() }

@@ -2,18 +2,28 @@
 import cli
 import io
 import system
+import ./diagram { Diagram }
 import ./itinerary
 import ./journeys
 import ./reader
+import ./svg
 
-// Lists the quickest journeys from one home.
+// Draws the quickest journeys from one home, as SVG.
 data Options {
   file: cli.FileOrDash,  // the home, walks, lines and destinations, or - for standard input
+  out: cli.File?,        // save to this file instead of printing
+  list: Bool,            // list the journeys in words instead of drawing them
 }
 
-Options is cli.Cli { file as "FILE" }
+Options is cli.Cli { file as "FILE", out as "-o --out" }
 
 fn run(options: Options) {
+  if options.file.path() is some(source)
+      and options.out is some(out)
+      and io.is_same_file(source, out.path()) {
+    fail WouldOverwriteInput {}
+  }
+
   input = io.reader_or_stdin(options.file.path()).read_all()
   text = input.utf8() else fail reader.Mistake { row: none, message: "the file isn't UTF-8 text" }
   network = reader.read(text)
@@ -25,9 +35,16 @@ fn run(options: Options) {
     }
   }
 
-  output = planned.map(journey => itinerary.describe(network, journey)).join("\n\n")
-  io.with_stdout(add => add("{output}\n"))
+  output = if options.list {
+    planned.map(journey => itinerary.describe(network, journey)).join("\n\n") + "\n"
+  } else {
+    svg.draw(network, Diagram.of(network, planned))
+  }
+
+  io.save_or_print(options.out?.path(), add => add(output))
 }
+
+data WouldOverwriteInput {}
 
 fn report(exit_code: u8, message: Str) -> u8 {
   io.report(exit_code, "journeys: {system.unquoted_line(message)}")
@@ -39,6 +56,7 @@ fn main() -> u8 {
     return match failure {
       reader.Mistake { row: some(row), message } => report(1, "row {row}: {message}")
       reader.Mistake { row: none, message } => report(1, message)
+      WouldOverwriteInput(_) => report(2, "--out would overwrite the input")
       io.Error(e) => report(2, "{e}")
     }
   }

@@ -1,5 +1,5 @@
 // These tests run the real main on a simulated machine.
-import server/scenarios { CommandResult, run_command }
+import server/scenarios { CommandResult, read_file, run_command }
 
 const town = """
   home 1 Elm Row
@@ -42,7 +42,29 @@ const town_journeys = """
 
 test "the journeys are listed" with scenarios {
   with_tool(() => {
-    expect run_command("town") == CommandResult { stdout: town_journeys }
+    expect run_command("town --list") == CommandResult { stdout: town_journeys }
+  })
+}
+
+test "the picture has each shared leg once, and is the same printed or saved" with scenarios {
+  with_tool(() => {
+    printed = run_command("town")
+    expect printed.exit_code == 0 and printed.stdout.starts_with("<svg xmlns=")
+    counts = ["ring", "walk", "wait", "ride", "transfer", "destination"].map(
+      kind => printed.stdout.count("class=\"{kind}\"")
+    )
+    expect counts == [5, 2, 2, 4, 1, 2]
+
+    expect run_command("town -o town.svg") == CommandResult {}
+    expect read_file("town.svg") == printed.stdout
+  })
+}
+
+test "a refused run leaves the files as they were" with scenarios {
+  with_tool(() => {
+    expect run_command("town -o ./town") == refusal(2, "--out would overwrite the input")
+    expect run_command("- -o town", input: "") == refusal(1, "there's no home")
+    expect read_file("town") == town
   })
 }
 

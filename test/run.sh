@@ -19,7 +19,10 @@ expect_text() {
 }
 
 printf 'home A\nwalk A -4- B\ndestination B\n' > in
-expect_exit 0 "$PROGRAM" in
+expect_exit 0 "$PROGRAM" in -o in.svg
+expect_text in.svg "<svg"
+
+expect_exit 0 "$PROGRAM" in --list
 expect_text out "B: 4 min"
 
 expect_exit 2 "$PROGRAM" missing

@@ -1,0 +1,84 @@
+// Everything that the picture shows, and where. The svg module only has to write it down.
+import ./dial { Dial }
+import ./geometry { Point }
+import ./itinerary
+import ./journeys { Journey }
+import ./layout
+import ./network { Network, PlaceId, Way }
+import ./tree { Step }
+
+pub data Diagram {
+  dial: Dial,
+  strokes: List<Stroke>,
+  stops: List<Stop>,
+  destinations: List<Destination>,
+}
+
+pub data Stroke { way: Way, points: List<Point> }
+pub data Stop { kind: StopKind, place: PlaceId, at: Point }
+pub data Destination { place: PlaceId, minutes: Int, itinerary: Text, at: Point }
+
+// At a transfer, a journey that has already had a ride boards again. A stop is `used` if someone
+// boards for the first time or gets off there, and `passed` if they all stay aboard.
+pub table StopKind | radius: F64 {
+  passed           | 1.6
+  used             | 4.5
+  transfer         | 9.5
+}
+
+pub const home_radius = 11.0
+pub const destination_radius = 6.0
+pub const walk_width = 3.4
+pub const line_width = 7.0
+
+pub fn Diagram.of(network: Network, journeys: [Journey]) -> Diagram {
+  merged = tree.merge(journeys)
+  steps = merged.tree.steps
+  dial = Dial.new(journeys.map(journey => journey.minutes).max() else 0, journeys.size)
+  paths = layout.paths(steps, dial)
+
+  var strokes = List<Stroke>(), stops = List<Stop>()
+  for at, kind in stop_kinds(steps) {
+    leg = steps[at].leg
+    if leg.minutes > 0 { strokes.push(Stroke { way: leg.way, points: paths[at] }) }
+    if kind is some(stop) {
+      stops.push(Stop { kind: stop, place: leg.to, at: end_of(paths, at) })
+    }
+  }
+
+  var destinations = List<Destination>()
+  for at, journey in journeys {
+    destinations.push(Destination {
+      place: journey.destination,
+      minutes: journey.minutes,
+      itinerary: itinerary.describe(network, journey),
+      at: end_of(paths, merged.ends[at]),
+    })
+  }
+
+  Diagram { dial, strokes, stops, destinations }
+}
+
+fn end_of(paths: [List<Point>], step: Size?) -> Point {
+  path = paths[step else return geometry.home]
+  path[path.size - 1]
+}
+
+// The mark, if any, at the end of each step.
+fn stop_kinds(steps: [Step]) -> List<StopKind?> {
+  var kinds = List<StopKind?>(), has_ridden = List<Bool>()
+  for step in steps {
+    is_ride = step.leg.way is :ride(_)
+    kinds.push(if is_ride { :passed } else { none })
+    has_ridden.push(is_ride or (step.previous is some(before) and has_ridden[before]))
+
+    previous = step.previous else continue
+    match step.leg.way {
+      :wait(_) => kinds[previous] = if has_ridden[previous] { :transfer } else { :used }
+      :walk => if kinds[previous] == :passed { kinds[previous] = :used }
+      :ride(_) => {}
+    }
+  }
+
+  kinds
+}

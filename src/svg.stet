@@ -1,0 +1,120 @@
+// Writes a diagram as SVG.
+import markup
+import ./diagram { Destination, Diagram, StopKind, Stroke }
+import ./geometry { Point }
+import ./network { Color, Network }
+import ./palette { Palette }
+
+const paper = "#fdfbf6"
+const band = "#f5f1e7"
+const ring_line = "#e2dccb"
+const ink = "#22272e"
+const walk_ink = "#59626d"
+const margin = 36.0
+
+pub fn draw(network: Network, diagram: Diagram) -> Text {
+  palette = Palette.of(network, diagram.strokes)
+  rings = draw_rings(diagram)
+  strokes =
+    diagram.strokes.sorted_by(stroke => layer(stroke)).map(stroke => draw_stroke(stroke, palette))
+  stops = diagram.stops.map(stop => draw_stop(stop.kind, stop.at))
+  destinations = diagram.destinations.map(destination => draw_destination(destination))
+
+  half = diagram.dial.outer_radius() + margin
+  page: Html = """
+    <svg xmlns="http://www.w3.org/2000/svg" width="{px(half * 2.0)}" height="{px(half * 2.0)}" viewBox="{px(-half)} {px(-half)} {px(half * 2.0)} {px(half * 2.0)}">
+    <title>Journeys from {network.places.name(network.home)}</title>
+    <rect x="{px(-half)}" y="{px(-half)}" width="100%" height="100%" fill="{paper}"/>
+    {rings}{strokes}{stops}{destinations}{draw_home()}</svg>
+
+    """
+  page.xml()
+}
+
+// Adding 0 turns -0 into 0.
+fn px(length: F64) -> F64 { length.round_to(1) + 0.0 }
+
+fn hex(color: Color) -> Text { "#{color.hex(6)}" }
+
+fn draw_rings(diagram: Diagram) -> List<Html> {
+  var rings = List<Html>()
+  for at, minutes in reverse diagram.dial.rings {
+    fill = if (diagram.dial.rings.size - at) % 2 == 1 { band } else { paper }
+    rings.push(
+      "<circle class=\"ring\" r=\"{px(diagram.dial.radius(minutes))}\" fill=\"{fill}\" stroke=\"{ring_line}\"/>\n"
+    )
+  }
+
+  rings
+}
+
+// Rides go on top, so that a walk or a wait that leaves one doesn't nick it.
+fn layer(stroke: Stroke) -> Int {
+  match stroke.way {
+    :walk => 0
+    :wait(_) => 1
+    :ride(_) => 2
+  }
+}
+
+fn draw_stroke(stroke: Stroke, palette: Palette) -> Html {
+  match stroke.way {
+    :walk => draw_walk(stroke.points)
+    :wait(line) => draw_wait(stroke.points, palette.color(line))
+    :ride(line) => draw_ride(stroke.points, palette.color(line))
+  }
+}
+
+fn point_list(points: [Point]) -> Text {
+  points.map(point => "{px(point.x)},{px(point.y)}").join(" ")
+}
+
+fn draw_walk(points: [Point]) -> Html {
+  """
+    <polyline class="walk" points="{point_list(points)}" fill="none" stroke="{walk_ink}" stroke-width="{diagram.walk_width}" stroke-linecap="round" stroke-dasharray="0.01 6.5"/>
+
+    """
+}
+
+fn draw_wait(points: [Point], color: Color) -> Html {
+  """
+    <polyline class="wait" points="{point_list(points)}" fill="none" stroke="{hex(color)}" stroke-width="{diagram.line_width}" stroke-linejoin="round" stroke-opacity="0.3"/>
+
+    """
+}
+
+fn draw_ride(points: [Point], color: Color) -> Html {
+  """
+    <polyline class="ride" points="{point_list(points)}" fill="none" stroke="{hex(color)}" stroke-width="{diagram.line_width}" stroke-linejoin="round" stroke-linecap="round"/>
+
+    """
+}
+
+// The outline is inside the mark's radius.
+fn draw_stop(kind: StopKind, at: Point) -> Html {
+  outline = match kind {
+    :passed => 0.0
+    :used => 1.5
+    :transfer => 2.2
+  }
+
+  """
+    <circle class="{kind.name}" cx="{px(at.x)}" cy="{px(at.y)}" r="{px(kind.radius - outline / 2.0)}" fill="#fff" stroke="{ink}" stroke-width="{outline}"/>
+
+    """
+}
+
+fn draw_destination(destination: Destination) -> Html {
+  """
+    <circle class="destination" cx="{px(destination.at.x)}" cy="{px(destination.at.y)}" r="{diagram.destination_radius}" fill="{ink}"><title>{destination.itinerary}</title></circle>
+
+    """
+}
+
+fn draw_home() -> Html {
+  """
+    <circle class="home" r="{diagram.home_radius}" fill="{ink}"/>
+    <path d="M0-7 7-.5H5V5.5H1.6V1H-1.6V5.5H-5V-.5H-7Z" fill="#fff"/>
+
+    """
+}
