@@ -1,8 +1,8 @@
 // Gives each branch of the tree a wedge of the page, and each step a path.
 //
 // The tree is split into limbs. At a fork, the child with the most tips carries its limb straight
-// on, and each of the others starts a new limb, which bends aside into a wedge of its own. So a
-// limb has one tip, and a wedge has one slot for each limb in it.
+// on, and each of the others starts a new limb, which bends aside into a wedge of its own. A limb's
+// wedge holds the wedges of all its offshoots.
 import math { tau }
 import ./dial { Dial }
 import ./geometry { Point, polar }
@@ -11,15 +11,13 @@ import ./tree { Step }
 // No branch enters this wedge at the top of the page, so there's room for the rings' labels.
 const top_gap = tau / 12.0
 
-// Far from home, an equal share of the circle would fling a short walk across the page.
-const max_slot_pixels = 105.0
 const max_bend_pixels = 130.0
 
 // Returns the points of each step, from its start to its end.
 pub fn paths(steps: [Step], dial: Dial) -> List<List<Point>> {
   var forest = Forest.of(steps, dial)
-  forest.assign_slots()
-  forest.assign_angles()
+  forest.size_wedges()
+  forest.aim_limbs()
 
   var result = List<List<Point>>()
   for at, step in steps {
@@ -37,15 +35,13 @@ type Limb {
   bend_end: F64,  // The radius from which it runs straight.
   offshoots: List<Size> = [],
 
-  // The slots that its wedge has on each side of its own, and how many slots clockwise it is from
-  // its parent.
-  slots_before: Int = 0,
-  slots_after: Int = 0,
-  offset: Int = 0,
+  // How far its wedge spreads on the side that faces its parent, and on the other.
+  near_spread: F64 = 0.0,
+  far_spread: F64 = 0.0,
+  offset: F64 = 0.0,  // The angle from its parent, which is positive on the parent's far side.
 
   start_angle: F64 = 0.0,
   angle: F64 = 0.0,
-  slot_angle: F64 = 0.0,
 }
 
 // A limb comes after its parent. A wait of 0 minutes has no length, so it's on the limb that it
@@ -110,27 +106,30 @@ fn Forest.add_limb(edit self, parent: Size?, start: F64, reach: F64) -> Size {
 }
 
 // The last limb to leave its parent lies closest to it, and each goes to the emptier side.
-fn Forest.assign_slots(edit self) {
+fn Forest.size_wedges(edit self) {
+  fair_share = (tau - top_gap) / F64(max(@limbs.size, 1))
   for at in reverse 0..@limbs.size {
     inner_first = @limbs[at].offshoots.sorted_by(id => (-@limbs[id].start, -@limbs[id].bend_end))
+    var near = 0.0, far = 0.0
     for id in inner_first {
-      before = @limbs[at].slots_before
-      after = @limbs[at].slots_after
-      if after <= before {
-        @limbs[id].offset = after + @limbs[id].slots_before + 1
-        @limbs[at].slots_after += @limbs[id].slots()
-      } else {
-        @limbs[id].offset = -(before + @limbs[id].slots_after + 1)
-        @limbs[at].slots_before += @limbs[id].slots()
-      }
+      edit limb = @limbs[id]
+      is_far = far <= near
+      edit spread = if is_far { far } else { near }
+      distance = spread + min(fair_share, limb.wanted_gap()) + limb.near_spread
+      spread = distance + limb.far_spread
+      limb.offset = if is_far { distance } else { -distance }
     }
 
-    @hurry_outer_bends(inner_first.filter(id => @limbs[id].offset > 0))
-    @hurry_outer_bends(inner_first.filter(id => @limbs[id].offset < 0))
+    @limbs[at].near_spread = near
+    @limbs[at].far_spread = far
+    @hurry_outer_bends(inner_first.filter(id => @limbs[id].offset > 0.0))
+    @hurry_outer_bends(inner_first.filter(id => @limbs[id].offset < 0.0))
   }
 }
 
-fn Limb.slots(self) -> Int { @slots_before + 1 + @slots_after }
+// Far from home, a fair share of the circle would fling a short walk across the page. So a limb
+// only asks for a gap of about its bend's length, and a little more for a label.
+fn Limb.wanted_gap(self) -> F64 { (36.0 + (@bend_end - @start) * 0.7) / @bend_end }
 
 // A limb passes over the wedges between it and its parent, so it has to finish its bend before the
 // limbs in those do. If two leave at one fork, it has to be well before, or they'd look like one.
@@ -144,24 +143,24 @@ fn Forest.hurry_outer_bends(edit self, inner_first: [Size]) {
   }
 }
 
-fn Forest.assign_angles(edit self) {
-  slot_angle = (tau - top_gap) / F64(max(@limbs.size, 1))
-  var used = 0
+// The limbs from home share out the angle that their wedges leave over.
+fn Forest.aim_limbs(edit self) {
+  spare = tau - top_gap - @roots.sum(id => @limbs[id].near_spread + @limbs[id].far_spread)
+  margin = spare / F64(max(@roots.size, 1)) / 2.0
+  var edge = top_gap / 2.0
   for id in copy @roots {
     edit root = @limbs[id]
-    root.angle = top_gap / 2.0 + (F64(used + root.slots_before) + 0.5) * slot_angle
+    root.angle = edge + margin + root.near_spread
     root.start_angle = root.angle
-    root.slot_angle = slot_angle
-    used += root.slots()
+    edge = root.angle + root.far_spread + margin
   }
 
   for at in 0..@limbs.size {
     parent = copy @limbs[at]
+    far_side = if parent.angle >= parent.start_angle { 1.0 } else { -1.0 }
     for id in parent.offshoots {
-      edit limb = @limbs[id]
-      limb.slot_angle = min(parent.slot_angle, max_slot_pixels / limb.start)
-      limb.start_angle = parent.angle
-      limb.angle = parent.angle + F64(limb.offset) * limb.slot_angle
+      @limbs[id].start_angle = parent.angle
+      @limbs[id].angle = parent.angle + far_side * @limbs[id].offset
     }
   }
 }
