@@ -1,7 +1,10 @@
 // Writes a diagram as SVG.
 import markup
+import vectors { vec2 }
 import ./diagram { Destination, Diagram, StopKind, Stroke }
-import ./geometry { Point }
+import ./geometry { Point, Rect }
+import ./labels { Align, Label }
+import ./lettering { Row, Style }
 import ./network { Color, Network }
 import ./palette { Palette }
 
@@ -10,6 +13,7 @@ const band = "#f5f1e7"
 const ring_line = "#e2dccb"
 const ink = "#22272e"
 const walk_ink = "#59626d"
+const faint_ink = "#7d7766"
 const margin = 36.0
 
 pub fn draw(network: Network, diagram: Diagram) -> Text {
@@ -20,12 +24,19 @@ pub fn draw(network: Network, diagram: Diagram) -> Text {
   stops = diagram.stops.map(stop => draw_stop(stop.kind, stop.at))
   destinations = diagram.destinations.map(destination => draw_destination(destination))
 
-  half = diagram.dial.outer_radius() + margin
+  placed = labels.place(network, diagram)
+  leaders = placed.filter_map(label => draw_leader(label))
+  texts = placed.flat_map(label => draw_label(label))
+
+  var bounds = Rect.around(geometry.home, vec2(2.0, 2.0) * diagram.dial.outer_radius())
+  for label in placed { bounds = bounds.union(label.rect) }
+  corner = bounds.grown(margin).low.map(px)
+  size = bounds.grown(margin).size().map(px)
   page: Html = """
-    <svg xmlns="http://www.w3.org/2000/svg" width="{px(half * 2.0)}" height="{px(half * 2.0)}" viewBox="{px(-half)} {px(-half)} {px(half * 2.0)} {px(half * 2.0)}">
+    <svg xmlns="http://www.w3.org/2000/svg" width="{size.x}" height="{size.y}" viewBox="{corner.x} {corner.y} {size.x} {size.y}" font-family="{lettering.font_family}">
     <title>Journeys from {network.places.name(network.home)}</title>
-    <rect x="{px(-half)}" y="{px(-half)}" width="100%" height="100%" fill="{paper}"/>
-    {rings}{strokes}{stops}{destinations}{draw_home()}</svg>
+    <rect x="{corner.x}" y="{corner.y}" width="{size.x}" height="{size.y}" fill="{paper}"/>
+    {rings}{leaders}{strokes}{stops}{destinations}{draw_home()}{texts}</svg>
 
     """
   page.xml()
@@ -115,6 +126,43 @@ fn draw_home() -> Html {
   """
     <circle class="home" r="{diagram.home_radius}" fill="{ink}"/>
     <path d="M0-7 7-.5H5V5.5H1.6V1H-1.6V5.5H-5V-.5H-7Z" fill="#fff"/>
+
+    """
+}
+
+fn draw_leader(label: Label) -> Html? {
+  from = try label.leader
+  points = point_list([from, label.rect.grown(2.0).nearest(from)])
+  "<polyline class=\"leader\" points=\"{points}\" stroke=\"{faint_ink}\" stroke-width=\"0.8\"/>\n"
+}
+
+fn draw_label(label: Label) -> List<Html> {
+  var texts = List<Html>(), top = label.rect.low.y
+  for row in label.rows {
+    left = match label.align {
+      :start => label.rect.low.x
+      :middle => label.rect.center().x - row.width / 2.0
+      :end => label.rect.high.x - row.width
+    }
+
+    texts.push(draw_row(row, vec2(left, top), text_color(row.style)))
+    top += row.height()
+  }
+
+  texts
+}
+
+fn text_color(style: Style) -> Str {
+  match style {
+    :destination | :minutes => ink
+    :ring => faint_ink
+  }
+}
+
+fn draw_row(row: Row, corner: Point, color: Str) -> Html {
+  weight = if row.style.is_bold { "bold" } else { "normal" }
+  """
+    <text class="{row.style.name}-text" x="{px(corner.x)}" y="{px(corner.y + row.ascent())}" font-size="{row.style.size}" font-weight="{weight}" fill="{color}" textLength="{px(row.width)}" lengthAdjust="spacingAndGlyphs">{row.text}</text>
 
     """
 }

@@ -1,0 +1,139 @@
+// Finds a clear place for each label.
+import math { pi, tau }
+import vectors { vec2 }
+import ./diagram { Destination, Diagram }
+import ./geometry { Capsule, Point, Rect, polar }
+import ./lettering { Row }
+import ./network { Network }
+import ./space { Space }
+
+// A label that had to move away from its dot has a `leader`, a thin line to it from that point.
+pub data Label { rows: List<Row>, rect: Rect, align: Align = :middle, leader: Point? = none }
+pub type Align = start | middle | end
+
+const clearance = 2.5  // The least space around a label.
+const max_row_width = 140.0
+const directions = 24
+
+// A destination's label is this far from its dot. Other labels keep about as far away, so that the
+// nearest label to a dot is its own.
+const beside = 13.0
+const leader_lengths = [30.0, 45.0, 65.0, 90.0, 120.0, 160.0, 210.0, 270.0]
+
+pub fn place(network: Network, diagram: Diagram) -> List<Label> {
+  var sheet = Sheet.with_ink(diagram)
+  for minutes in diagram.dial.rings { sheet.label_ring(minutes, diagram.dial.radius(minutes)) }
+
+  // There's least room near home, so those destinations choose first.
+  for destination in diagram.destinations.sorted_by(destination => destination.minutes) {
+    sheet.label_destination(network.places.name(destination.place), destination)
+  }
+
+  sheet.labels
+}
+
+type Sheet { space: Space = Space.new(), labels: List<Label> = [] }
+
+fn Sheet.with_ink(drawing: Diagram) -> Sheet {
+  var space = Space.new()
+  for stroke in drawing.strokes {
+    width = if stroke.way is :walk { diagram.walk_width } else { diagram.line_width }
+    for at in 1..stroke.points.size {
+      space.add_ink(Capsule {
+        from: stroke.points[at - 1],
+        to: stroke.points[at],
+        radius: width / 2.0,
+      })
+    }
+  }
+
+  space.add_ink(Capsule.disc(geometry.home, diagram.home_radius))
+  for stop in drawing.stops { space.add_ink(Capsule.disc(stop.at, stop.kind.radius)) }
+  for destination in drawing.destinations {
+    space.add_ink(Capsule.disc(destination.at, beside - clearance * 1.5))
+  }
+
+  Sheet { space }
+}
+
+fn Sheet.fits(self, label: Label) -> Bool { @space.is_free(label.rect.grown(clearance)) }
+
+fn Sheet.add(edit self, take label: Label) {
+  @space.add_text(label.rect)
+  if label.leader is some(from) {
+    @space.add_ink(Capsule { from, to: label.rect.nearest(from), radius: 0.5 })
+  }
+
+  @labels.push(label)
+}
+
+// The layout leaves the top of the page free for these.
+fn Sheet.label_ring(edit self, minutes: Int, radius: F64) {
+  row = Row.of("{minutes} min", :ring)
+  center = vec2(0.0, -radius - row.height() / 2.0 - 1.0)
+  label = Label { rect: Rect.around(center, vec2(row.width, row.height())), rows: [row] }
+  if @fits(label) { @add(label) }
+}
+
+// In order of preference, what a leader may cross.
+type Crossing = nothing | only_branches
+
+fn Sheet.label_destination(edit self, name: Str, destination: Destination) {
+  var rows = lettering.wrap(name, :destination, max_row_width)
+  rows.push(Row.of("{destination.minutes} min", :minutes))
+  @add(@spot_for(rows, destination.at))
+}
+
+fn Sheet.spot_for(self, rows: [Row], dot: Point) -> Label {
+  for distance in [beside, beside + 5.0] {
+    if labels_around(rows, dot, distance).first_where(label => @fits(label)) is some(label) {
+      return label
+    }
+  }
+
+  for crossing in Crossing.all {
+    for length in leader_lengths {
+      for label in labels_around(rows, dot, length) {
+        if @fits(label) and @can_lead(dot, label.rect, crossing) {
+          return Label { ..label, leader: dot }
+        }
+      }
+    }
+  }
+
+  // The page grows to hold its labels, so there's always room farther out.
+  var length = leader_lengths[0]
+  loop {
+    if labels_around(rows, dot, length).first_where(label => @fits(label)) is some(label) {
+      return Label { ..label, leader: dot }
+    }
+
+    length *= 1.2
+  }
+}
+
+fn Sheet.can_lead(self, dot: Point, rect: Rect, crossing: Crossing) -> Bool {
+  end = rect.nearest(dot)
+  start = dot + (end - dot).normalize_or_zero() * beside
+  space.squares_along(start, end).all(square => match crossing {
+    :nothing => @space.is_free(square)
+    :only_branches => not @space.has_text(square)
+  })
+}
+
+// The places at this distance from a point, starting with the one that's away from home.
+fn labels_around(rows: [Row], point: Point, distance: F64) -> List<Label> {
+  outward = point.x.atan2(-point.y)
+  angles = List.filled_by(directions, at => tau * F64(at) / F64(directions))
+  size = lettering.block_size(rows)
+  angles.sorted_by(angle => ((angle - outward + pi).floor_mod(tau) - pi).abs()).map(angle => {
+    // The label touches the circle around the point with the side or corner that faces it.
+    side = polar(angle, 2.0).map(part => part.clamp(-1.0, 1.0))
+    align: Align = if side.x > 0.5 { :start } else if side.x < -0.5 { :end } else { :middle }
+    Label {
+      rows,
+      rect: Rect.around(point + polar(angle, distance) + side * size / 2.0, size),
+      align,
+    }
+  })
+}

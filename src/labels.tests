@@ -1,0 +1,84 @@
+import ./journeys
+import ./reader
+import ./towns { Town, Twig }
+
+// These measure for themselves, and use neither the grid nor the geometry that placed the labels.
+fn distance(rect: Rect, point: Point) -> F64 {
+  (rect.low - point).max(point - rect.high).max(vec2(0.0, 0.0)).length()
+}
+
+fn are_apart(a: Rect, b: Rect) -> Bool {
+  a.high.x < b.low.x or b.high.x < a.low.x or a.high.y < b.low.y or b.high.y < a.low.y
+}
+
+// Discs that cover all the branches and marks, each a center and a radius.
+fn ink_of(drawing: Diagram) -> List<(Point, F64)> {
+  var discs: List<(Point, F64)> = [(geometry.home, diagram.home_radius)]
+  for stop in drawing.stops { discs.push((stop.at, stop.kind.radius)) }
+  for destination in drawing.destinations {
+    discs.push((destination.at, diagram.destination_radius))
+  }
+
+  for stroke in drawing.strokes {
+    width = if stroke.way is :walk { diagram.walk_width } else { diagram.line_width }
+    for at in 1..stroke.points.size {
+      (from, to) = (stroke.points[at - 1], stroke.points[at])
+      count = 1 + ((to - from).length() / 3.0).to_int_clamped()
+      for step in 0..=count {
+        discs.push((from.mix(to, F64(step) / F64(count)), width / 2.0 + 1.0))
+      }
+    }
+  }
+
+  discs
+}
+
+fn Label.words(self) -> Text { @rows.map(row => row.text[..]).join(" ") }
+
+fn checked_labels(file: Str) -> List<Label> {
+  network = reader.read(file)
+  drawing = Diagram.of(network, journeys.plan(network))
+  labels = place(network, drawing)
+  ink = ink_of(drawing)
+  for at, label in labels {
+    expect ink.all(((center, radius)) => distance(label.rect, center) > radius)
+    expect labels[..at].all(other => are_apart(label.rect, other.rect))
+  }
+
+  for destination in drawing.destinations {
+    words = "{network.places.name(destination.place)} {destination.minutes} min"
+    [label] =
+      labels.filter(label => label.words() == words) else panic("expected one label for {words}")
+    expect label.leader == destination.at or distance(label.rect, destination.at) < 19.0
+  }
+
+  labels
+}
+
+test "every destination has a label, and labels are clear of everything" (twigs: List<Twig>) {
+  _ = checked_labels(towns.bush_file(twigs))
+}
+
+test "that holds where lines meet" (town: Town) {
+  _ = checked_labels(town.file(town.least_times().keys()))
+}
+
+test "that holds for large trees" { _ = checked_labels(towns.seeded_bush_file(each(0..6), 80)) }
+
+test "that holds when one far destination crowds all the others around home" {
+  var file = "home A\nwalk A -9000- Far\ndestination Far\n"
+  for n in 0..150 {
+    file.add("walk A -1- Corner Shop {n}\ndestination Corner Shop {n}\n")
+  }
+
+  _ = checked_labels(file)
+}
+
+test "with room to spare, every ring is labeled and no label needs a leader" {
+  labels = checked_labels(
+    "home A\nwalk A -9- B -12- C\nwalk A -3- D\ndestination B\ndestination C\ndestination D"
+  )
+  expect labels.all(label => label.leader is none)
+  expect labels.map(label => label.words())
+    == ["5 min", "10 min", "15 min", "20 min", "25 min", "D 3 min", "B 9 min", "C 21 min"]
+}
