@@ -59,6 +59,17 @@ pub fn Diagram.of(network: Network, journeys: [Journey]) -> Diagram {
   Diagram { dial, strokes, stops, destinations }
 }
 
+// The distance between its ends.
+pub fn Stroke.span(self) -> F64 { (@points[@points.size - 1] - @points[0]).length() }
+
+// The point that's about this fraction of the way along, and the direction there.
+pub fn Stroke.part_way(self, fraction: F64) -> (Point, Point) {
+  position = fraction * F64(@points.size - 1)
+  at = position.floor().to_int_clamped(0, @points.size - 2)
+  (from, to) = (@points[at], @points[at + 1])
+  (from.mix(to, position - F64(at)), (to - from).normalize_or_zero())
+}
+
 fn end_of(paths: [List<Point>], step: Size?) -> Point {
   path = paths[step else return geometry.home]
   path[path.size - 1]

@@ -1,18 +1,27 @@
 // Finds a clear place for each label.
 import math { pi, tau }
 import vectors { vec2 }
-import ./diagram { Destination, Diagram }
+import ./diagram { Destination, Diagram, Stop, Stroke }
 import ./geometry { Capsule, Point, Rect, polar }
 import ./lettering { Row }
-import ./network { Network }
+import ./network { LineId, Network }
 import ./space { Space }
 
 // A label that had to move away from its dot has a `leader`, a thin line to it from that point.
-pub data Label { rows: List<Row>, rect: Rect, align: Align = :middle, leader: Point? = none }
+// A line's name is on a tag in the color of that `line`.
+pub data Label {
+  rows: List<Row>,
+  rect: Rect,
+  align: Align = :middle,
+  leader: Point? = none,
+  line: LineId? = none,
+}
+
 pub type Align = start | middle | end
 
 const clearance = 2.5  // The least space around a label.
 const max_row_width = 140.0
+const max_stop_width = 80.0
 const directions = 24
 
 // A destination's label is this far from its dot. Other labels keep about as far away, so that the
@@ -20,6 +29,7 @@ const directions = 24
 const beside = 13.0
 const leader_lengths = [30.0, 45.0, 65.0, 90.0, 120.0, 160.0, 210.0, 270.0]
 
+// Every destination gets a label. A ring, a stop or a line only gets one if there's room beside it.
 pub fn place(network: Network, diagram: Diagram) -> List<Label> {
   var sheet = Sheet.with_ink(diagram)
   for minutes in diagram.dial.rings { sheet.label_ring(minutes, diagram.dial.radius(minutes)) }
@@ -27,6 +37,22 @@ pub fn place(network: Network, diagram: Diagram) -> List<Label> {
   // There's least room near home, so those destinations choose first.
   for destination in diagram.destinations.sorted_by(destination => destination.minutes) {
     sheet.label_destination(network.places.name(destination.place), destination)
+  }
+
+  named = Set.of(network.destinations)
+  for stop in diagram.stops.sorted_by(stop => stop.kind != :transfer) {
+    if stop.kind is :passed or named.has(stop.place) { continue }
+    sheet.label_stop(network.places.name(stop.place), stop)
+  }
+
+  var tagged = Set<LineId>()
+  for stroke in diagram.strokes.sorted_by(stroke => -stroke.span()) {
+    :ride(line) = stroke.way else continue
+    if tagged.has(line) { continue }
+    if sheet.tag_for(network.lines[line].name, line, stroke) is some(tag) {
+      sheet.add(tag)
+      _ = tagged.add(line)
+    }
   }
 
   sheet.labels
@@ -75,6 +101,34 @@ fn Sheet.label_ring(edit self, minutes: Int, radius: F64) {
   if @fits(label) { @add(label) }
 }
 
+fn Sheet.label_stop(edit self, name: Str, stop: Stop) {
+  rows = lettering.wrap(name, :stop, max_stop_width)
+  for gap in [4.5, 8.0] {
+    if @first_fit(rows, stop.at, stop.kind.radius + gap) is some(label) { return @add(label) }
+  }
+}
+
+// Tries both sides of the ride, at its middle and then nearer its ends.
+fn Sheet.tag_for(self, name: Str, line: LineId, ride: Stroke) -> Label? {
+  row = Row.of(name, :line)
+  size = vec2(row.width + 12.0, row.height() + 4.0)
+  for fraction in [0.5, 0.25, 0.75] {
+    (point, direction) = ride.part_way(fraction)
+    across = vec2(direction.y, -direction.x)
+    reach = across.abs().dot(size) / 2.0 + diagram.line_width / 2.0 + clearance * 2.0
+    for side in [1.0, -1.0] {
+      tag = Label { rows: [row], rect: Rect.around(point + across * (side * reach), size), line }
+      if @fits(tag) { return tag }
+    }
+  }
+
+  none
+}
+
+fn Sheet.first_fit(self, rows: [Row], point: Point, distance: F64) -> Label? {
+  labels_around(rows, point, distance).first_where(label => @fits(label))
+}
+
 // In order of preference, what a leader may cross.
 type Crossing = nothing | only_branches
 
@@ -86,9 +140,7 @@ fn Sheet.label_destination(edit self, name: Str, destination: Destination) {
 
 fn Sheet.spot_for(self, rows: [Row], dot: Point) -> Label {
   for distance in [beside, beside + 5.0] {
-    if labels_around(rows, dot, distance).first_where(label => @fits(label)) is some(label) {
-      return label
-    }
+    if @first_fit(rows, dot, distance) is some(label) { return label }
   }
 
   for crossing in Crossing.all {
@@ -104,9 +156,7 @@ fn Sheet.spot_for(self, rows: [Row], dot: Point) -> Label {
   // The page grows to hold its labels, so there's always room farther out.
   var length = leader_lengths[0]
   loop {
-    if labels_around(rows, dot, length).first_where(label => @fits(label)) is some(label) {
-      return Label { ..label, leader: dot }
-    }
+    if @first_fit(rows, dot, length) is some(label) { return Label { ..label, leader: dot } }
 
     length *= 1.2
   }

@@ -82,3 +82,21 @@ test "with room to spare, every ring is labeled and no label needs a leader" {
   expect labels.map(label => label.words())
     == ["5 min", "10 min", "15 min", "20 min", "25 min", "D 3 min", "B 9 min", "C 21 min"]
 }
+
+test "a line is named once, and so is a stop where someone boards or gets off" {
+  labels = checked_labels("""
+    home A
+    walk A -5- Board
+    line Red
+      wait 2
+      stops Board -4- Pass -4- Change
+    line Blue
+      wait 2
+      stops Change -6- Pool -5- Leave
+    walk Leave -5- Work
+    destination Pool
+    destination Work
+    """)
+  expect labels.filter(label => label.rows[0].style != :ring).map(label => label.words())
+    == ["Pool 23 min", "Work 33 min", "Change", "Board", "Leave", "Blue", "Red"]
+}

@@ -38,3 +38,10 @@ pub fn Palette.of(network: Network, strokes: [Stroke]) -> Palette {
 pub fn Palette.color(self, line: LineId) -> Color {
   @colors.get(line) else panic("a line that's drawn is ridden")
 }
+
+// Whether dark text shows up better on it than white does.
+pub fn is_light(color: Color) -> Bool {
+  (color >> 16) * 299 + ((color >> 8) & 0xff) * 587 + (color & 0xff) * 114 > 150_000
+}
+
+expect is_light(0xffd300) and not is_light(0x0019a8)

@@ -26,7 +26,7 @@ pub fn draw(network: Network, diagram: Diagram) -> Text {
 
   placed = labels.place(network, diagram)
   leaders = placed.filter_map(label => draw_leader(label))
-  texts = placed.flat_map(label => draw_label(label))
+  texts = placed.flat_map(label => draw_label(label, palette))
 
   var bounds = Rect.around(geometry.home, vec2(2.0, 2.0) * diagram.dial.outer_radius())
   for label in placed { bounds = bounds.union(label.rect) }
@@ -136,8 +136,10 @@ fn draw_leader(label: Label) -> Html? {
   "<polyline class=\"leader\" points=\"{points}\" stroke=\"{faint_ink}\" stroke-width=\"0.8\"/>\n"
 }
 
-fn draw_label(label: Label) -> List<Html> {
-  var texts = List<Html>(), top = label.rect.low.y
+fn draw_label(label: Label, palette: Palette) -> List<Html> {
+  tag_color = label.line.map(line => palette.color(line))
+  var texts = List<Html>(), top = label.rect.center().y - lettering.block_size(label.rows).y / 2.0
+  if tag_color is some(color) { texts.push(draw_tag(label.rect, color)) }
   for row in label.rows {
     left = match label.align {
       :start => label.rect.low.x
@@ -145,17 +147,27 @@ fn draw_label(label: Label) -> List<Html> {
       :end => label.rect.high.x - row.width
     }
 
-    texts.push(draw_row(row, vec2(left, top), text_color(row.style)))
+    texts.push(draw_row(row, vec2(left, top), text_color(row.style, tag_color)))
     top += row.height()
   }
 
   texts
 }
 
-fn text_color(style: Style) -> Str {
+fn draw_tag(rect: Rect, color: Color) -> Html {
+  (corner, size) = (rect.low.map(px), rect.size().map(px))
+  """
+    <rect class="tag" x="{corner.x}" y="{corner.y}" width="{size.x}" height="{size.y}" rx="5" fill="{hex(color)}"/>
+
+    """
+}
+
+fn text_color(style: Style, tag_color: Color?) -> Str {
   match style {
     :destination | :minutes => ink
+    :stop => walk_ink
     :ring => faint_ink
+    :line => if tag_color is some(color) and not palette.is_light(color) { "#fff" } else { ink }
   }
 }
 
