@@ -13,6 +13,9 @@ pub table Style | size: F64 | is_bold: Bool {
   stop          | 11.0      | false
   line          | 11.0      | true
   ring          | 12.0      | false
+  key           | 13.0      | false
+  title         | 28.0      | true
+  subtitle      | 15.0      | false
 }
 
 pub data Row { text: Text, style: Style, width: F64 }

@@ -50,13 +50,23 @@ test "the picture has each shared leg once, and is the same printed or saved" wi
   with_tool(() => {
     printed = run_command("town")
     expect printed.exit_code == 0 and printed.stdout.starts_with("<svg xmlns=")
+    (drawing, _) = printed.stdout.cut_text("<g id=\"key\">")
     counts = ["ring", "walk", "wait", "ride", "transfer", "destination"].map(
-      kind => printed.stdout.count("class=\"{kind}\"")
+      kind => drawing.count("class=\"{kind}\"")
     )
     expect counts == [5, 2, 2, 4, 1, 2]
 
     expect run_command("town -o town.svg") == CommandResult {}
     expect read_file("town.svg") == printed.stdout
+  })
+}
+
+test "a name can't add markup to the picture" with scenarios {
+  with_tool(() => {
+    name = "<b>R&D</b>"
+    file = "home {name}\nline {name}\nwait 1\nstops {name} -5- {name}s\ndestination {name}s"
+    picture = run_command("-", input: file).stdout
+    expect picture.contains("&lt;b&gt;R&amp;D&lt;/b&gt;s</text>") and not picture.contains("<b>")
   })
 }
 

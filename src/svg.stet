@@ -1,11 +1,12 @@
 // Writes a diagram as SVG.
 import markup
 import vectors { vec2 }
-import ./diagram { Destination, Diagram, StopKind, Stroke }
+import ./diagram { Diagram, StopKind, Stroke }
 import ./geometry { Point, Rect }
 import ./labels { Align, Label }
 import ./lettering { Row, Style }
 import ./network { Color, Network }
+import ./page { Page, Sample }
 import ./palette { Palette }
 
 const paper = "#fdfbf6"
@@ -14,7 +15,7 @@ const ring_line = "#e2dccb"
 const ink = "#22272e"
 const walk_ink = "#59626d"
 const faint_ink = "#7d7766"
-const margin = 36.0
+const any_line: Color = 0x59626d
 
 pub fn draw(network: Network, diagram: Diagram) -> Text {
   palette = Palette.of(network, diagram.strokes)
@@ -22,24 +23,29 @@ pub fn draw(network: Network, diagram: Diagram) -> Text {
   strokes =
     diagram.strokes.sorted_by(stroke => layer(stroke)).map(stroke => draw_stroke(stroke, palette))
   stops = diagram.stops.map(stop => draw_stop(stop.kind, stop.at))
-  destinations = diagram.destinations.map(destination => draw_destination(destination))
+  destinations =
+    diagram.destinations.map(destination => draw_destination(destination.at, destination.itinerary))
 
-  placed = labels.place(network, diagram)
-  leaders = placed.filter_map(label => draw_leader(label))
-  texts = placed.flat_map(label => draw_label(label, palette))
+  page = Page.around(network, diagram.dial, labels.place(network, diagram), palette.colors.keys())
+  leaders = page.labels.filter_map(label => draw_leader(label))
+  texts = page.labels.flat_map(label => draw_label(label, palette))
+  samples = page.samples.map(sample => draw_sample(sample, palette))
 
-  var bounds = Rect.around(geometry.home, vec2(2.0, 2.0) * diagram.dial.outer_radius())
-  for label in placed { bounds = bounds.union(label.rect) }
-  corner = bounds.grown(margin).low.map(px)
-  size = bounds.grown(margin).size().map(px)
-  page: Html = """
+  (corner, size) = (page.bounds.low.map(px), page.bounds.size().map(px))
+  document: Html = """
     <svg xmlns="http://www.w3.org/2000/svg" width="{size.x}" height="{size.y}" viewBox="{corner.x} {corner.y} {size.x} {size.y}" font-family="{lettering.font_family}">
     <title>Journeys from {network.places.name(network.home)}</title>
     <rect x="{corner.x}" y="{corner.y}" width="{size.x}" height="{size.y}" fill="{paper}"/>
-    {rings}{leaders}{strokes}{stops}{destinations}{draw_home()}{texts}</svg>
+    <g id="diagram">
+    {rings}{leaders}{strokes}{stops}{destinations}{draw_home()}</g>
+    <g id="key">
+    {samples}</g>
+    <g id="labels">
+    {texts}</g>
+    </svg>
 
     """
-  page.xml()
+  document.xml()
 }
 
 // Adding 0 turns -0 into 0.
@@ -115,9 +121,9 @@ fn draw_stop(kind: StopKind, at: Point) -> Html {
     """
 }
 
-fn draw_destination(destination: Destination) -> Html {
+fn draw_destination(at: Point, tooltip: Str) -> Html {
   """
-    <circle class="destination" cx="{px(destination.at.x)}" cy="{px(destination.at.y)}" r="{diagram.destination_radius}" fill="{ink}"><title>{destination.itinerary}</title></circle>
+    <circle class="destination" cx="{px(at.x)}" cy="{px(at.y)}" r="{diagram.destination_radius}" fill="{ink}"><title>{tooltip}</title></circle>
 
     """
 }
@@ -128,6 +134,20 @@ fn draw_home() -> Html {
     <path d="M0-7 7-.5H5V5.5H1.6V1H-1.6V5.5H-5V-.5H-7Z" fill="#fff"/>
 
     """
+}
+
+fn draw_sample(sample: Sample, palette: Palette) -> Html {
+  center = sample.rect.center()
+  reach = vec2((sample.rect.size().x - diagram.line_width) / 2.0, 0.0)
+  ends = [center - reach, center + reach]
+  match sample.symbol {
+    :destination => draw_destination(center, "Destination")
+    :walk => draw_walk(ends)
+    :wait => draw_wait(ends, any_line)
+    :ride(line) => draw_ride(ends, palette.color(line))
+    :stop => draw_stop(:used, center)
+    :transfer => draw_stop(:transfer, center)
+  }
 }
 
 fn draw_leader(label: Label) -> Html? {
@@ -164,8 +184,8 @@ fn draw_tag(rect: Rect, color: Color) -> Html {
 
 fn text_color(style: Style, tag_color: Color?) -> Str {
   match style {
-    :destination | :minutes => ink
-    :stop => walk_ink
+    :destination | :minutes | :key | :title => ink
+    :stop | :subtitle => walk_ink
     :ring => faint_ink
     :line => if tag_color is some(color) and not palette.is_light(color) { "#fff" } else { ink }
   }
