@@ -18,6 +18,7 @@ pub fn Rect.around(center: Point, size: Point) -> Rect {
 pub fn Rect.size(self) -> Point { @high - @low }
 pub fn Rect.center(self) -> Point { (@low + @high) / 2.0 }
 pub fn Rect.nearest(self, point: Point) -> Point { point.max(@low).min(@high) }
+pub fn Rect.distance_to(self, point: Point) -> F64 { (@nearest(point) - point).length() }
 
 pub fn Rect.grown(self, margin: F64) -> Rect {
   Rect { low: @low - vec2(margin, margin), high: @high + vec2(margin, margin) }
@@ -50,7 +51,7 @@ pub fn Capsule.bounds(self) -> Rect {
 pub fn Capsule.touches(self, rect: Rect) -> Bool {
   if not @bounds().overlaps(rect) { return false }
   @cuts(rect)
-    or [@from, @to].any(end => (rect.nearest(end) - end).length() <= @radius)
+    or [@from, @to].any(end => rect.distance_to(end) <= @radius)
     or rect.corners().any(corner => @distance_to(corner) <= @radius)
 }
 

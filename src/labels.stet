@@ -20,13 +20,14 @@ pub data Label {
 pub type Align = start | middle | end
 
 const clearance = 2.5  // The least space around a label.
+const word_gap = 9.0   // Labels that are side by side need more, or they read as one.
 const max_row_width = 140.0
 const max_stop_width = 80.0
 const directions = 24
 
-// A destination's label is this far from its dot. Other labels keep about as far away, so that the
-// nearest label to a dot is its own.
+// A label without a leader is about this far from its dot, and `doubt` farther from any other.
 const beside = 13.0
+const doubt = 7.0
 const leader_lengths = [30.0, 45.0, 65.0, 90.0, 120.0, 160.0, 210.0, 270.0]
 
 // Every destination gets a label. A ring, a stop or a line only gets one if there's room beside it.
@@ -58,7 +59,7 @@ pub fn place(network: Network, diagram: Diagram) -> List<Label> {
   sheet.labels
 }
 
-type Sheet { space: Space = Space.new(), labels: List<Label> = [] }
+type Sheet { space: Space, dots: List<Point>, labels: List<Label> = [] }
 
 fn Sheet.with_ink(drawing: Diagram) -> Sheet {
   var space = Space.new()
@@ -79,10 +80,14 @@ fn Sheet.with_ink(drawing: Diagram) -> Sheet {
     space.add_ink(Capsule.disc(destination.at, beside - clearance * 1.5))
   }
 
-  Sheet { space }
+  Sheet { space, dots: drawing.destinations.map(destination => destination.at) }
 }
 
-fn Sheet.fits(self, label: Label) -> Bool { @space.is_free(label.rect.grown(clearance)) }
+fn Sheet.fits(self, label: Label) -> Bool {
+  rect = label.rect
+  not @space.has_text(Rect.around(rect.center(), rect.size() + vec2(word_gap, clearance) * 2.0))
+    and not @space.has_ink(rect.grown(clearance))
+}
 
 fn Sheet.add(edit self, take label: Label) {
   @space.add_text(label.rect)
@@ -139,8 +144,14 @@ fn Sheet.label_destination(edit self, name: Str, destination: Destination) {
 }
 
 fn Sheet.spot_for(self, rows: [Row], dot: Point) -> Label {
+  reach = lettering.block_size(rows).length() + beside * 4.0
+  rivals = @dots.filter(other => other != dot and (other - dot).length() < reach)
   for distance in [beside, beside + 5.0] {
-    if @first_fit(rows, dot, distance) is some(label) { return label }
+    for label in labels_around(rows, dot, distance) {
+      is_plain =
+        rivals.all(other => label.rect.distance_to(other) >= label.rect.distance_to(dot) + doubt)
+      if is_plain and @fits(label) { return label }
+    }
   }
 
   for crossing in Crossing.all {

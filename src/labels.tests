@@ -49,7 +49,12 @@ fn checked_labels(file: Str) -> List<Label> {
     words = "{network.places.name(destination.place)} {destination.minutes} min"
     [label] =
       labels.filter(label => label.words() == words) else panic("expected one label for {words}")
-    expect label.leader == destination.at or distance(label.rect, destination.at) < 19.0
+    if label.leader == destination.at { continue }
+
+    // With no leader, it's beside its own dot, and no other dot is nearly as close.
+    gap = distance(label.rect, destination.at)
+    expect gap < 19.0
+    expect drawing.destinations.count(other => distance(label.rect, other.at) < gap + 5.0) == 1
   }
 
   labels
