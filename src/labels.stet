@@ -56,10 +56,16 @@ pub fn place(network: Network, diagram: Diagram) -> List<Label> {
     }
   }
 
+  sheet.add_columns(diagram.dial.outer_radius())
   sheet.labels
 }
 
-type Sheet { space: Space, dots: List<Point>, labels: List<Label> = [] }
+type Sheet {
+  space: Space,
+  dots: List<Point>,
+  labels: List<Label> = [],
+  crowded_out: List<(List<Row>, Point)> = [],
+}
 
 fn Sheet.with_ink(drawing: Diagram) -> Sheet {
   var space = Space.new()
@@ -109,7 +115,9 @@ fn Sheet.label_ring(edit self, minutes: Int, radius: F64) {
 fn Sheet.label_stop(edit self, name: Str, stop: Stop) {
   rows = lettering.wrap(name, :stop, max_stop_width)
   for gap in [4.5, 8.0] {
-    if @first_fit(rows, stop.at, stop.kind.radius + gap) is some(label) { return @add(label) }
+    for label in labels_around(rows, stop.at, stop.kind.radius + gap) {
+      if @fits(label) { return @add(label) }
+    }
   }
 }
 
@@ -130,20 +138,19 @@ fn Sheet.tag_for(self, name: Str, line: LineId, ride: Stroke) -> Label? {
   none
 }
 
-fn Sheet.first_fit(self, rows: [Row], point: Point, distance: F64) -> Label? {
-  labels_around(rows, point, distance).first_where(label => @fits(label))
-}
-
 // In order of preference, what a leader may cross.
 type Crossing = nothing | only_branches
 
 fn Sheet.label_destination(edit self, name: Str, destination: Destination) {
   var rows = lettering.wrap(name, :destination, max_row_width)
   rows.push(Row.of("{destination.minutes} min", :minutes))
-  @add(@spot_for(rows, destination.at))
+  match @spot_for(rows, destination.at) {
+    some(label) => @add(label)
+    none => @crowded_out.push((rows, destination.at))
+  }
 }
 
-fn Sheet.spot_for(self, rows: [Row], dot: Point) -> Label {
+fn Sheet.spot_for(self, rows: [Row], dot: Point) -> Label? {
   reach = lettering.block_size(rows).length() + beside * 4.0
   rivals = @dots.filter(other => other != dot and (other - dot).length() < reach)
   for distance in [beside, beside + 5.0] {
@@ -164,12 +171,26 @@ fn Sheet.spot_for(self, rows: [Row], dot: Point) -> Label {
     }
   }
 
-  // The page grows to hold its labels, so there's always room farther out.
-  var length = leader_lengths[0]
-  loop {
-    if @first_fit(rows, dot, length) is some(label) { return Label { ..label, leader: dot } }
+  none
+}
 
-    length *= 1.2
+// The page grows to hold its labels, so there's always room in a column on each side of it.
+fn Sheet.add_columns(edit self, outer_radius: F64) {
+  var edge = outer_radius
+  for label in @labels { edge = max(edge, max(-label.rect.low.x, label.rect.high.x)) }
+
+  waiting = @crowded_out.sorted_by(((_, dot)) => dot.y)
+  for (side, align) in [(1.0, Align.start), (-1.0, Align.end)] {
+    column = waiting.filter(((_, dot)) => (dot.x >= 0.0) == (side > 0.0))
+    var top = 0.0
+    for (rows, _) in column { top -= (lettering.block_size(rows).y + word_gap) / 2.0 }
+
+    for (rows, dot) in column {
+      size = lettering.block_size(rows)
+      center = vec2(side * (edge + beside * 2.0 + size.x / 2.0), top + size.y / 2.0)
+      @labels.push(Label { rows, rect: Rect.around(center, size), align, leader: dot })
+      top += size.y + word_gap
+    }
   }
 }
 

@@ -79,6 +79,12 @@ test "that holds when one far destination crowds all the others around home" {
   _ = checked_labels(file)
 }
 
+test "the page grows only in proportion to the labels that are crowded out" {
+  var file = "home A\nwalk A -4294967295- Far\ndestination Far\n"
+  for n in 0..700 { file.add("walk A -1- Shop {n}\ndestination Shop {n}\n") }
+  expect checked_labels(file).all(label => label.rect.center().length() < 700.0 * 20.0)
+}
+
 test "with room to spare, every ring is labeled and no label needs a leader" {
   labels = checked_labels(
     "home A\nwalk A -9- B -12- C\nwalk A -3- D\ndestination B\ndestination C\ndestination D"
