@@ -128,8 +128,11 @@ fn Forest.size_wedges(edit self) {
 }
 
 // Far from home, a fair share of the circle would fling a short walk across the page. So a limb
-// only asks for a gap of about its bend's length, and a little more for a label.
-fn Limb.wanted_gap(self) -> F64 { (36.0 + (@bend_end - @start) * 0.7) / @bend_end }
+// only asks for a gap of about its bend's length, and a little more for a label. Near home,
+// even that could wind it halfway around.
+fn Limb.wanted_gap(self) -> F64 {
+  min((36.0 + (@bend_end - @start) * 0.7) / @bend_end, tau / 10.0)
+}
 
 // A limb passes over the wedges between it and its parent, so it has to finish its bend before the
 // limbs in those do. If two leave at one fork, it has to be well before, or they'd look like one.
