@@ -14,3 +14,24 @@
 5. A point's distance from the center is in proportion to the minutes that it takes to get there.
 6. Each branch has its own wedge of the page, and branches never cross.
 7. Every destination has a label, and no label covers a branch, a mark or another label.
+
+## Other rules
+- Of equally quick journeys, the one with the fewest boardings wins, and then the one with the least
+  walking.
+- Where a line calls at a stop twice, skipping the part between costs another wait.
+- Journeys that board one line at one stop share the wait, even if they ride opposite ways.
+- A transfer is any boarding after an earlier ride, even with a walk between. Its mark is where the
+  wait begins.
+- A branch's direction on the page says nothing about geography, and only its progress outward
+  shows time.
+- A stop's name, a line's tag or a ring's label is left out if there's no room beside it. The key
+  names every line that's drawn, and no others.
+- A destination's label that doesn't fit beside its dot gets a thin leader line. That crosses a
+  branch only if no clear way is found, and crosses a label only if it has to go out to the margin.
+- There are ten stock colors for lines that have none of their own. After that they repeat.
+- The page grows with the longest journey and the number of destinations. The scale is always
+  linear, so one very distant destination crowds the near ones, and their marks may overlap.
+- The home can be a destination, at 0 minutes. Naming a destination or a line twice is a mistake.
+- One walk, hop or wait can be at most 4,294,967,295 minutes.
+- In a browser, pointing at a destination's dot shows its journey in words.
+- `--out` never replaces the file that's named as the input, and a refused run writes nothing.
