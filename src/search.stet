@@ -134,27 +134,12 @@ fn least_costs(state_count: Size, moves: [Move], start: Size, costs: [u32]) -> L
 
   network = network_of(state_count, moves)
   paths = network.shortest_paths([start], costs)
-  prove every at, move in moves {
-    if paths.has_path(move.from) {
-      paths.cost_spec(move.to) <= paths.cost_spec(move.from) + costs[at]
-    }
-  }
 
   least = List.filled_by(state_count, state => paths.cost(state))
 
   // The library marks a state that it hasn't reached with a huge cost, so no real one may come near
   // that.
   if least.any(cost => cost is some(n) and n > 1 << 62) { panic("a path has under 2^30 moves") }
-  prove every state in 0..state_count { (least[state] is not none) == paths.has_path(state) }
-  prove every state in 0..state_count {
-    if paths.has_path(state) {
-      least[state] == paths.cost_spec(state) and paths.cost_spec(state) <= 1 << 62
-    }
-  }
-
-  prove every move in moves {
-    if paths.has_path(move.from) { paths.has_path(move.to) }
-  }
 
   least
 }

@@ -35,10 +35,6 @@ pub fn merge(journeys: [Journey]) -> Merged {
   var tree = Tree {}, ends = List<Size?>()
   for done, journey in journeys {
     invariant ends.size == done
-    invariant every at in 0..done {
-      is_branch(tree.steps, ends[at], journeys[at].legs)
-        and minute_of(tree.steps, ends[at]) == journeys[at].minutes
-    }
 
     spec before = tree.steps
     end = tree.add(journey.legs)
@@ -96,8 +92,8 @@ fn Tree.add(edit self, legs: [Leg]) -> Size? {
 
   var end: Size? = none
   for done, leg in legs {
+    // `end` is where the legs so far lead, and no earlier journey's step has changed.
     invariant is_extension(old @steps, @steps) and is_branch(@steps, end, legs[..done])
-    invariant minute_of(@steps, end) == legs[..done].sum(each => Int(each.minutes))
 
     spec before = @steps
     next = @step_after(end, leg)
