@@ -1,5 +1,4 @@
 // Shapes on the page, in pixels. Home is at the origin, and y grows downward.
-import arrays
 import vectors { Vec2, vec2 }
 
 pub type Point = Vec2<F64>
@@ -57,7 +56,7 @@ pub fn Capsule.touches(self, rect: Rect) -> Bool {
 
 // Whether the center line passes through `rect`.
 fn Capsule.cuts(self, rect: Rect) -> Bool {
-  sides = arrays.map(rect.corners(), corner => (@to - @from).cross(corner - @from))
+  sides = rect.corners().map(corner => (@to - @from).cross(corner - @from))
   Capsule { ..self, radius: 0.0 }.bounds().overlaps(rect)
     and sides.any(side => side <= 0.0)
     and sides.any(side => side >= 0.0)
