@@ -86,15 +86,20 @@ fn Link.carries(self, from: PlaceId, leg: Leg) -> Bool {
     and ((@from, @to) == (from, leg.to) or (@is_two_way and (@to, @from) == (from, leg.to)))
 }
 
-test "every journey can be followed, and takes the time that a plain model gives" (town: Town) {
-  times = town.least_times()
-  network = reader.read(town.file(times.keys()))
+fn Journey.cost(self) -> towns.Cost {
+  walks = @legs.filter(leg => leg.way is :walk)
+  (@minutes, @legs.count(leg => leg.way is :wait(_)), walks.sum(leg => Int(leg.minutes)))
+}
+
+test "every journey can be followed, and is as good as a plain model's best" (town: Town) {
+  costs = town.least_costs()
+  network = reader.read(town.full_file())
   journeys = plan(network)
-  expect journeys.map(journey => journey.minutes) == times.values()
+  expect journeys.map(journey => journey.cost()) == costs.values()
   for journey in journeys { expect_can_be_followed(network, journey) }
 
   for spot in 0..7 {
-    if not times.has(spot) {
+    if not costs.has(spot) {
       expect plan(reader.read(town.file([0, spot]))) fails Unreachable { .. }
     }
   }

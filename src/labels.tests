@@ -64,9 +64,7 @@ test "every destination has a label, and labels are clear of everything" (twigs:
   _ = checked_labels(towns.bush_file(twigs))
 }
 
-test "that holds where lines meet" (town: Town) {
-  _ = checked_labels(town.file(town.least_times().keys()))
-}
+test "that holds where lines meet" (town: Town) { _ = checked_labels(town.full_file()) }
 
 test "that holds for large trees" { _ = checked_labels(towns.seeded_bush_file(each(0..6), 80)) }
 

@@ -74,7 +74,7 @@ test "distance shows minutes, and branches keep to their own wedges" (twigs: Lis
 }
 
 test "that holds where lines run both ways, with or without a wait" (town: Town) {
-  expect_sound_layout(town.file(town.least_times().keys()))
+  expect_sound_layout(town.full_file())
 }
 
 test "that holds for large trees" { expect_sound_layout(towns.seeded_bush_file(each(0..12), 80)) }

@@ -49,9 +49,13 @@ pub fn Town.file(self, destinations: [Int]) -> Text {
 }
 
 // Going from one place to another along one chain, without leaving it.
-data Trip { from: Int, to: Int, minutes: Int }
+data Trip { from: Int, to: Int, cost: Cost }
 
-fn Chain.trips(self, wait: Int) -> List<Trip> {
+// The minutes, the boardings and the minutes of walking, in the order in which they matter.
+pub type Cost = (Int, Int, Int)
+
+// A walk has no `wait`.
+fn Chain.trips(self, wait: Int?) -> List<Trip> {
   var hops = @real_hops()
   if hops.last()?.to == @start { hops += copy hops }  // Twice around covers every trip on a loop.
   stops = [Int(@start)][..] + hops.map(hop => Int(hop.to))
@@ -60,10 +64,11 @@ fn Chain.trips(self, wait: Int) -> List<Trip> {
   for first in 0..hops.size {
     for last in first + 1..stops.size {
       between = hops[first..last]
-      minutes = wait + between.sum(hop => Int(hop.minutes))
-      trips.push(Trip { from: stops[first], to: stops[last], minutes })
+      minutes = between.sum(hop => Int(hop.minutes))
+      cost = if wait is some(waiting) { (waiting + minutes, 1, 0) } else { (minutes, 0, minutes) }
+      trips.push(Trip { from: stops[first], to: stops[last], cost })
       if between.all(hop => hop.is_two_way) {
-        trips.push(Trip { from: stops[last], to: stops[first], minutes })
+        trips.push(Trip { from: stops[last], to: stops[first], cost })
       }
     }
   }
@@ -71,22 +76,27 @@ fn Chain.trips(self, wait: Int) -> List<Trip> {
   trips
 }
 
-// The least time to each place that can be reached, where a whole ride has one wait.
-pub fn Town.least_times(self) -> Map<Int, Int> {
-  trips = @walks.flat_map(walk => walk.trips(0))
+// The least cost of each place that can be reached, where a whole ride has one wait.
+pub fn Town.least_costs(self) -> Map<Int, Cost> {
+  trips = @walks.flat_map(walk => walk.trips(none))
     + @services.flat_map(service => service.chain.trips(service.wait))
 
-  var times = Map<Int, Int>()
-  times[0] = 0
+  var costs = Map<Int, Cost>()
+  costs[0] = (0, 0, 0)
   for _ in 0..7 {
     for trip in trips {
-      arrival = (times.get(trip.from) else continue) + trip.minutes
-      times[trip.to] = min(arrival, times.get(trip.to) else arrival)
+      before = costs.get(trip.from) else continue
+      after = (before.0 + trip.cost.0, before.1 + trip.cost.1, before.2 + trip.cost.2)
+      if costs.get(trip.to) is some(known) and known <= after { continue }
+      costs[trip.to] = after
     }
   }
 
-  times
+  costs
 }
+
+// A file in which every place that can be reached is a destination.
+pub fn Town.full_file(self) -> Text { @file(@least_costs().keys()) }
 
 // A larger neighborhood that's already a tree. Each item adds a place, which is reached from an
 // earlier one by a walk or by a line.

@@ -39,7 +39,7 @@ test "two lines along the same street aren't merged" {
 }
 
 test "the tree has one step for each different beginning of a journey" (town: Town) {
-  planned = journeys.plan(reader.read(town.file(town.least_times().keys())))
+  planned = journeys.plan(reader.read(town.full_file()))
   var beginnings = Set<List<Leg>>()
   for journey in planned {
     for count in 1..=journey.legs.size { _ = beginnings.add(copy journey.legs[..count]) }
