@@ -11,12 +11,19 @@ pub data Network {
   lines: List<Line>,
   destinations: List<PlaceId>,
 }
+  where places.has(home),
+    every walk in walks { places.has(walk.from) and places.has(walk.to) },
+    every line in lines {
+      every hop in line.hops { places.has(hop.from) and places.has(hop.to) }
+    },
+    every destination in destinations { places.has(destination) }
 
 // A walk between two places, or a line's hop from one stop to the next.
 pub data Link { from: PlaceId, to: PlaceId, minutes: u32, is_two_way: Bool }
 
 // Each hop starts where the one before it ends.
 pub data Line { name: Text, wait: u32, color: Color?, hops: List<Link> }
+  where not hops.is_empty(), every at in 1..hops.size { hops[at].from == hops[at - 1].to }
 
 // Red, green and blue, as in 0xd7263d.
 pub type Color = Int where 0 <= it <= 0xffffff
@@ -24,6 +31,8 @@ pub type Color = Int where 0 <= it <= 0xffffff
 pub type Places { pub readonly names: List<Text> = [], ids: Map<Text, PlaceId> = Map() }
 
 pub fn Places.new() -> Places { Places {} }
+
+pub fn Places.has(self, place: PlaceId) -> Bool { Int(place) < @names.size }
 
 pub fn Places.name(self, place: PlaceId) -> Str { @names[place] }
 

@@ -1,0 +1,210 @@
+// Why the search's routes are the trips that the rules of travel allow.
+part of journeys
+
+spec fn legs_of(route: [Move]) -> [Leg] { route.filter_map(move => move.leg) }
+
+spec fn call_count(line: Line) -> Int {
+  claim result > 0
+
+  if travel.is_loop(line) { line.hops.size } else { line.hops.size + 1 }
+}
+
+// The state of a line's first call.
+spec fn first_state(network: Network, line: Int) -> Int {
+  require 0 <= line <= network.lines.size
+  claim result >= network.places.names.size
+
+  if line == 0 { return network.places.names.size }
+  first_state(network, line - 1) + call_count(network.lines[line - 1])
+}
+
+// Whether `position` is a real one, and has this number.
+spec fn is_state_of(network: Network, position: Position, state: Int) -> Bool {
+  if Int(position.place) >= network.places.names.size { return false }
+  call = position.aboard else return state == Int(position.place)
+  network.lines.get(Int(call.line)) is some(line)
+    and travel.stop_at(line, call.number) == position.place
+    and state == first_state(network, Int(call.line)) + call.number
+}
+
+// Whether StateGraph.of makes this move.
+spec fn is_move(network: Network, move: Move) -> Bool {
+  is_walk_move(network.walks, move) or is_transit_move(network, network.lines.size, move)
+}
+
+spec fn is_walk_move(walks: [Link], move: Move) -> Bool {
+  any walk in walks {
+    is_link_move(walk, :walk, Int(walk.from), Int(walk.to), move)
+  }
+}
+
+// It only looks at the first `line_count` lines.
+spec fn is_transit_move(network: Network, line_count: Int, move: Move) -> Bool {
+  any id: LineId {
+    Int(id) < line_count
+      and network.lines.get(Int(id)) is some(line)
+      and is_line_move(id, line, first_state(network, Int(id)), line.hops.size, move)
+  }
+}
+
+// It only looks at the first `hop_count` hops, and the calls at their ends.
+spec fn is_line_move(id: LineId, line: Line, first: Int, hop_count: Int, move: Move) -> Bool {
+  if hop_count <= 0 {
+    return is_call_move(id, line.wait, line.hops[0].from, first, move)
+  }
+
+  at = hop_count - 1
+  hop = line.hops.get(at) else return false
+  next = first + travel.call_after(line, at)
+  is_line_move(id, line, first, at, move)
+    or (next != first and is_call_move(id, line.wait, hop.to, next, move))
+    or is_link_move(hop, :ride(id), first + at, next, move)
+}
+
+spec fn is_call_move(id: LineId, wait: u32, stop: PlaceId, aboard: Int, move: Move) -> Bool {
+  (move.from == Int(stop)
+      and move.to == aboard
+      and move.leg == Leg { way: :wait(id), to: stop, minutes: wait })
+    or (move.from == aboard and move.to == Int(stop) and move.leg is none)
+}
+
+spec fn is_link_move(link: Link, way: Way, from: Int, to: Int, move: Move) -> Bool {
+  leg = move.leg else return false
+  if leg.way != way or leg.minutes != link.minutes { return false }
+  (move.from == from and move.to == to and leg.to == link.to)
+    or (link.is_two_way and move.from == to and move.to == from and leg.to == link.from)
+}
+
+proof fn lines_have_their_own_states(network: Network, earlier: Int, later: Int) {
+  require 0 <= earlier < later <= network.lines.size
+  claim first_state(network, earlier) + call_count(network.lines[earlier])
+    <= first_state(network, later)
+
+  if earlier + 1 < later { lines_have_their_own_states(network, earlier, later - 1) }
+}
+
+proof fn state_has_one_position(network: Network, a: Position, b: Position, state: Int) {
+  require is_state_of(network, a, state), is_state_of(network, b, state)
+  claim a == b
+
+  if a.aboard is some(x) and b.aboard is some(y) and x.line != y.line {
+    lines_have_their_own_states(
+      network,
+      min(Int(x.line), Int(y.line)),
+      max(Int(x.line), Int(y.line)),
+    )
+  }
+}
+
+// Whether the move is a leg between these positions that the rules allow, or only gets off a line.
+spec fn joins(network: Network, move: Move, from: Position, to: Position) -> Bool {
+  is_state_of(network, from, move.from) and is_state_of(network, to, move.to) and match move.leg {
+    some(leg) => travel.can_take(network, from, leg, to)
+    none => to == Position { place: from.place }
+  }
+}
+
+spec fn is_allowed(network: Network, move: Move) -> Bool {
+  any from: Position {
+    any to: Position { joins(network, move, from, to) }
+  }
+}
+
+spec fn aboard_at(place: PlaceId, line: LineId, number: Size) -> Position {
+  Position { place, aboard: Call { line, number } }
+}
+
+proof fn line_move_is_allowed(network: Network, id: LineId, hop_count: Int, move: Move) {
+  require Int(id) < network.lines.size
+  require is_line_move(id, network.lines[id], first_state(network, Int(id)), hop_count, move)
+  claim is_allowed(network, move)
+
+  line = network.lines[id]
+  if hop_count <= 0 {
+    stop = Position { place: line.hops[0].from }
+    start = aboard_at(stop.place, id, 0)
+    prove joins(network, move, stop, start) or joins(network, move, start, stop)
+  } else if is_line_move(id, line, first_state(network, Int(id)), hop_count - 1, move) {
+    line_move_is_allowed(network, id, hop_count - 1, move)
+  } else {
+    hop = line.hops[hop_count - 1]
+    stop = Position { place: hop.to }
+    start = aboard_at(hop.from, id, hop_count - 1)
+    end = aboard_at(hop.to, id, travel.call_after(line, hop_count - 1))
+    prove joins(network, move, stop, end)
+      or joins(network, move, end, stop)
+      or joins(network, move, start, end)
+      or joins(network, move, end, start)
+  }
+}
+
+proof fn move_is_allowed(network: Network, move: Move) {
+  require is_move(network, move)
+  claim is_allowed(network, move)
+
+  prove every walk in network.walks {
+    if is_link_move(walk, :walk, Int(walk.from), Int(walk.to), move) { is_allowed(network, move) }
+  } by {
+    start = Position { place: walk.from }
+    end = Position { place: walk.to }
+    prove joins(network, move, start, end) or joins(network, move, end, start)
+  }
+
+  prove every id: LineId {
+    if network.lines.get(Int(id)) is some(line)
+        and is_line_move(id, line, first_state(network, Int(id)), line.hops.size, move) {
+      is_allowed(network, move)
+    }
+  } by {
+    line_move_is_allowed(network, id, network.lines[id].hops.size, move)
+  }
+}
+
+// Whether the legs bring a traveler to `position`, who may have to get off a line to be there.
+spec fn arrives(network: Network, legs: [Leg], position: Position) -> Bool {
+  if position.aboard is none {
+    travel.is_trip(network, legs, position.place)
+  } else {
+    travel.leads_to(network, legs, position)
+  }
+}
+
+proof fn arrives_further(network: Network, legs: [Leg], from: Position, leg: Leg, to: Position) {
+  require arrives(network, legs, from), travel.can_take(network, from, leg, to)
+  claim arrives(network, legs + [leg], to)
+
+  prove (legs + [leg])[..legs.size] == legs
+  prove every before: Position {
+    if travel.leads_to(network, legs, before)
+        and (before == from or (from.aboard is none and before.place == from.place)) {
+      travel.can_take(network, before, leg, to) and travel.leads_to(network, legs + [leg], to)
+    }
+  }
+}
+
+proof fn route_is_trip(network: Network, moves: [Move], route: [Move], goal: Int, end: Position) {
+  require every move in moves { is_move(network, move) }
+  require is_state_of(network, end, goal), search.is_route(route, moves, Int(network.home), goal)
+  claim arrives(network, legs_of(route), end)
+
+  if route.last() is some(last) {
+    before = route[..route.size - 1]
+    move_is_allowed(network, last)
+    prove every from: Position {
+      every to: Position {
+        if joins(network, last, from, to) { arrives(network, legs_of(route), end) }
+      }
+    } by {
+      state_has_one_position(network, to, end, last.to)
+      route_is_trip(network, moves, before, last.from, from)
+      if last.leg is some(leg) {
+        prove legs_of(route) == legs_of(before) + [leg]
+        arrives_further(network, legs_of(before), from, leg, to)
+      } else {
+        prove legs_of(route) == legs_of(before)
+      }
+    }
+  } else {
+    prove travel.leads_to(network, [], end)
+  }
+}
