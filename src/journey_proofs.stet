@@ -208,3 +208,180 @@ proof fn route_is_trip(network: Network, moves: [Move], route: [Move], goal: Int
     prove travel.leads_to(network, [], end)
   }
 }
+
+// The rest shows the converse, that the search can follow any trip.
+
+spec fn cost_of(legs: [Leg]) -> Cost {
+  Cost { minutes: travel.minutes_of(legs), boardings: travel.waits_in(legs) }
+}
+
+proof fn legs_cost_the_same(route: [Move]) {
+  claim cost_of(legs_of(route)) == search.cost_of(route)
+
+  if route.last() is some(last) {
+    before = route[..route.size - 1]
+    legs_cost_the_same(before)
+    if last.leg is some(leg) {
+      prove legs_of(route) == legs_of(before) + [leg]
+    } else {
+      prove legs_of(route) == legs_of(before)
+    }
+  }
+}
+
+spec fn is_search_of(network: Network, routes: Routes) -> Bool {
+  routes.start == Int(network.home)
+    and first_state(network, network.lines.size) <= 1 << 56
+    and every move: Move {
+      if is_move(network, move) { routes.moves.has(move) }
+    }
+}
+
+spec fn state_of(network: Network, position: Position) -> Int {
+  if position.aboard is some(call) and Int(call.line) < network.lines.size {
+    first_state(network, Int(call.line)) + call.number
+  } else {
+    Int(position.place)
+  }
+}
+
+proof fn states_fit(network: Network, position: Position) {
+  require is_state_of(network, position, state_of(network, position))
+  claim 0 <= state_of(network, position) < first_state(network, network.lines.size)
+
+  if position.aboard is some(call) {
+    lines_have_their_own_states(network, Int(call.line), network.lines.size)
+  }
+}
+
+proof fn line_has_hop(id: LineId, line: Line, first: Int, hop_count: Int, at: Int, move: Move) {
+  require 0 <= at <= hop_count <= line.hops.size, is_line_move(id, line, first, at, move)
+  claim is_line_move(id, line, first, hop_count, move)
+
+  if at < hop_count { line_has_hop(id, line, first, hop_count - 1, at, move) }
+}
+
+proof fn call_has_moves(network: Network, place: PlaceId, call: Call, move: Move) {
+  spec state = state_of(network, Position { place, aboard: call })
+
+  require is_state_of(network, Position { place, aboard: call }, state)
+  require is_call_move(call.line, network.lines[call.line].wait, place, state, move)
+
+  claim is_move(network, move)
+
+  line = network.lines[call.line]
+  line_has_hop(
+    call.line,
+    line,
+    first_state(network, Int(call.line)),
+    line.hops.size,
+    call.number,
+    move,
+  )
+}
+
+proof fn leg_is_a_move(network: Network, from: Position, leg: Leg, to: Position, move: Move) {
+  require is_state_of(network, from, state_of(network, from)),
+    travel.can_take(network, from, leg, to)
+  require move.from == if leg.way is :ride(_) { state_of(network, from) } else { Int(from.place) }
+  require move.to == state_of(network, to), move.leg == leg
+  claim is_move(network, move)
+
+  if leg.way is :wait(_) and to.aboard is some(call) {
+    call_has_moves(network, to.place, call, move)
+  }
+
+  if leg.way is :ride(id) and from.aboard is some(start) and to.aboard is some(end) {
+    line = network.lines[id]
+    first = first_state(network, Int(id))
+    is_ahead = line.hops.get(start.number) is some(hop)
+      and end.number == travel.call_after(line, start.number)
+      and travel.goes_along(hop, from.place, leg)
+    line_has_hop(
+      id,
+      line,
+      first,
+      line.hops.size,
+      1 + if is_ahead { start.number } else { end.number },
+      move,
+    )
+  }
+}
+
+proof fn leg_ends_at_a_state(network: Network, from: Position, leg: Leg, to: Position) {
+  require is_state_of(network, from, state_of(network, from)),
+    travel.can_take(network, from, leg, to)
+  claim is_state_of(network, to, state_of(network, to))
+}
+
+// Whether the search has got to `position`, and to being on foot there, at no more than this cost.
+spec fn has_reached(network: Network, routes: Routes, position: Position, cost: Cost) -> Bool {
+  is_state_of(network, position, state_of(network, position))
+    and routes.reaches(state_of(network, position), cost)
+    and routes.reaches(Int(position.place), cost)
+}
+
+proof fn search_follows_leg(
+  network: Network,
+  routes: Routes,
+  cost: Cost,
+  from: Position,
+  leg: Leg,
+  to: Position,
+) {
+  require is_search_of(network, routes),
+    has_reached(network, routes, from, cost),
+    travel.can_take(network, from, leg, to)
+
+  spec after = Cost {
+    minutes: cost.minutes + leg.minutes,
+    boardings: cost.boardings + if leg.way is :wait(_) { 1 } else { 0 },
+  }
+
+  claim has_reached(network, routes, to, after)
+
+  leg_ends_at_a_state(network, from, leg, to)
+  states_fit(network, from)
+  states_fit(network, to)
+  start = if leg.way is :ride(_) { state_of(network, from) } else { Int(from.place) }
+  move = Move { from: start, to: state_of(network, to), leg }
+  leg_is_a_move(network, from, leg, to, move)
+  search.reaches_further(routes, cost, move)
+  if to.aboard is some(call) {
+    getting_off = Move { from: move.to, to: Int(to.place), leg: none }
+    call_has_moves(network, to.place, call, getting_off)
+    search.reaches_further(routes, after, getting_off)
+  }
+}
+
+proof fn search_follows_trip(network: Network, routes: Routes, legs: [Leg], end: Position) {
+  require is_search_of(network, routes), travel.leads_to(network, legs, end)
+  claim has_reached(network, routes, end, cost_of(legs))
+
+  if legs.last() is some(last) {
+    earlier = legs[..legs.size - 1]
+    prove every before: Position {
+      if travel.leads_to(network, earlier, before) and travel.can_take(network, before, last, end) {
+        has_reached(network, routes, end, cost_of(legs))
+      }
+    } by {
+      search_follows_trip(network, routes, earlier, before)
+      search_follows_leg(network, routes, cost_of(earlier), before, last, end)
+    }
+  } else {
+    search.reaches_start(routes)
+  }
+}
+
+proof fn no_trip_is_missed(network: Network, routes: Routes, place: PlaceId) {
+  require is_search_of(network, routes)
+  claim every legs: [Leg] {
+    if travel.is_trip(network, legs, place) { routes.reaches(Int(place), cost_of(legs)) }
+  } by {
+    prove every end: Position {
+      if travel.leads_to(network, legs, end) { has_reached(network, routes, end, cost_of(legs)) }
+    } by {
+      search_follows_trip(network, routes, legs, end)
+    }
+  }
+}

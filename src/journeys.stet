@@ -6,7 +6,7 @@
 part journey_proofs
 
 import ./network { Leg, Line, LineId, Link, Network, PlaceId, Way }
-import ./search { Move, Routes }
+import ./search { Cost, Move, Routes }
 import ./travel { Call, Position }
 
 pub type Journey {
@@ -20,11 +20,19 @@ pub data Unreachable { destinations: List<PlaceId> }
 
 // Returns the journeys in the order of the network's destinations.
 pub fn plan(network: Network) -> List<Journey> {
-  // Each destination gets a journey that follows the rules of travel, and ends there.
+  // Each destination gets the best of the trips that end there.
   claim if succeeds {
     result.size == network.destinations.size and every at, journey in result {
       journey.destination == network.destinations[at]
-        and travel.is_trip(network, journey.legs, journey.destination)
+        and travel.is_best_trip(network, journey.legs, journey.destination)
+    }
+  }
+
+  // It only fails if there's no way to some destination, and then it names just those.
+  claim if fails Unreachable(failure) {
+    not failure.destinations.is_empty() and every place: PlaceId {
+      failure.destinations.has(place)
+        == (network.destinations.has(place) and travel.is_cut_off(network, place))
     }
   }
 
@@ -35,19 +43,26 @@ pub fn plan(network: Network) -> List<Journey> {
   for done, destination in network.destinations {
     invariant journeys.size + unreachable.size == done
     invariant every journey in journeys {
-      travel.is_trip(network, journey.legs, journey.destination)
+      travel.is_best_trip(network, journey.legs, journey.destination)
     }
 
     invariant if unreachable.is_empty() {
       every at, journey in journeys { journey.destination == network.destinations[at] }
     }
 
+    invariant every place: PlaceId {
+      unreachable.has(place)
+        == (network.destinations[..done].has(place) and travel.is_cut_off(network, place))
+    }
+
+    proof no_trip_is_missed(network, routes, destination)
     match routes.to(on_foot(destination)) {
       some(route) => {
         proof route_is_trip(network, routes.moves, route, Int(destination), Position {
           place: destination,
         })
 
+        proof legs_cost_the_same(route)
         journeys.push(Journey.along(route, destination))
       }
       none => unreachable.push(destination)
@@ -72,7 +87,7 @@ type StateGraph { count: Size, moves: List<Move> = [] }
 fn on_foot(place: PlaceId) -> Size { Int(place) }
 
 fn StateGraph.of(network: Network) -> StateGraph {
-  claim result.count >= network.places.names.size
+  claim result.count == first_state(network, network.lines.size)
   claim every move: Move { result.moves.has(move) == is_move(network, move) }
 
   var states = StateGraph { count: network.places.names.size }

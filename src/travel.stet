@@ -13,6 +13,23 @@ pub spec fn is_trip(network: Network, legs: [Leg], place: PlaceId) -> Bool {
   any end: Position { end.place == place and leads_to(network, legs, end) }
 }
 
+// No trip is quicker, or as quick with fewer waits.
+pub spec fn is_best_trip(network: Network, legs: [Leg], place: PlaceId) -> Bool {
+  is_trip(network, legs, place) and every other: [Leg] {
+    if is_trip(network, other, place) {
+      minutes_of(legs) < minutes_of(other)
+        or (minutes_of(legs) == minutes_of(other) and waits_in(legs) <= waits_in(other))
+    }
+  }
+}
+
+pub spec fn is_cut_off(network: Network, place: PlaceId) -> Bool {
+  every legs: [Leg] { not is_trip(network, legs, place) }
+}
+
+pub spec fn minutes_of(legs: [Leg]) -> Int { legs.sum(leg => Int(leg.minutes)) }
+pub spec fn waits_in(legs: [Leg]) -> Int { legs.count(leg => leg.way is :wait(_)) }
+
 pub spec fn leads_to(network: Network, legs: [Leg], end: Position) -> Bool {
   last = legs.last() else return end == Position { place: network.home }
   any before: Position {
@@ -94,4 +111,101 @@ pub proof fn ride_follows_a_wait(network: Network, legs: [Leg], end: Position, a
 spec fn is_after_boarding(legs: [Leg], at: Int) -> Bool {
   :ride(line) = legs[at].way else return true
   at > 0 and (legs[at - 1].way == :wait(line) or legs[at - 1].way == :ride(line))
+}
+
+// One wait is enough for a ride of any number of hops.
+pub proof fn one_wait_covers_a_ride(
+  network: Network,
+  legs: [Leg],
+  id: LineId,
+  first: Size,
+  count: Size,
+) {
+  require Int(id) < network.lines.size, 0 < count, first + count <= network.lines[id].hops.size
+  require is_trip(network, legs, network.lines[id].hops[first].from)
+
+  spec line = network.lines[id]
+  spec wait = Leg { way: :wait(id), to: line.hops[first].from, minutes: line.wait }
+  spec rides = line.hops[first..first + count].map(hop => Leg {
+    way: :ride(id),
+    to: hop.to,
+    minutes: hop.minutes,
+  })
+
+  spec last = first + count - 1
+  spec end = Position {
+    place: line.hops[last].to,
+    aboard: Call { line: id, number: call_after(line, last) },
+  }
+
+  claim leads_to(network, legs + [wait] + rides, end)
+
+  before = Position { place: line.hops[last].from, aboard: Call { line: id, number: last } }
+  earlier = legs + [wait] + rides[..count - 1]
+  prove leads_to(network, earlier, before) by {
+    if count > 1 { one_wait_covers_a_ride(network, legs, id, first, count - 1) }
+  }
+
+  prove can_take(network, before, rides[count - 1], end)
+  prove (legs + [wait] + rides)[..earlier.size] == earlier
+}
+
+// Nobody is made to wait for nothing, not even for 0 minutes. A trip that waited again where it
+// could have stayed aboard would still be a trip without that wait.
+pub proof fn every_wait_is_needed(network: Network, legs: List<Leg>, place: PlaceId, at: Size) {
+  require is_best_trip(network, legs, place), at < legs.size, legs[at].way is :wait(_)
+  claim not is_trip(network, legs.without(at), place)
+
+  // Without the wait, it would be a better trip.
+  prove minutes_of(legs.without(at)) <= minutes_of(legs)
+    and waits_in(legs.without(at)) < waits_in(legs)
+}
+
+// Nobody waits twice to board, or waits and then doesn't ride.
+pub proof fn wait_leads_to_a_ride(network: Network, legs: List<Leg>, place: PlaceId, at: Size) {
+  require is_best_trip(network, legs, place), at < legs.size, legs[at].way is :wait(_)
+  claim is_ride_at(legs, at + 1)
+
+  every_wait_is_needed(network, legs, place, at)
+  prove every end: Position {
+    if end.place == place and leads_to(network, legs, end) { is_ride_at(legs, at + 1) }
+  } by {
+    if not is_ride_at(legs, at + 1) { idle_wait_can_go(network, legs, end, at) }
+  }
+}
+
+spec fn is_ride_at(legs: [Leg], at: Int) -> Bool {
+  legs.get(at) is some(leg) and leg.way is :ride(_)
+}
+
+proof fn idle_wait_can_go(network: Network, legs: [Leg], end: Position, at: Size) {
+  require leads_to(network, legs, end),
+    at < legs.size,
+    legs[at].way is :wait(_),
+    not is_ride_at(legs, at + 1)
+
+  spec shorter = legs.without(at)
+  spec is_shown =
+    is_trip(network, shorter, end.place) and (at == shorter.size or leads_to(network, shorter, end))
+  claim is_shown
+
+  earlier = legs[..legs.size - 1]
+  last = legs[earlier.size]
+  prove every before: Position {
+    if leads_to(network, earlier, before) and can_take(network, before, last, end) { is_shown }
+  } by {
+    if at == earlier.size {
+      prove shorter == earlier
+    } else {
+      idle_wait_can_go(network, earlier, before, at)
+      prove shorter[..shorter.size - 1] == earlier.without(at) and shorter.last() == last
+      prove every other: Position {
+        if other.place == before.place and last.way is not :ride(_) {
+          can_take(network, other, last, end)
+        }
+      }
+
+      prove leads_to(network, shorter, end)
+    }
+  }
 }
