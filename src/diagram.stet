@@ -5,6 +5,7 @@ import ./itinerary
 import ./journeys { Journey }
 import ./layout
 import ./network { Network, PlaceId, Way }
+import ./travel
 import ./tree { Step }
 
 pub data Diagram {
@@ -32,13 +33,27 @@ pub const walk_width = 3.4
 pub const line_width = 7.0
 
 pub fn Diagram.of(network: Network, journeys: [Journey]) -> Diagram {
+  spec branches = tree.merge(journeys)
+  spec laid_out = layout.paths(branches.tree, result.dial)
+
+  // Each step that takes any time has one stroke, and there are no others.
+  claim are_strokes_of(result.strokes, branches.tree.steps, laid_out, result.dial)
+
+  // Each journey has one dot, with its place and its time, at the end of its own branch.
+  claim result.destinations.size == journeys.size and every at, journey in journeys {
+    is_dot_of(result.destinations[at], journey, result.dial)
+      and is_end_of(result.destinations[at].at, laid_out, branches.ends[at])
+  }
+
   merged = tree.merge(journeys)
   steps = merged.tree.steps
   dial = Dial.new(journeys.map(journey => journey.minutes).max() else 0, journeys.size)
-  paths = layout.paths(steps, dial)
+  paths = layout.paths(merged.tree, dial)
 
   var strokes = List<Stroke>(), stops = List<Stop>()
   for at, kind in stop_kinds(steps) {
+    invariant are_strokes_of(strokes, steps[..at], paths, dial)
+
     leg = steps[at].leg
     if leg.minutes > 0 { strokes.push(Stroke { way: leg.way, points: paths[at] }) }
     if kind is some(stop) {
@@ -48,6 +63,11 @@ pub fn Diagram.of(network: Network, journeys: [Journey]) -> Diagram {
 
   var destinations = List<Destination>()
   for at, journey in journeys {
+    invariant destinations.size == at and every done in 0..at {
+      is_dot_of(destinations[done], journeys[done], dial)
+        and is_end_of(destinations[done].at, paths, merged.ends[done])
+    }
+
     destinations.push(Destination {
       place: journey.destination,
       minutes: journey.minutes,
@@ -57,6 +77,36 @@ pub fn Diagram.of(network: Network, journeys: [Journey]) -> Diagram {
   }
 
   Diagram { dial, strokes, stops, destinations }
+}
+
+// `paths` has the points of each step.
+pub spec fn are_strokes_of(
+  strokes: [Stroke],
+  steps: [Step],
+  paths: [List<Point>],
+  dial: Dial,
+) -> Bool {
+  step = steps.last() else return strokes.is_empty()
+  earlier = steps[..steps.size - 1]
+  if step.leg.minutes == 0 { return are_strokes_of(strokes, earlier, paths, dial) }
+
+  stroke = strokes.last() else return false
+  stroke.way == step.leg.way
+    and paths.get(earlier.size) is some(path)
+    and identical(stroke.points, path)
+    and layout.spans(path, step, dial)
+    and are_strokes_of(strokes[..strokes.size - 1], earlier, paths, dial)
+}
+
+pub spec fn is_dot_of(dot: Destination, journey: Journey, dial: Dial) -> Bool {
+  dot.place == journey.destination
+    and dot.minutes == travel.minutes_of(journey.legs)
+    and dial.shows(dot.at, dot.minutes)
+}
+
+pub spec fn is_end_of(point: Point, paths: [List<Point>], step: Size?) -> Bool {
+  at = step else return identical(point, geometry.home)
+  paths.get(at) is some(path) and path.last() is some(end) and identical(point, end)
 }
 
 // The distance between its ends.

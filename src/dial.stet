@@ -1,4 +1,5 @@
 // The scale from minutes to pixels, and the time rings.
+import ./geometry { Point }
 
 pub type Dial { pub readonly rings: List<Int>, pixels_per_minute: F64 }
 
@@ -25,6 +26,13 @@ pub fn Dial.new(longest_minutes: Int, destination_count: Size) -> Dial {
 }
 
 pub fn Dial.radius(self, minutes: Int) -> F64 { F64(minutes) * @pixels_per_minute }
+
+// Whether `point` is as far from home as this many minutes, in any direction.
+pub spec fn Dial.shows(self, point: Point, minutes: Int) -> Bool {
+  (minutes == 0 and identical(point, geometry.home)) or any angle: F64 {
+    identical(point, geometry.polar(angle, F64(minutes) * @pixels_per_minute))
+  }
+}
 
 pub fn Dial.outer_radius(self) -> F64 { @radius(@rings[@rings.size - 1]) }
 

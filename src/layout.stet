@@ -6,7 +6,7 @@
 import math { tau }
 import ./dial { Dial }
 import ./geometry { Point, polar }
-import ./tree { Step }
+import ./tree { Step, Tree }
 
 // No branch enters this wedge at the top of the page, so there's room for the rings' labels.
 const top_gap = tau / 12.0
@@ -14,13 +14,19 @@ const top_gap = tau / 12.0
 const max_bend_pixels = 130.0
 
 // Returns the points of each step, from its start to its end.
-pub fn paths(steps: [Step], dial: Dial) -> List<List<Point>> {
-  var forest = Forest.of(steps, dial)
+pub fn paths(branches: Tree, dial: Dial) -> List<List<Point>> {
+  claim result.size == branches.steps.size
+  claim every at, step in branches.steps { spans(result[at], step, dial) }
+
+  steps = branches.steps
+  var forest = Forest.of(branches, dial)
   forest.size_wedges()
   forest.aim_limbs()
 
   var result = List<List<Point>>()
   for at, step in steps {
+    invariant result.size == at and every done in 0..at { spans(result[done], steps[done], dial) }
+
     result.push(match forest.limb_of[at] {
       some(limb) => forest.limbs[limb].path(dial.radius(step.start()), dial.radius(step.end))
       none => [geometry.home]
@@ -28,6 +34,13 @@ pub fn paths(steps: [Step], dial: Dial) -> List<List<Point>> {
   }
 
   result
+}
+
+// Whether a path runs from the minute at which its step starts to the one at which it ends.
+pub spec fn spans(path: [Point], step: Step, dial: Dial) -> Bool {
+  path.size > 0
+    and dial.shows(path[0], step.end - step.leg.minutes)
+    and dial.shows(path[path.size - 1], step.end)
 }
 
 type Limb {
@@ -49,20 +62,33 @@ type Limb {
 type Forest { limbs: List<Limb> = [], roots: List<Size> = [], limb_of: List<Size?> = [] }
 
 // The last step before this one that has any length.
-fn origin(steps: [Step], step: Step) -> Size? {
-  previous = try step.previous
-  if steps[previous].leg.minutes == 0 { steps[previous].previous } else { previous }
+fn origin(branches: Tree, step: Step) -> Size? {
+  claim tree.minute_of(branches.steps, result) == tree.minute_of(branches.steps, step.previous)
+  claim if result is some(at) {
+    at < branches.steps.size and branches.steps[at].leg.minutes > 0
+  }
+
+  var previous = step.previous
+  while previous is some(at) and branches.steps[at].leg.minutes == 0 {
+    invariant tree.minute_of(branches.steps, previous)
+      == tree.minute_of(branches.steps, step.previous)
+
+    previous = branches.steps[at].previous
+  }
+
+  previous
 }
 
 // What lies beyond a step: how many tips, the last minute, and which child goes straight on.
 type Crown { tips: Int = 0, reach: Int, straight_on: Size? = none }
 
-fn crowns_of(steps: [Step]) -> List<Crown> {
+fn crowns_of(branches: Tree) -> List<Crown> {
+  steps = branches.steps
   var crowns = steps.map(step => Crown { reach: step.end })
   for at, step in reverse steps {
     if step.leg.minutes == 0 { continue }
     crowns[at].tips = max(crowns[at].tips, 1)
-    parent = origin(steps, step) else continue
+    parent = origin(branches, step) else continue
     crown = crowns[at]
     crowns[parent].tips += crown.tips
     crowns[parent].reach = max(crowns[parent].reach, crown.reach)
@@ -74,11 +100,21 @@ fn crowns_of(steps: [Step]) -> List<Crown> {
   crowns
 }
 
-fn Forest.of(steps: [Step], dial: Dial) -> Forest {
-  crowns = crowns_of(steps)
+fn Forest.of(branches: Tree, dial: Dial) -> Forest {
+  claim result.limb_of.size == branches.steps.size
+  claim every at, step in branches.steps {
+    if result.limb_of[at] is none { step.end == 0 and step.leg.minutes == 0 }
+  }
+
+  steps = branches.steps
+  crowns = crowns_of(branches)
   var forest = Forest {}
   for at, step in steps {
-    parent = origin(steps, step)
+    invariant forest.limb_of.size == at and every done in 0..at {
+      if forest.limb_of[done] is none { steps[done].end == 0 and steps[done].leg.minutes == 0 }
+    }
+
+    parent = origin(branches, step)
     parent_limb = if parent is some(before) { forest.limb_of[before] } else { none }
     if step.leg.minutes == 0 or (parent is some(before) and crowns[before].straight_on == at) {
       forest.limb_of.push(parent_limb)

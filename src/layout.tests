@@ -24,10 +24,11 @@ fn angle_of(point: Point) -> F64 { point.x.atan2(-point.y).floor_mod(tau) }
 
 fn expect_sound_layout(file: Str) {
   planned = journeys.plan(reader.read(file))
-  steps = tree.merge(planned).tree.steps
+  branches = tree.merge(planned).tree
+  steps = branches.steps
   dial = Dial.new(planned.map(journey => journey.minutes).max() else 0, planned.size)
   minute = dial.outer_radius() / F64(dial.rings[dial.rings.size - 1])
-  drawn = paths(steps, dial)
+  drawn = paths(branches, dial)
   ends = drawn.map(path => path[path.size - 1])
 
   for at, step in steps {
