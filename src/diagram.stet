@@ -45,6 +45,9 @@ pub fn Diagram.of(network: Network, journeys: [Journey]) -> Diagram {
       and is_end_of(result.destinations[at].at, laid_out, branches.ends[at])
   }
 
+  // The transfer marks are just where someone who has had a ride starts to wait for another.
+  claim are_transfers_of(result.stops, branches.tree.steps, laid_out, branches.tree.steps.size)
+
   merged = tree.merge(journeys)
   steps = merged.tree.steps
   dial = Dial.new(journeys.map(journey => journey.minutes).max() else 0, journeys.size)
@@ -53,6 +56,7 @@ pub fn Diagram.of(network: Network, journeys: [Journey]) -> Diagram {
   var strokes = List<Stroke>(), stops = List<Stop>()
   for at, kind in stop_kinds(steps) {
     invariant are_strokes_of(strokes, steps[..at], paths, dial)
+    invariant are_transfers_of(stops, steps, paths, at)
 
     leg = steps[at].leg
     if leg.minutes > 0 { strokes.push(Stroke { way: leg.way, points: paths[at] }) }
@@ -104,6 +108,33 @@ pub spec fn is_dot_of(dot: Destination, journey: Journey, dial: Dial) -> Bool {
     and dial.shows(dot.at, dot.minutes)
 }
 
+// It only looks at the first `count` steps.
+pub spec fn are_transfers_of(
+  stops: [Stop],
+  steps: [Step],
+  paths: [List<Point>],
+  count: Size,
+) -> Bool {
+  if count > steps.size { return false }
+  marks = stops.filter(stop => stop.kind is :transfer)
+  transfers = range_list(0, count).filter(at => is_transfer(steps, at))
+  marks.size == transfers.size and every n, at in transfers {
+    marks[n].place == steps[at].leg.to and is_end_of(marks[n].at, paths, at)
+  }
+}
+
+pub spec fn is_transfer(steps: [Step], at: Size) -> Bool {
+  has_had_ride(steps, at) and any next in steps { next.previous == at and next.leg.way is :wait(_) }
+}
+
+pub spec fn has_had_ride(steps: [Step], at: Size) -> Bool {
+  decreases at
+
+  step = steps.get(at) else return false
+  step.leg.way is :ride(_)
+    or (step.previous is some(before) and before < at and has_had_ride(steps, before))
+}
+
 pub spec fn is_end_of(point: Point, paths: [List<Point>], step: Size?) -> Bool {
   at = step else return identical(point, geometry.home)
   paths.get(at) is some(path) and path.last() is some(end) and identical(point, end)
@@ -127,8 +158,23 @@ fn end_of(paths: [List<Point>], step: Size?) -> Point {
 
 // The mark, if any, at the end of each step.
 fn stop_kinds(steps: [Step]) -> List<StopKind?> {
+  proved require every at, step in steps {
+    if step.previous is some(previous) { previous < at }
+  }
+
+  claim result.size == steps.size
+  claim every at, kind in result { (kind == :transfer) == is_transfer(steps, at) }
+
   var kinds = List<StopKind?>(), has_ridden = List<Bool>()
-  for step in steps {
+  for done, step in steps {
+    invariant kinds.size == done and has_ridden.size == done
+    invariant every at in 0..done { has_ridden[at] == has_had_ride(steps, at) }
+    invariant every at in 0..done {
+      (kinds[at] == :transfer)
+        == (has_ridden[at]
+          and any next in steps[..done] { next.previous == at and next.leg.way is :wait(_) })
+    }
+
     is_ride = step.leg.way is :ride(_)
     kinds.push(if is_ride { :passed } else { none })
     has_ridden.push(is_ride or (step.previous is some(before) and has_ridden[before]))

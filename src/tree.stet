@@ -32,14 +32,30 @@ pub fn merge(journeys: [Journey]) -> Merged {
       and minute_of(result.tree.steps, result.ends[at]) == journey.minutes
   }
 
+  // There's no step that nobody takes.
+  claim every at in 0..result.tree.steps.size {
+    any end in result.ends { is_on_branch(result.tree.steps, at, end) }
+  }
+
   var tree = Tree {}, ends = List<Size?>()
   for done, journey in journeys {
     invariant ends.size == done
+    invariant every at in 0..tree.steps.size {
+      any end in ends { is_on_branch(tree.steps, at, end) }
+    }
 
     spec before = tree.steps
     end = tree.add(journey.legs)
     prove every at in 0..done { is_branch(tree.steps, ends[at], journeys[at].legs) } by {
       branch_is_kept(before, tree.steps, ends[at], journeys[at].legs)
+    }
+
+    prove every at in 0..before.size {
+      every earlier in ends {
+        if is_on_branch(before, at, earlier) { is_on_branch(tree.steps, at, earlier) }
+      }
+    } by {
+      step_stays_on_branch(before, tree.steps, at, earlier)
     }
 
     ends.push(end)
@@ -57,6 +73,18 @@ pub spec fn is_branch(steps: [Step], end: Size?, legs: [Leg]) -> Bool {
   at < steps.size
     and steps[at].leg == last
     and is_branch(steps, steps[at].previous, legs[..legs.size - 1])
+}
+
+// Whether `step` is one of those from home to `end`.
+pub spec fn is_on_branch(steps: [Step], step: Int, end: Size?) -> Bool {
+  decreases (end else -1) + 1
+
+  at = end else return false
+  at < steps.size
+    and (at == step
+      or (steps[at].previous is some(previous)
+        and previous < at
+        and is_on_branch(steps, step, previous)))
 }
 
 pub spec fn minute_of(steps: [Step], end: Size?) -> Int {
@@ -89,15 +117,21 @@ fn Tree.add(edit self, legs: [Leg]) -> Size? {
   claim is_extension(old @steps, @steps)
   claim is_branch(@steps, result, legs)
   claim minute_of(@steps, result) == legs.sum(leg => Int(leg.minutes))
+  claim every at in (old @steps).size..@steps.size { is_on_branch(@steps, at, result) }
 
   var end: Size? = none
   for done, leg in legs {
     // `end` is where the legs so far lead, and no earlier journey's step has changed.
     invariant is_extension(old @steps, @steps) and is_branch(@steps, end, legs[..done])
+    invariant every at in (old @steps).size..@steps.size { is_on_branch(@steps, at, end) }
 
     spec before = @steps
     next = @step_after(end, leg)
     proof branch_is_kept(before, @steps, end, legs[..done])
+    prove every at in (old @steps).size..before.size { is_on_branch(@steps, at, end) } by {
+      step_stays_on_branch(before, @steps, at, end)
+    }
+
     end = next
   }
 
@@ -109,6 +143,7 @@ fn Tree.step_after(edit self, previous: Size?, leg: Leg) -> Size {
   require if previous is some(at) { at < @steps.size }
   claim is_extension(old @steps, @steps)
   claim result < @steps.size and @steps[result].previous == previous and @steps[result].leg == leg
+  claim every at in (old @steps).size..@steps.size { at == result }
 
   if @index.get((previous, leg)) is some(known) { return known }
   start = if previous is some(at) { @steps[at].end } else { 0 }
@@ -127,5 +162,15 @@ proof fn branch_is_kept(before: [Step], after: [Step], end: Size?, legs: [Leg]) 
 
   if end is some(at) {
     branch_is_kept(before, after, before[at].previous, legs[..legs.size - 1])
+  }
+}
+
+proof fn step_stays_on_branch(before: [Step], after: [Step], step: Int, end: Size?) {
+  require is_extension(before, after), is_on_branch(before, step, end)
+  decreases (end else -1) + 1
+  claim is_on_branch(after, step, end)
+
+  if end is some(at) and at != step {
+    step_stays_on_branch(before, after, step, before[at].previous)
   }
 }
