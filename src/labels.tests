@@ -1,15 +1,7 @@
+import ./drawn { are_apart, distance }
 import ./journeys
 import ./reader
 import ./towns { Town, Twig }
-
-// These measure for themselves, and use neither the grid nor the geometry that placed the labels.
-fn distance(rect: Rect, point: Point) -> F64 {
-  (rect.low - point).max(point - rect.high).max(vec2(0.0, 0.0)).length()
-}
-
-fn are_apart(a: Rect, b: Rect) -> Bool {
-  a.high.x < b.low.x or b.high.x < a.low.x or a.high.y < b.low.y or b.high.y < a.low.y
-}
 
 // Discs that cover all the branches and marks, each a center and a radius.
 fn ink_of(drawing: Diagram) -> List<(Point, F64)> {
@@ -21,13 +13,7 @@ fn ink_of(drawing: Diagram) -> List<(Point, F64)> {
 
   for stroke in drawing.strokes {
     width = if stroke.way is :walk { diagram.walk_width } else { diagram.line_width }
-    for at in 1..stroke.points.size {
-      (from, to) = (stroke.points[at - 1], stroke.points[at])
-      count = 1 + ((to - from).length() / 3.0).to_int_clamped()
-      for step in 0..=count {
-        discs.push((from.mix(to, F64(step) / F64(count)), width / 2.0 + 1.0))
-      }
-    }
+    for point in drawn.samples_along(stroke.points) { discs.push((point, width / 2.0 + 1.0)) }
   }
 
   discs

@@ -1,0 +1,199 @@
+// These tests follow each journey through the finished SVG, as a reader would.
+import ./drawn { Element, is_same_point }
+import ./journeys { Journey }
+import ./network { Leg }
+import ./reader
+import ./towns { Town, Twig }
+
+data Picture { network: Network, journeys: List<Journey>, elements: List<Element> }
+
+fn Picture.of(file: Str) -> Picture {
+  network = reader.read(file)
+  planned = journeys.plan(network)
+  Picture {
+    network,
+    journeys: planned,
+    elements: drawn.elements_of(draw(network, Diagram.of(network, planned))),
+  }
+}
+
+fn Picture.shapes(self, classes: [Str]) -> List<Element> {
+  @elements.filter(shape => shape.group == "diagram" and classes.has(shape.class()))
+}
+
+// The sample that's just to the left of these words in the key.
+fn Picture.key_sample(self, words: Str) -> Element {
+  [row] = @elements.filter(row => row.class() == "key-text" and row.text == words)
+    else panic("expected {words} once in the key")
+  [sample] = @elements.filter(shape => {
+    if shape.group != "key" or shape.tag == "g" { return false }
+    end = shape.points().last() else shape.center()
+    0.0 < row.number("x") - end.x < 25.0 and (row.text_box().center().y - end.y).abs() < 3.0
+  }) else panic("expected one sample beside {words}")
+
+  sample
+}
+
+fn Picture.dot_of(self, journey: Journey) -> Point {
+  heading = "{@network.places.name(journey.destination)}: {journey.minutes} min"
+  [dot] = @shapes(["destination"]).filter(dot => dot.text.lines()[0] == heading)
+    else panic("expected one dot for {heading}")
+  dot.center()
+}
+
+fn Picture.pixels_per_minute(self) -> F64 {
+  longest = @journeys.max_by(journey => journey.minutes) else panic("there's a destination")
+  @dot_of(longest).length() / F64(max(longest.minutes, 1))
+}
+
+fn Element.is_dotted(self) -> Bool {
+  // A round cap adds half the width to each end of a dash.
+  width = @number("stroke-width")
+  @numbers("stroke-dasharray") is [dash, gap]
+    and @get("stroke-linecap") == "round"
+    and dash < width
+    and width * 1.5 < gap < width * 4.0
+}
+
+fn Element.look(self) -> List<Text> {
+  ["class", "fill", "stroke", "stroke-width", "stroke-opacity", "stroke-dasharray", "r"].map(
+    name => copy @get(name)
+  )
+}
+
+fn Picture.expect_drawn_as(self, stroke: Element, leg: Leg) {
+  expect stroke.get("fill") == "none" and stroke.number("stroke-width") >= 2.0
+  match leg.way {
+    :walk => expect stroke.is_dotted() and stroke.look() == @key_sample("Walk").look()
+    :wait(line) => {
+      expect stroke.get("stroke") == @key_sample(@network.lines[line].name).get("stroke")
+      expect stroke.get("stroke-dasharray") == "" and 0.2 <= stroke.number("stroke-opacity") <= 0.5
+    }
+    :ride(line) => {
+      expect stroke.look() == @key_sample(@network.lines[line].name).look()
+      expect stroke.get("stroke-dasharray") == "" and stroke.get("stroke-opacity") == ""
+    }
+  }
+}
+
+fn Picture.expect_journeys_can_be_followed(self) {
+  strokes = @shapes(["walk", "wait", "ride"])
+  paths = strokes.map(stroke => stroke.points())
+  scale = @pixels_per_minute()
+
+  // The legs from home that each stroke stands for, and where someone changes.
+  var legs_to = Map<Int, List<Leg>>(), changes = Map<List<Leg>, Point>()
+  for journey in @journeys {
+    var here = @dot_of(journey)
+    for at, leg in reverse journey.legs {
+      minute = journey.legs[..=at].sum(earlier => Int(earlier.minutes))
+      expect (here.length() - F64(minute) * scale).abs() < 0.2
+      if leg.minutes > 0 {
+        stroke = paths.find_where(path => is_same_point(path[path.size - 1], here))
+          else panic("no stroke ends at minute {minute}")
+        @expect_drawn_as(strokes[stroke], leg)
+        expect legs_to.get_or_insert(stroke, journey.legs[..=at]) == journey.legs[..=at]
+        here = paths[stroke][0]
+      }
+
+      if leg.way is :wait(_) and journey.legs[..at].any(earlier => earlier.way is :ride(_)) {
+        changes[journey.legs[..at]] = here
+      }
+    }
+
+    expect is_same_point(here, geometry.home)
+  }
+
+  // No stroke is spare, and no shared leg is drawn twice.
+  expect legs_to.size == strokes.size and Set.of(legs_to.values()).size == strokes.size
+  expect @shapes(["destination"]).size == @journeys.size and @shapes(["home"]).size == 1
+
+  marks = @shapes(["transfer"])
+  expect marks.size == changes.size
+  for _, change in changes {
+    expect marks.any(mark => is_same_point(mark.center(), change))
+  }
+}
+
+test "each journey can be followed from its dot to home, in the key's styles" (town: Town) {
+  Picture.of(town.full_file()).expect_journeys_can_be_followed()
+}
+
+test "that holds for any tree" (twigs: List<Twig>) {
+  Picture.of(towns.bush_file(twigs)).expect_journeys_can_be_followed()
+}
+
+test "that holds for large trees" {
+  Picture.of(towns.seeded_bush_file(each(0..3), 60)).expect_journeys_can_be_followed()
+}
+
+const three_lines = """
+  home A
+  walk A -5- B
+  line Red
+    wait 4
+    color #00a0c8
+    stops B -9- C
+  line Green
+    wait 4
+    stops C -9- D
+  line Blue
+    wait 4
+    stops C -9- E
+  destination D
+  destination E
+  """
+
+test "a line has the file's color or a stock one, in the key and on its tag" {
+  picture = Picture.of(three_lines)
+  picture.expect_journeys_can_be_followed()
+  (line, color) = each(("Red", "#00a0c8"), ("Green", "#1b74c4"), ("Blue", "#1f9d55"))
+  expect picture.key_sample(line).get("stroke") == color
+
+  name = picture.elements.find_where(row => row.class() == "line-text" and row.text == line)
+    else panic("there's room for a tag")
+  tag = picture.elements[name - 1]
+  expect tag.class() == "tag" and tag.get("fill") == color
+  expect picture.elements[name].get("fill") == "#fff"
+}
+
+test "ten lines get ten colors, and then they repeat" {
+  var file = "home A\n"
+  for n in 0..12 {
+    file.add("line L{n}\nwait 1\nstops A -5- B{n}\ndestination B{n}\n")
+  }
+
+  picture = Picture.of(file)
+  colors = List.filled_by(12, n => copy picture.key_sample("L{n}").get("stroke"))
+  expect Set.of(colors).size == 10 and colors[10..] == colors[..2]
+}
+
+test "a transfer is a white circle that's larger than a stop, as in the key" {
+  picture = Picture.of(three_lines)
+  (transfer, stop) = (picture.shapes(["transfer"])[0], picture.shapes(["used"])[0])
+  expect transfer.look() == picture.key_sample("Transfer").look()
+  expect stop.look() == picture.key_sample("Stop").look()
+  expect picture.shapes(["destination"])[0].look() == picture.key_sample("Destination").look()
+  expect transfer.get("fill") == "#fff" and transfer.number("r") > stop.number("r") * 2.0
+}
+
+test "a ring is as far out as the minutes on its label" {
+  picture = Picture.of(three_lines)
+  rings = picture.shapes(["ring"]).reversed()
+  rows = picture.elements.filter(row => row.class() == "ring-text")
+  expect rings.size == 7 and rows.size == 7
+  for at, ring in rings {
+    minutes = 5 * (at + 1)
+    expect (ring.number("r") - F64(minutes) * picture.pixels_per_minute()).abs() < 0.2
+    expect rows[at].text == "{minutes} min"
+    expect drawn.distance(rows[at].text_box(), vec2(0.0, -ring.number("r"))) < 4.0
+  }
+}
+
+test "nothing is hidden under the rings, and no mark is hidden under a branch" {
+  picture = Picture.of(three_lines)
+  layers =
+    picture.shapes(["ring", "walk", "wait", "ride", "used", "transfer", "destination", "home"])
+  expect layers.chunks_by(shape => shape.class()).map(run => run[0].class()).join(" ")
+    == "ring walk wait ride used transfer destination home"
+}
