@@ -29,6 +29,15 @@ fn checked_labels(file: Str) -> List<Label> {
   for at, label in labels {
     expect ink.all(((center, radius)) => distance(label.rect, center) > radius)
     expect labels[..at].all(other => are_apart(label.rect, other.rect))
+
+    // Only a leader that goes out to the margin may cross a label.
+    dot = label.leader else continue
+    end = label.rect.nearest(dot)
+    if end.x.abs() > drawing.dial.outer_radius() + 25.0 { continue }
+    leader = drawn.samples_along([dot, end])
+    for other_at, other in labels {
+      expect other_at == at or leader.all(point => distance(other.rect, point) > 0.0)
+    }
   }
 
   for destination in drawing.destinations {
@@ -55,12 +64,7 @@ test "that holds where lines meet" (town: Town) { _ = checked_labels(town.full_f
 test "that holds for large trees" { _ = checked_labels(towns.seeded_bush_file(each(0..6), 80)) }
 
 test "that holds when one far destination crowds all the others around home" {
-  var file = "home A\nwalk A -9000- Far\ndestination Far\n"
-  for n in 0..150 {
-    file.add("walk A -1- Corner Shop {n}\ndestination Corner Shop {n}\n")
-  }
-
-  _ = checked_labels(file)
+  _ = checked_labels(towns.crowded_file(150))
 }
 
 test "the page grows only in proportion to the labels that are crowded out" {
@@ -94,4 +98,48 @@ test "a line is named once, and so is a stop where someone boards or gets off" {
     """)
   expect labels.filter(label => label.rows[0].style != :ring).map(label => label.words())
     == ["Pool 23 min", "Work 33 min", "Change", "Board", "Leave", "Blue", "Red"]
+}
+
+// A dot that's fenced in so closely that its label can't be beside it.
+const fenced_dot: Point = vec2(200.0, -100.0)
+const post_radius = 3.5
+
+// The posts of the fence, which may have an opening in one direction.
+fn fence(opening: Int?) -> List<Point> {
+  angles = List.filled_by(72, at => tau * F64(at) / 72.0).filter(angle => {
+    towards = opening else return true
+    (angle - tau * F64(towards) / 12.0).cos() < 0.92
+  })
+
+  angles.map(angle => fenced_dot + polar(angle, 25.0))
+}
+
+// Returns the points of the leader, or none if the label has to go to the margin.
+fn leader_past(branches: [Point], words: [Point]) -> List<Point>? {
+  var sheet = Sheet { space: Space.new(), dots: [fenced_dot] }
+  for post in branches { sheet.space.add_ink(Capsule.disc(post, post_radius)) }
+  for post in words {
+    sheet.space.add_text(Rect.around(post, vec2(post_radius, post_radius)))
+  }
+
+  label =
+    try sheet.spot_for([Row.of("School", :destination), Row.of("5 min", :minutes)], fenced_dot)
+  expect label.leader == fenced_dot
+  drawn.samples_along([fenced_dot, label.rect.nearest(fenced_dot)])
+}
+
+fn does_cross(leader: [Point], posts: [Point]) -> Bool {
+  leader.any(point => posts.any(post => (point - post).length() <= post_radius))
+}
+
+test "a leader takes a clear way if there is one, in any direction" {
+  posts = fence(each(0..12))
+  expect leader_past(posts, []) is some(leader) and not does_cross(leader, posts)
+  expect leader_past([], posts) is some(leader) and not does_cross(leader, posts)
+}
+
+test "with no clear way, a leader crosses a branch but not a label" {
+  words = fence(each(0..12))
+  expect leader_past(fence(none), words) is some(leader) and not does_cross(leader, words)
+  expect leader_past([], fence(none)) is none
 }

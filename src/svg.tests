@@ -197,3 +197,56 @@ test "nothing is hidden under the rings, and no mark is hidden under a branch" {
   expect layers.chunks_by(shape => shape.class()).map(run => run[0].class()).join(" ")
     == "ring walk wait ride used transfer destination home"
 }
+
+// Returns how many of the labels have a leader.
+fn Picture.expect_labels_belong_to_dots(self) -> Int {
+  rows = @elements.filter(row => row.tag == "text")
+  boxes = rows.map(row => row.text_box())
+  page = @elements[0].numbers("viewBox")
+  for at, box in boxes {
+    expect page[0] < box.low.x and box.high.x < page[0] + page[2]
+    expect page[1] < box.low.y and box.high.y < page[1] + page[3]
+    expect boxes[..at].all(other => drawn.are_apart(box, other))
+  }
+
+  leaders = @shapes(["leader"])
+  expect leaders.all(
+    leader => leader.get("stroke") == faint_ink and leader.number("stroke-width") >= 0.5
+  )
+
+  dots = @journeys.map(journey => @dot_of(journey))
+  lines = leaders.map(leader => leader.points())
+  var led = 0
+  for at, journey in @journeys {
+    name = rows.find_where(
+      row => row.class() == "destination-text"
+        and row.text == @network.places.name(journey.destination)
+    ) else panic("every destination has a label")
+    expect rows[name + 1].text == "{journey.minutes} min"
+
+    // A leader stops just short of the words, which are a little smaller than their rectangle.
+    label = boxes[name].union(boxes[name + 1])
+    if lines.any(
+      line => is_same_point(line[0], dots[at]) and drawn.distance(label, line[1]) < 6.0
+    ) {
+      led += 1
+    } else {
+      gap = drawn.distance(label, dots[at])
+      expect gap < 21.0 and dots.count(dot => drawn.distance(label, dot) <= gap) == 1
+    }
+  }
+
+  expect led == leaders.size
+  led
+}
+
+test "a destination's words are nearest to its own dot, or a leader joins them" (
+  twigs: List<Twig>,
+) {
+  _ = Picture.of(towns.bush_file(twigs)).expect_labels_belong_to_dots()
+}
+
+test "that holds when the labels have to move away, some as far as the margin" {
+  count = each(12, 150)
+  expect Picture.of(towns.crowded_file(count)).expect_labels_belong_to_dots() == count
+}

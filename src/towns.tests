@@ -129,3 +129,13 @@ pub fn seeded_bush_file(seed: Int, size: Size) -> Text {
     is_destination: rng.below(3) > 0,
   }))
 }
+
+// One far destination makes the scale so small that the others' dots all overlap.
+pub fn crowded_file(shop_count: Size) -> Text {
+  var file = "home A\nwalk A -9000- Far\ndestination Far\n"
+  for n in 0..shop_count {
+    file.add("walk A -1- Corner Shop {n}\ndestination Corner Shop {n}\n")
+  }
+
+  file
+}
