@@ -1,3 +1,4 @@
+import ./drawn { samples_along }
 import ./journeys
 import ./reader
 import ./towns { Town, Twig }
@@ -22,18 +23,25 @@ fn do_cross(a: [Point], b: [Point]) -> Bool {
 
 fn angle_of(point: Point) -> F64 { point.x.atan2(-point.y).floor_mod(tau) }
 
+// Where a path is when it's this far from home.
+fn point_at_radius(path: [Point], radius: F64) -> Point {
+  at = path[1..].find_where(point => point.length() >= radius) else return path[path.size - 1]
+  (from, to) = (path[at], path[at + 1])
+  from.mix(to, (radius - from.length()) / (to.length() - from.length()))
+}
+
 fn expect_sound_layout(file: Str) {
   planned = journeys.plan(reader.read(file))
   branches = tree.merge(planned).tree
   steps = branches.steps
   dial = Dial.new(planned.map(journey => journey.minutes).max() else 0, planned.size)
   minute = dial.outer_radius() / F64(dial.rings[dial.rings.size - 1])
-  drawn = paths(branches, dial)
-  ends = drawn.map(path => path[path.size - 1])
+  laid_out = paths(branches, dial)
+  ends = laid_out.map(path => path[path.size - 1])
 
   for at, step in steps {
     // A step starts where the one before it ends, goes outward, and ends at its minute.
-    path = drawn[at]
+    path = laid_out[at]
     start = if step.previous is some(previous) { ends[previous] } else { geometry.home }
     expect (path[0] - start).length() < 1e-6
     expect (ends[at].length() - F64(step.end) * minute).abs() < 1e-6
@@ -44,7 +52,7 @@ fn expect_sound_layout(file: Str) {
 
     for other in 0..at {
       if steps[other].end <= step.start() or step.end <= steps[other].start() { continue }
-      expect not do_cross(path, drawn[other])
+      expect not do_cross(path, laid_out[other])
     }
   }
 
@@ -54,6 +62,18 @@ fn expect_sound_layout(file: Str) {
   tips.sort_by(tip => angle_of(ends[tip]))
   for i in 1..tips.size {
     expect angle_of(ends[tips[i]]) - angle_of(ends[tips[i - 1]]) > 1e-6
+  }
+
+  // Where a branch ends, every other is at least 30 pixels around the ring from it. If the ring has
+  // no room for that, it gets an equal share, of at most a tenth of the ring.
+  for tip in tips {
+    radius = ends[tip].length()
+    room = min(30.0, radius * min(tau / 10.0, tau * 11.0 / 12.0 / F64(tips.size)))
+    for other, step in steps {
+      if other == tip or not step.start() < steps[tip].end <= step.end { continue }
+      apart = (angle_of(point_at_radius(laid_out[other], radius)) - angle_of(ends[tip])).abs()
+      expect apart * radius > room - 0.2  // A bend is drawn as straight pieces.
+    }
   }
 
   for at, step in steps {
@@ -84,4 +104,26 @@ test "that holds when many branches leave one fork, and each is short" {
   var file = "home A\nwalk A -40- B\n"
   for n in 0..40 { file.add("walk B -1- C{n}\ndestination C{n}\n") }
   expect_sound_layout(file)
+}
+
+test "branches that leave one fork soon have clear paper between them" {
+  (count, minutes) = (each(2..=5), each(5, 15, 30))
+  var file = "home A\nwalk A -20- B\n"
+  for n in 0..count {
+    file.add("line L{n}\nwait 0\nstops B -{minutes}- C{n}\ndestination C{n}\n")
+  }
+
+  planned = journeys.plan(reader.read(file))
+  dial = Dial.new(20 + minutes, count)
+  rides = paths(tree.merge(planned).tree, dial)[1..]
+    .filter(path => path[path.size - 1].length() > dial.radius(21))
+  expect rides.size == count
+
+  // A ride is 7 pixels wide.
+  for at, ride in rides {
+    beyond = samples_along(ride).filter(point => point.length() > dial.radius(20) + 30.0)
+    for other in rides[..at] {
+      expect samples_along(other).all(near => beyond.all(point => (point - near).length() > 9.0))
+    }
+  }
 }
