@@ -127,3 +127,10 @@ test "branches that leave one fork soon have clear paper between them" {
     }
   }
 }
+
+test "a short walk near home doesn't wind around it" {
+  file = "home A\nwalk A -1- B -40- Far\nwalk B -1- C\ndestination Far\ndestination C"
+  [_, far, near] = paths(tree.merge(journeys.plan(reader.read(file))).tree, Dial.new(41, 2))
+    else panic("expected three steps")
+  expect (angle_of(near[near.size - 1]) - angle_of(far[0])).abs() < tau / 8.0
+}

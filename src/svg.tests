@@ -177,6 +177,49 @@ test "a transfer is a white circle that's larger than a stop, as in the key" {
   expect transfer.get("fill") == "#fff" and transfer.number("r") > stop.number("r") * 2.0
 }
 
+test "a stop's mark and name are where the ride calls, and a line's tag is beside its ride" {
+  picture = Picture.of("""
+    home A
+    walk A -5- Board
+    line Red
+      wait 2
+      stops Board -6- Pass -7- Leave
+    walk Leave -5- Work
+    destination Work
+    """)
+  rides = picture.shapes(["ride"]).map(ride => ride.points())
+  [board, pass, leave] = picture.shapes(["used", "passed"]) else panic("expected three stops")
+  expect is_same_point(board.center(), picture.shapes(["wait"])[0].points()[0])
+  expect is_same_point(pass.center(), rides[1][0]) and pass.class() == "passed"
+  expect is_same_point(leave.center(), rides[1][rides[1].size - 1])
+
+  (words, points) = each(
+    ("Board", [board.center()][..]),
+    ("Leave", [leave.center()][..]),
+    ("Red", drawn.samples_along(rides[1])[..]),
+  )
+  row = picture.elements.first_where(row => row.text == words and row.class() != "key-text")
+    else panic("there's room for {words}")
+  expect points.any(point => drawn.distance(row.text_box(), point) < 18.0)
+}
+
+// From 0 for black to 1 for white.
+fn lightness(color: Str) -> F64 {
+  rgb = if color == "#fff" { 0xffffff } else { color[1..].parse_digits(16) else panic("it's hex") }
+  F64((rgb >> 16) * 3 + ((rgb >> 8) & 0xff) * 6 + (rgb & 0xff)) / 2550.0
+}
+
+test "words, walks and dots stand out from what's behind them" {
+  picture = Picture.of(three_lines.replace("#00a0c8", each("#ffd300", "#0019a8")))
+  for at, element in picture.elements {
+    class = element.class()
+    if element.tag != "text" and class is not "walk" | "destination" | "home" { continue }
+    color = element.get(if class == "walk" { "stroke" } else { "fill" })
+    behind = if class == "line-text" { picture.elements[at - 1].get("fill") } else { band }
+    expect (lightness(color) - lightness(behind)).abs() > 0.4
+  }
+}
+
 test "a ring is as far out as the minutes on its label" {
   picture = Picture.of(three_lines)
   rings = picture.shapes(["ring"]).reversed()
