@@ -44,8 +44,9 @@ pub spec fn spans(path: [Point], step: Step, dial: Dial) -> Bool {
 }
 
 type Limb {
-  start: F64,     // The radius at which it leaves its parent.
-  bend_end: F64,  // The radius from which it runs straight.
+  start: F64,      // The radius at which it leaves its parent.
+  bend_end: F64,   // The radius from which it runs straight.
+  end: F64 = 0.0,  // The radius of its tip.
   offshoots: List<Size> = [],
 
   // How far its wedge spreads on the side that faces its parent, and on the other.
@@ -122,10 +123,14 @@ fn Forest.of(branches: Tree, dial: Dial) -> Forest {
       limb = forest.add_limb(parent_limb, dial.radius(step.start()), dial.radius(crowns[at].reach))
       forest.limb_of.push(limb)
     }
+
+    if forest.limb_of[at] is some(limb) { forest.limbs[limb].extend_to(dial.radius(step.end)) }
   }
 
   forest
 }
+
+fn Limb.extend_to(edit self, radius: F64) { @end = max(@end, radius) }
 
 fn Forest.add_limb(edit self, parent: Size?, start: F64, reach: F64) -> Size {
   id = @limbs.size
@@ -145,6 +150,11 @@ fn Forest.add_limb(edit self, parent: Size?, start: F64, reach: F64) -> Size {
 fn Forest.size_wedges(edit self) {
   fair_share = (tau - top_gap) / F64(max(@limbs.size, 1))
   for at in reverse 0..@limbs.size {
+    // An offshoot has to be clear of its parent by the time that ends, or it could run through the
+    // dot.
+    tip = @limbs[at].end
+    for id in copy @limbs[at].offshoots { @limbs[id].bend_end = min(@limbs[id].bend_end, tip) }
+
     inner_first = @limbs[at].offshoots.sorted_by(id => (-@limbs[id].start, -@limbs[id].bend_end))
     var near = 0.0, far = 0.0
     for id in inner_first {

@@ -98,6 +98,11 @@ test "that holds where lines run both ways, with or without a wait" (town: Town)
   expect_sound_layout(town.full_file())
 }
 
+// Generated twigs mostly start at home, and these fork more.
+test "that holds for trees with many forks" (seed: u32) {
+  expect_sound_layout(towns.seeded_bush_file(seed, 16))
+}
+
 test "that holds for large trees" { expect_sound_layout(towns.seeded_bush_file(each(0..12), 80)) }
 
 test "that holds when many branches leave one fork, and each is short" {
@@ -133,4 +138,11 @@ test "a short walk near home doesn't wind around it" {
   [_, far, near] = paths(tree.merge(journeys.plan(reader.read(file))).tree, Dial.new(41, 2))
     else panic("expected three steps")
   expect (angle_of(near[near.size - 1]) - angle_of(far[0])).abs() < tau / 8.0
+}
+
+// At the smaller scale, the long walk used to run through D's dot.
+test "a long branch has left a short one by the time that ends" {
+  minutes = each(15, 100)
+  walks = "walk A -1- B -1- C -1- D\nwalk C -1- E\nwalk B -{minutes}- Far"
+  expect_sound_layout("home A\n{walks}\ndestination D\ndestination E\ndestination Far")
 }
