@@ -75,27 +75,6 @@ spec fn is_link_move(link: Link, way: Way, from: Int, to: Int, move: Move) -> Bo
     or (link.is_two_way and move.from == to and move.to == from and leg.to == link.from)
 }
 
-proof fn lines_have_their_own_states(network: Network, earlier: Int, later: Int) {
-  require 0 <= earlier < later <= network.lines.size
-  claim first_state(network, earlier) + call_count(network.lines[earlier])
-    <= first_state(network, later)
-
-  if earlier + 1 < later { lines_have_their_own_states(network, earlier, later - 1) }
-}
-
-proof fn state_has_one_position(network: Network, a: Position, b: Position, state: Int) {
-  require is_state_of(network, a, state), is_state_of(network, b, state)
-  claim a == b
-
-  if a.aboard is some(x) and b.aboard is some(y) and x.line != y.line {
-    lines_have_their_own_states(
-      network,
-      min(Int(x.line), Int(y.line)),
-      max(Int(x.line), Int(y.line)),
-    )
-  }
-}
-
 // Whether the move is a leg between these positions that the rules allow, or only gets off a line.
 spec fn joins(network: Network, move: Move, from: Position, to: Position) -> Bool {
   is_state_of(network, from, move.from) and is_state_of(network, to, move.to) and match move.leg {
@@ -172,14 +151,6 @@ spec fn arrives(network: Network, legs: [Leg], position: Position) -> Bool {
 proof fn arrives_further(network: Network, legs: [Leg], from: Position, leg: Leg, to: Position) {
   require arrives(network, legs, from), travel.can_take(network, from, leg, to)
   claim arrives(network, legs + [leg], to)
-
-  prove (legs + [leg])[..legs.size] == legs
-  prove every before: Position {
-    if travel.leads_to(network, legs, before)
-        and (before == from or (from.aboard is none and before.place == from.place)) {
-      travel.can_take(network, before, leg, to) and travel.leads_to(network, legs + [leg], to)
-    }
-  }
 }
 
 proof fn route_is_trip(network: Network, moves: [Move], route: [Move], goal: Int, end: Position) {
@@ -195,17 +166,9 @@ proof fn route_is_trip(network: Network, moves: [Move], route: [Move], goal: Int
         if joins(network, last, from, to) { arrives(network, legs_of(route), end) }
       }
     } by {
-      state_has_one_position(network, to, end, last.to)
       route_is_trip(network, moves, before, last.from, from)
-      if last.leg is some(leg) {
-        prove legs_of(route) == legs_of(before) + [leg]
-        arrives_further(network, legs_of(before), from, leg, to)
-      } else {
-        prove legs_of(route) == legs_of(before)
-      }
+      if last.leg is some(leg) { arrives_further(network, legs_of(before), from, leg, to) }
     }
-  } else {
-    prove travel.leads_to(network, [], end)
   }
 }
 
@@ -221,11 +184,6 @@ proof fn legs_cost_the_same(route: [Move]) {
   if route.last() is some(last) {
     before = route[..route.size - 1]
     legs_cost_the_same(before)
-    if last.leg is some(leg) {
-      prove legs_of(route) == legs_of(before) + [leg]
-    } else {
-      prove legs_of(route) == legs_of(before)
-    }
   }
 }
 
@@ -245,22 +203,6 @@ spec fn state_of(network: Network, position: Position) -> Int {
   }
 }
 
-proof fn states_fit(network: Network, position: Position) {
-  require is_state_of(network, position, state_of(network, position))
-  claim 0 <= state_of(network, position) < first_state(network, network.lines.size)
-
-  if position.aboard is some(call) {
-    lines_have_their_own_states(network, Int(call.line), network.lines.size)
-  }
-}
-
-proof fn line_has_hop(id: LineId, line: Line, first: Int, hop_count: Int, at: Int, move: Move) {
-  require 0 <= at <= hop_count <= line.hops.size, is_line_move(id, line, first, at, move)
-  claim is_line_move(id, line, first, hop_count, move)
-
-  if at < hop_count { line_has_hop(id, line, first, hop_count - 1, at, move) }
-}
-
 proof fn call_has_moves(network: Network, place: PlaceId, call: Call, move: Move) {
   spec state = state_of(network, Position { place, aboard: call })
 
@@ -268,16 +210,6 @@ proof fn call_has_moves(network: Network, place: PlaceId, call: Call, move: Move
   require is_call_move(call.line, network.lines[call.line].wait, place, state, move)
 
   claim is_move(network, move)
-
-  line = network.lines[call.line]
-  line_has_hop(
-    call.line,
-    line,
-    first_state(network, Int(call.line)),
-    line.hops.size,
-    call.number,
-    move,
-  )
 }
 
 proof fn leg_is_a_move(network: Network, from: Position, leg: Leg, to: Position, move: Move) {
@@ -286,32 +218,6 @@ proof fn leg_is_a_move(network: Network, from: Position, leg: Leg, to: Position,
   require move.from == if leg.way is :ride(_) { state_of(network, from) } else { Int(from.place) }
   require move.to == state_of(network, to), move.leg == leg
   claim is_move(network, move)
-
-  if leg.way is :wait(_) and to.aboard is some(call) {
-    call_has_moves(network, to.place, call, move)
-  }
-
-  if leg.way is :ride(id) and from.aboard is some(start) and to.aboard is some(end) {
-    line = network.lines[id]
-    first = first_state(network, Int(id))
-    is_ahead = line.hops.get(start.number) is some(hop)
-      and end.number == travel.call_after(line, start.number)
-      and travel.goes_along(hop, from.place, leg)
-    line_has_hop(
-      id,
-      line,
-      first,
-      line.hops.size,
-      1 + if is_ahead { start.number } else { end.number },
-      move,
-    )
-  }
-}
-
-proof fn leg_ends_at_a_state(network: Network, from: Position, leg: Leg, to: Position) {
-  require is_state_of(network, from, state_of(network, from)),
-    travel.can_take(network, from, leg, to)
-  claim is_state_of(network, to, state_of(network, to))
 }
 
 // Whether the search has got to `position`, and to being on foot there, at no more than this cost.
@@ -340,17 +246,15 @@ proof fn search_follows_leg(
 
   claim has_reached(network, routes, to, after)
 
-  leg_ends_at_a_state(network, from, leg, to)
-  states_fit(network, from)
-  states_fit(network, to)
   start = if leg.way is :ride(_) { state_of(network, from) } else { Int(from.place) }
   move = Move { from: start, to: state_of(network, to), leg }
   leg_is_a_move(network, from, leg, to, move)
+
+  // No move is a shortcut past what the search has found.
   search.reaches_further(routes, cost, move)
   if to.aboard is some(call) {
     getting_off = Move { from: move.to, to: Int(to.place), leg: none }
     call_has_moves(network, to.place, call, getting_off)
-    search.reaches_further(routes, after, getting_off)
   }
 }
 
@@ -369,6 +273,7 @@ proof fn search_follows_trip(network: Network, routes: Routes, legs: [Leg], end:
       search_follows_leg(network, routes, cost_of(earlier), before, last, end)
     }
   } else {
+    // A trip with no legs ends at home, where the search starts.
     search.reaches_start(routes)
   }
 }

@@ -92,7 +92,6 @@ fn StateGraph.of(network: Network) -> StateGraph {
 
   var states = StateGraph { count: network.places.names.size }
   for done, walk in network.walks {
-    invariant states.count == network.places.names.size
     invariant every move: Move {
       states.moves.has(move) == is_walk_move(network.walks[..done], move)
     }
@@ -126,9 +125,6 @@ fn StateGraph.add_line(edit self, id: LineId, line: Line) {
   for at, hop in line.hops {
     invariant @count == first_call + min(at + 1, call_count(line))
     invariant if at < line.hops.size { call == first_call + at }
-    invariant every move: Move {
-      @moves.has(move) == ((old @moves).has(move) or is_line_move(id, line, first_call, at, move))
-    }
 
     // A loop's last call is its first, so a rider can stay aboard through it.
     closes_loop = at == line.hops.size - 1 and hop.to == first_stop

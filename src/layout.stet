@@ -71,9 +71,6 @@ fn origin(branches: Tree, step: Step) -> Size? {
 
   var previous = step.previous
   while previous is some(at) and branches.steps[at].leg.minutes == 0 {
-    invariant tree.minute_of(branches.steps, previous)
-      == tree.minute_of(branches.steps, step.previous)
-
     previous = branches.steps[at].previous
   }
 

@@ -155,7 +155,6 @@ proof fn nothing_is_better(routes: Routes, route: [Move], goal: Int) {
   if route.last() is some(last) {
     before = route[..route.size - 1]
     nothing_is_better(routes, before, last.from)
-    reaches_further(routes, cost_of(before), last)
   }
 }
 

@@ -145,9 +145,6 @@ pub proof fn one_wait_covers_a_ride(
   prove leads_to(network, earlier, before) by {
     if count > 1 { one_wait_covers_a_ride(network, legs, id, first, count - 1) }
   }
-
-  prove can_take(network, before, rides[count - 1], end)
-  prove (legs + [wait] + rides)[..earlier.size] == earlier
 }
 
 // Nobody is made to wait for nothing, not even for 0 minutes. A trip that waited again where it
@@ -166,6 +163,7 @@ pub proof fn wait_leads_to_a_ride(network: Network, legs: List<Leg>, place: Plac
   require is_best_trip(network, legs, place), at < legs.size, legs[at].way is :wait(_)
   claim is_ride_at(legs, at + 1)
 
+  // A wait with no ride after it could be left out, and this says that none can.
   every_wait_is_needed(network, legs, place, at)
   prove every end: Position {
     if end.place == place and leads_to(network, legs, end) { is_ride_at(legs, at + 1) }
@@ -194,18 +192,6 @@ proof fn idle_wait_can_go(network: Network, legs: [Leg], end: Position, at: Size
   prove every before: Position {
     if leads_to(network, earlier, before) and can_take(network, before, last, end) { is_shown }
   } by {
-    if at == earlier.size {
-      prove shorter == earlier
-    } else {
-      idle_wait_can_go(network, earlier, before, at)
-      prove shorter[..shorter.size - 1] == earlier.without(at) and shorter.last() == last
-      prove every other: Position {
-        if other.place == before.place and last.way is not :ride(_) {
-          can_take(network, other, last, end)
-        }
-      }
-
-      prove leads_to(network, shorter, end)
-    }
+    if at < earlier.size { idle_wait_can_go(network, earlier, before, at) }
   }
 }

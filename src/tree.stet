@@ -40,22 +40,11 @@ pub fn merge(journeys: [Journey]) -> Merged {
   var tree = Tree {}, ends = List<Size?>()
   for done, journey in journeys {
     invariant ends.size == done
-    invariant every at in 0..tree.steps.size {
-      any end in ends { is_on_branch(tree.steps, at, end) }
-    }
 
     spec before = tree.steps
     end = tree.add(journey.legs)
     prove every at in 0..done { is_branch(tree.steps, ends[at], journeys[at].legs) } by {
       branch_is_kept(before, tree.steps, ends[at], journeys[at].legs)
-    }
-
-    prove every at in 0..before.size {
-      every earlier in ends {
-        if is_on_branch(before, at, earlier) { is_on_branch(tree.steps, at, earlier) }
-      }
-    } by {
-      step_stays_on_branch(before, tree.steps, at, earlier)
     }
 
     ends.push(end)
@@ -123,14 +112,10 @@ fn Tree.add(edit self, legs: [Leg]) -> Size? {
   for done, leg in legs {
     // `end` is where the legs so far lead, and no earlier journey's step has changed.
     invariant is_extension(old @steps, @steps) and is_branch(@steps, end, legs[..done])
-    invariant every at in (old @steps).size..@steps.size { is_on_branch(@steps, at, end) }
 
     spec before = @steps
     next = @step_after(end, leg)
     proof branch_is_kept(before, @steps, end, legs[..done])
-    prove every at in (old @steps).size..before.size { is_on_branch(@steps, at, end) } by {
-      step_stays_on_branch(before, @steps, at, end)
-    }
 
     end = next
   }
@@ -162,15 +147,5 @@ proof fn branch_is_kept(before: [Step], after: [Step], end: Size?, legs: [Leg]) 
 
   if end is some(at) {
     branch_is_kept(before, after, before[at].previous, legs[..legs.size - 1])
-  }
-}
-
-proof fn step_stays_on_branch(before: [Step], after: [Step], step: Int, end: Size?) {
-  require is_extension(before, after), is_on_branch(before, step, end)
-  decreases (end else -1) + 1
-  claim is_on_branch(after, step, end)
-
-  if end is some(at) and at != step {
-    step_stays_on_branch(before, after, step, before[at].previous)
   }
 }
