@@ -105,6 +105,7 @@ fn Reader.close_line(edit self) {
     fail Mistake { row: line.row, message: "{line.name} has no stops" }
   }
 
+  // allow(slow-guard): each line's hops are checked only once
   @lines.push(Line { name: line.name, wait, color: line.color, hops: line.hops })
 }
 
