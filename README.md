@@ -40,19 +40,39 @@ Here the school is 16 minutes away: a walk of 3, a wait of 4, a ride of 7 and a 
   a line that forks as two lines.
 
 ## What's proved and what's tested
+The proofs start from the walks and lines that were read from the file, and end at the diagram's
+strokes, dots and marks, before they're labeled and written as SVG. src/travel.stet has the rules of
+travel that the journeys are held to.
+
 Proved:
-- A journey's time is the exact sum of its walks, waits and rides, and its branch of the merged tree
-  has just those legs and ends at that minute.
-- Two journeys are at the same step of that tree if, and only if, they've taken the same legs on the
-  same lines so far.
-- Among the moves that the search is given, no route is quicker than the one it returns, and it
-  reports no route only if there's none. That proof rests on a check at run time: on every call, the
-  route is checked to have no gaps and to meet the time that's proved to be unbeatable.
+- Each destination gets a journey that starts at home and ends there. It uses only the given walks
+  and hops, in a direction that they allow and at their own minutes.
+- A journey's time is the exact sum of its walks, waits and rides.
+- Each boarding has one wait, of that line's length, and each wait leads to a ride. Staying aboard
+  never adds one: no wait could be left out of a journey, not even one of 0 minutes.
+- No way of getting there is quicker, or as quick with fewer boardings. Planning is refused just when
+  there's no way to some destination, and it reports just those.
+- A journey's branch of the merged tree has just its legs. Two journeys are at the same step of that
+  tree if, and only if, they've taken the same legs on the same lines so far, and there's no step
+  that nobody takes.
+- Each step that takes any time has one stroke, as that walk, wait or ride on that line, and there
+  are no other strokes. Each journey has one dot, with its place and its time, at the end of its
+  branch. Transfer marks are just where someone who has had a ride starts to wait for another.
+- Each end of a stroke, and each dot, is put at a radius of its minutes times the one scale. Turning
+  a radius and an angle into a point is only tested.
+
+Checked on every run, since those proofs rely on it. A failure would stop the program:
+- The route that the graph library picks has no gaps, and meets the time and the number of boardings
+  that are proved to be unbeatable.
+- What was read names only known places, and each line's hops join up.
 
 Only tested:
-- Reading the file, and turning its walks and lines into those moves. That's where staying aboard is
-  kept from adding a wait. Generated towns are compared with a plain model.
-- How ties are broken.
-- The whole picture: that distance shows minutes, that branches keep to their wedges and don't
-  cross, and that labels have the right times and are clear of branches, marks and each other.
-  test/city.py also checks the finished SVG of a city with 2,000 destinations.
+- Reading the file, the words of `--list` and the tooltips, and the command's files and exit codes.
+- That a remaining tie goes to the least walking. Generated towns are compared with a plain model.
+- The layout: that each stroke starts where the one before it ends, and that branches keep to their
+  wedges, don't cross, and are far enough apart to tell. The marks for other stops, too.
+- The labels: that each destination has one with the right time, that they're clear of branches,
+  marks and each other, and that a leader takes a clear way if there is one.
+- The SVG. Tests read it back and follow each journey from its dot to home, checking the dotted
+  walks, each line's color against the key, the rings, the marks and the leaders. test/city.py also
+  checks the finished SVG of a city with 2,000 destinations.
