@@ -89,3 +89,11 @@ test "what the file leaves out is reported" {
     message: "L has no stops",
   }
 }
+
+test "an arrow that's run into its names is refused" {
+  text = "home A\nline L\nwait 1\nstops A -1- Mill Lane-9-Market -1- C\ndestination C"
+  expect mistake_in(text) == Mistake {
+    row: 4,
+    message: "Mill Lane-9-Market seems to have an arrow in it, so write that as in A -4- B",
+  }
+}
