@@ -97,3 +97,51 @@ test "an arrow that's run into its names is refused" {
     message: "Mill Lane-9-Market seems to have an arrow in it, so write that as in A -4- B",
   }
 }
+
+// The minutes of each link, or none if the file is refused at this row.
+fn minutes_read(text: Str, row: Int) -> List<u32>? {
+  network = read(text) catch mistake {
+    expect mistake.row == row
+    return none
+  }
+
+  (network.walks + network.lines.flat_map(line => copy line.hops)).map(link => link.minutes)
+}
+
+test "however an arrow is typed, its minutes are counted or its row is refused" {
+  (from, to) = each(("Mill Lane", "Market"), ("Pier 1", "2 Elm Row"))
+  dash = each("-", "--", "–", "—", "−", "－")
+  head = each(dash, ">", "{dash}>", "→")
+  minutes = each("4", "４", "4.0", "4 min")
+  (outside, inside) = (each("", " "), each("", " "))
+  chain = "A -1- {from}{outside}{dash}{inside}{minutes}{inside}{head}{outside}{to} -2- Z"
+  for rows in ["\n\nwalk {chain}", "line L\nwait 1\nstops {chain}"] {
+    if minutes_read("home A\n{rows}\ndestination Z", 4) is some(counted) {
+      expect counted == [1, 4, 2]
+    }
+  }
+}
+
+test "an arrow with a part missing is refused" {
+  arrow = each("--", "->", "<->", "→", "-l-", "-?>", "–4", "4–", "<4")
+  expect minutes_read("home A\nwalk A -1- B {arrow} C -2- Z\ndestination Z", 2) is none
+}
+
+test "a name can have dashes and numbers" {
+  name = each(
+    "12-14 Alder Street",
+    "Park – North Gate",
+    "Route 5 - 42nd St - East",
+    "Stoke-on-Trent",
+    "Kinder- und Jugendhaus",
+    "I-5 Exit 2",
+    "Calle 10 # 5-51",
+  )
+  expect minutes_read("home A\nwalk A -1- {name} -2- Z\ndestination Z", 2) == [1, 2]
+}
+
+test "the address of the home or a destination can even look like a chain" {
+  name = each("4-12-10 Jingumae", "A-12-3 Jalan Ampang")
+  expect minutes_read("walk {name} -1- Z\nhome {name}\ndestination Z", 1) == [1]
+  expect minutes_read("walk A -1- {name}\nhome A\ndestination {name}", 1) == [1]
+}
