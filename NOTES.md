@@ -34,6 +34,8 @@
 - The page grows with the longest journey and the number of destinations. The scale is always
   linear, so one very distant destination crowds the near ones, and their marks may overlap.
 - The home can be a destination, at 0 minutes. Naming a destination or a line twice is a mistake.
+- A place whose name seems to have an arrow in it, such as `A-4-B` or `A - 4 - B`, is a mistake,
+  unless it's the home or a destination. So an address such as `4-12-10 Jingumae` can be either.
 - One walk, hop or wait can be at most 4,294,967,295 minutes.
 - In a browser, pointing at a destination's dot shows its journey in words.
 - `--out` never replaces the file that's named as the input, and a refused run writes nothing.

@@ -32,7 +32,7 @@ destination that can't be reached, and with 2 for a wrong option or a file that 
 Here the school is 16 minutes away: a walk of 3, a wait of 4, a ride of 7 and a walk of 2.
 
 - `A -3- B` takes 3 minutes in either direction, and `A -3> B` only goes from A to B. Minutes are
-  whole numbers, and only a wait can be 0.
+  whole numbers, and only a wait can be 0. An arrow has a space on each side and none inside.
 - A place exists once it's named. Case and spacing in a name don't matter.
 - A line needs a `wait`, which is paid at each boarding, and `stops`. More `stops` rows go on from
   the last stop. `color` is optional.

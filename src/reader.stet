@@ -34,6 +34,7 @@ type Reader {
   line_keys: Set<Text> = Set(),
   open_line: LineDraft? = none,  // The line that `wait`, `color` and `stops` describe.
   destinations: Set<PlaceId> = Set(),
+  doubtful_places: Map<PlaceId, Int> = Map(),  // The first row of each that may hide an arrow.
 }
 
 fn Reader.mistake(self, message: Str) -> Mistake { Mistake { row: @row, message } }
@@ -144,11 +145,42 @@ fn Reader.read_arrow(self, word: Str) -> Arrow {
   Arrow { minutes, is_two_way: word.ends_with("-") }
 }
 
-// This also matches a mistyped arrow such as `-4`, `4>` or `<4-`, which would otherwise join two
-// names into one place, and lose its minutes without a word.
+// This also matches a mistyped arrow such as `-4`, `4>` or `<4-`, so that it's reported.
 fn is_like_arrow(word: Str) -> Bool {
   word.bytes.any(byte => byte.is_digit())
     and (word.starts_with("-") or word.ends_with("-") or word.ends_with(">"))
+}
+
+// Whether a name may really be two, with an arrow between them, as in `A-4-B`, `A - 4 - B` or
+// `A –4– B`. Taking that for one place would lose the minutes without a word.
+fn may_hide_arrow(name: Str) -> Bool {
+  plain = with_plain_dashes(name)
+  pieces = plain.replace(">", "-").split('-').list()
+  has_minutes = pieces.size > 2 and pieces[1..pieces.size - 1].any(piece => is_like_minutes(piece))
+  has_minutes or plain.words().any(word => {
+    is_like_arrow(word.replace("<", "-")) or inside_arrow(word.trim_prefix("<")) is not none
+  })
+}
+
+// A word processor may swap a hyphen for another dash, and some keyboards type wide characters.
+fn with_plain_dashes(name: Str) -> Text {
+  var plain = ""
+  for char in unicode.nfkc(name).chars {
+    if char is '−' or unicode.category(char) is :dash_punctuation {
+      plain.add("-")
+    } else if char is '→' {
+      plain.add("->")
+    } else {
+      plain.push_char(char)
+    }
+  }
+
+  plain
+}
+
+fn is_like_minutes(text: Str) -> Bool {
+  number = text.trim().trim_suffix("min").trim()
+  not number.is_empty() and number.bytes.all(byte => byte.is_digit() or byte == '.')
 }
 
 fn inside_arrow(arrow: Str) -> Str? {
@@ -177,12 +209,26 @@ fn Reader.read_name(self, words: [Str]) -> Text {
   name
 }
 
-fn Reader.read_place(edit self, words: [Str]) -> PlaceId { @places.find_or_add(@read_name(words)) }
+fn Reader.read_place(edit self, words: [Str]) -> PlaceId {
+  name = @read_name(words)
+  place = @places.find_or_add(name)
+  if may_hide_arrow(name) { _ = @doubtful_places.get_or_insert(place, @row) }
+  place
+}
 
 fn Reader.finish(self) -> Network {
   home = @home else fail Mistake { row: none, message: "there's no home" }
   if @destinations.is_empty() {
     fail Mistake { row: none, message: "there's no destination" }
+  }
+
+  // The home and the destinations have rows of their own, so an address such as 4-12-10 is meant.
+  for place, row in @doubtful_places {
+    if place == home or @destinations.has(place) { continue }
+    fail Mistake {
+      row,
+      message: "{@places.name(place)} seems to have an arrow in it, so write that as in A -4- B",
+    }
   }
 
   Network {
