@@ -146,3 +146,8 @@ test "the address of the home or a destination can even look like a chain" {
   expect minutes_read("walk {name} -1- Z\nhome {name}\ndestination Z", 1) == [1]
   expect minutes_read("walk A -1- {name}\nhome A\ndestination {name}", 1) == [1]
 }
+
+test "a name that was pasted with a direction mark is still the same place" {
+  network = read("home A\nwalk A -30- School\nwalk A -3- School\u{200e}\ndestination School")
+  expect network.places.names == ["A", "School"]
+}
