@@ -151,3 +151,44 @@ test "a name that was pasted with a direction mark is still the same place" {
   network = read("home A\nwalk A -30- School\nwalk A -3- School\u{200e}\ndestination School")
   expect network.places.names == ["A", "School"]
 }
+
+// The walks and hops, or none if the file is refused.
+fn links_read(text: Str) -> List<Link>? {
+  network = read(text) catch _ { return none }
+  network.walks + network.lines.flat_map(line => copy line.hops)
+}
+
+const invisibles = [
+  "\u{ad}",
+  "\u{200b}",
+  "\u{200d}",
+  "\u{200e}",
+  "\u{202c}",
+  "\u{fe0f}",
+  "\u{feff}",
+]
+
+test "an invisible character anywhere in a file leaves it the same, or has it refused" {
+  text =
+    "home A\nwalk A -9- Elm Row -4- B -1- C\nline L\nwait 1\nstops A -3- Elm Row\ndestination C"
+  invisible = each(invisibles)
+  at = each(0..=text.size)
+  if links_read("{text[..at]}{invisible}{text[at..]}") is some(links) {
+    expect links == links_read(text)
+  }
+}
+
+test "names are the same whatever invisible characters they have" {
+  mark = each(invisibles)
+  name = each("{mark}Elm Row", "El{mark}m Row", "Elm {mark} Row", "Elm Row{mark}", "Elm Row {mark}")
+  expect read("home Elm Row\ndestination {name}").places.names == ["Elm Row"]
+  expect read("home {name}\ndestination Elm Row").places.names == [name]
+  expect mistake_in("line Elm Row\nwait 1\nstops A -1- B\nline {name}")?.row == 4
+}
+
+test "invisible characters neither make a name nor hide an arrow" {
+  mark = each(invisibles)
+  expect mistake_in("home {mark}") == Mistake { row: 1, message: "a name is missing" }
+  expect minutes_read("home A\nwalk A -1- B {mark}-{mark}4-{mark} C -2- Z\ndestination Z", 2)
+    is none
+}
