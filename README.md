@@ -33,7 +33,8 @@ Here the school is 16 minutes away: a walk of 3, a wait of 4, a ride of 7 and a 
 
 - `A -3- B` takes 3 minutes in either direction, and `A -3> B` only goes from A to B. Minutes are
   whole numbers, and only a wait can be 0. An arrow has a space on each side and none inside.
-- A place exists once it's named. Case and spacing in a name don't matter.
+- A place exists once it's named. Case, extra spaces and invisible characters in a name don't
+  matter. Any other difference makes a new place, with no warning, so spell each name one way.
 - A line needs a `wait`, which is paid at each boarding, and `stops`. More `stops` rows go on from
   the last stop. `color` is optional.
 - A line that ends at its first stop is a loop, and riders can stay aboard all the way around. Write

@@ -38,13 +38,24 @@ pub fn Places.name(self, place: PlaceId) -> Str { @names[place] }
 
 // A place keeps the spelling that it was first given.
 pub fn Places.find_or_add(edit self, name: Str) -> PlaceId {
-  key = unicode.name_key(name)
+  key = name_key(name)
   if @ids.get(key) is some(known) { return known }
 
   @names.push(name)
   place = PlaceId.at(@names, @names.size - 1)
   @ids[key] = place
   place
+}
+
+// Names that differ only in case, in extra spaces or in characters that can't be seen have one key.
+// Those characters stay in the name that's shown, since some scripts need them.
+pub fn name_key(name: Str) -> Text {
+  var visible = ""
+  for char in name.chars {
+    if not unicode.is_default_ignorable(char) { visible.push_char(char) }
+  }
+
+  unicode.name_key(unicode.words(visible).join(" "))
 }
 
 // One step of a journey. It starts where the step before it ended, or at home. A ride covers one

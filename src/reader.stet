@@ -1,6 +1,6 @@
 // Reads the listing editor's file. README.md describes its format.
 import unicode
-import ./network { Color, Line, Link, Network, PlaceId, Places }
+import ./network { Color, Line, Link, Network, PlaceId, Places, name_key }
 
 // `row` counts from 1, and is none if the mistake is something that the file leaves out.
 pub data Mistake { row: Int?, message: Text }
@@ -57,7 +57,7 @@ fn Reader.read_row(edit self, words: [Str]) {
     }
     "line" => {
       name = @read_name(rest)
-      if not @line_keys.add(unicode.name_key(name)) {
+      if not @line_keys.add(name_key(name)) {
         fail @mistake("there's already a line called {name}")
       }
 
@@ -154,7 +154,7 @@ fn is_like_arrow(word: Str) -> Bool {
 // Whether a name may really be two, with an arrow between them, as in `A-4-B`, `A - 4 - B` or
 // `A –4– B`. Taking that for one place would lose the minutes without a word.
 fn may_hide_arrow(name: Str) -> Bool {
-  plain = with_plain_dashes(name)
+  plain = with_plain_dashes(name_key(name))
   pieces = plain.replace(">", "-").split('-').list()
   has_minutes = pieces.size > 2 and pieces[1..pieces.size - 1].any(piece => is_like_minutes(piece))
   has_minutes or plain.words().any(word => {
@@ -200,8 +200,8 @@ fn parse_color(text: Str) -> Color? {
 }
 
 fn Reader.read_name(self, words: [Str]) -> Text {
-  if words.is_empty() { fail @mistake("a name is missing") }
   name = words.join(" ")
+  if name_key(name).is_empty() { fail @mistake("a name is missing") }
   if name.char_list().any(char => unicode.category(char) is :control) {
     fail @mistake("a name has a control character in it")
   }
