@@ -78,6 +78,13 @@ test "a refused run leaves the files as they were" with scenarios {
   })
 }
 
+test "--out doesn't replace the file that came in on standard input" with scenarios {
+  with_tool(() => {
+    expect run_command("- -o town", input: town) == refusal(2, "--out would overwrite the input")
+    expect read_file("town") == town
+  })
+}
+
 test "every destination that can't be reached is named" with scenarios {
   with_tool(() => {
     file = "{town}\nwalk Hill -2> Market\ndestination Hill\ndestination Scool"
