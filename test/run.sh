@@ -25,6 +25,24 @@ expect_text in.svg "<svg"
 expect_exit 0 "$PROGRAM" in --list
 expect_text out "B: 4 min"
 
+# However the input arrives, and whichever of its names --out uses, it's still there afterward.
+cp in original
+ln -s in link
+ln in twin
+for out in in ./in link twin; do
+  for run in '"$0" in' '"$0" link' '"$0" /dev/stdin < in' '"$0" - < in' 'cat in | "$0" -'; do
+    for format in '' --list; do
+      expect_exit 2 sh -c "$run $format -o $out" "$PROGRAM"
+      cmp original "$out"
+    done
+  done
+done
+
+# Any other file can be replaced, even one of the same size.
+tr 4 5 < in > other
+expect_exit 0 "$PROGRAM" - -o other < in
+cmp other in.svg
+
 expect_exit 2 "$PROGRAM" missing
 expect_text err 'no such file or folder'
 
