@@ -38,4 +38,5 @@
   unless it's the home or a destination. So an address such as `4-12-10 Jingumae` can be either.
 - One walk, hop or wait can be at most 4,294,967,295 minutes.
 - In a browser, pointing at a destination's dot shows its journey in words.
-- `--out` never replaces the file that's named as the input, and a refused run writes nothing.
+- `--out` never replaces the input, or a file with just the same contents, even if the input comes
+  through a pipe. A refused run writes nothing.

@@ -18,13 +18,11 @@ data Options {
 Options is cli.Cli { file as "FILE", out as "-o --out" }
 
 fn run(options: Options) {
-  if options.file.path() is some(source)
-      and options.out is some(out)
-      and io.is_same_file(source, out.path()) {
+  input = io.reader_or_stdin(options.file.path()).read_all()
+  if options.out is some(out) and is_input(out.path(), options.file.path(), input) {
     fail WouldOverwriteInput {}
   }
 
-  input = io.reader_or_stdin(options.file.path()).read_all()
   text = input.utf8() else fail reader.Mistake { row: none, message: "the file isn't UTF-8 text" }
   network = reader.read(text)
   planned = journeys.plan(network) catch unreachable {
@@ -42,6 +40,13 @@ fn run(options: Options) {
   }
 
   io.save_or_print(options.out?.path(), add => add(output))
+}
+
+// Standard input has no name, so the file that it came from can only be told by what it holds.
+fn is_input(out: Path, source: Path?, input: [u8]) -> Bool {
+  if source is some(named) and io.is_same_file(named, out) { return true }
+  stat = io.stat(out) else return false
+  stat.kind is :file and not input.is_empty() and stat.size == input.size and io.read(out) == input
 }
 
 data WouldOverwriteInput {}
