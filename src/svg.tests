@@ -127,6 +127,24 @@ test "that holds for large trees" {
   Picture.of(towns.seeded_bush_file(each(0..3), 60)).expect_journeys_can_be_followed()
 }
 
+test "a journey that forks off before a destination isn't drawn through its dot" {
+  picture = Picture.of("""
+    home A
+    walk A -2- Corner -1- Bakery -9- School
+    walk Bakery -12- Park
+    walk Corner -40- Work
+    destination Bakery
+    destination Work
+    destination School
+    destination Park
+    """)
+  (bakery, work) = (picture.dot_of(picture.journeys[0]), picture.dot_of(picture.journeys[1]))
+  to_work = picture.shapes(["walk"]).first_where(walk => walk.points().has(work))
+    else panic("a walk leads to work")
+  expect drawn.samples_along(to_work.points())
+    .all(point => (point - bakery).length() > diagram.destination_radius + diagram.walk_width / 2.0)
+}
+
 const three_lines = """
   home A
   walk A -5- B
