@@ -1,3 +1,4 @@
+import ./diagram { Diagram }
 import ./drawn { samples_along }
 import ./journeys
 import ./reader
@@ -31,7 +32,8 @@ fn point_at_radius(path: [Point], radius: F64) -> Point {
 }
 
 fn expect_sound_layout(file: Str) {
-  planned = journeys.plan(reader.read(file))
+  network = reader.read(file)
+  planned = journeys.plan(network)
   branches = tree.merge(planned).tree
   steps = branches.steps
   dial = Dial.new(planned.map(journey => journey.minutes).max() else 0, planned.size)
@@ -64,17 +66,7 @@ fn expect_sound_layout(file: Str) {
     expect angle_of(ends[tips[i]]) - angle_of(ends[tips[i - 1]]) > 1e-6
   }
 
-  // Where a branch ends, every other is at least 30 pixels around the ring from it. If the ring has
-  // no room for that, it gets an equal share, of at most a tenth of the ring.
-  for tip in tips {
-    radius = ends[tip].length()
-    room = min(30.0, radius * min(tau / 10.0, tau * 11.0 / 12.0 / F64(tips.size)))
-    for other, step in steps {
-      if other == tip or not step.start() < steps[tip].end <= step.end { continue }
-      apart = (angle_of(point_at_radius(laid_out[other], radius)) - angle_of(ends[tip])).abs()
-      expect apart * radius > room - 0.2  // A bend is drawn as straight pieces.
-    }
-  }
+  expect_room_at_marks(Diagram.of(network, planned), tips.size)
 
   for at, step in steps {
     if step.leg.minutes == 0 { continue }
@@ -82,6 +74,26 @@ fn expect_sound_layout(file: Str) {
         .chunks_by(tip => is_beyond(steps, tip, at))
         .count(run => is_beyond(steps, run[0], at))
       == 1
+  }
+}
+
+// At each dot, and each stop where someone gets on or off, every other branch is at least 30 pixels
+// around the ring. If the ring has no room for that, it gets an equal share, of at most a tenth.
+fn expect_room_at_marks(drawing: Diagram, tip_count: Size) {
+  dots = drawing.destinations.map(destination => destination.at)
+  stops = drawing.stops.filter(stop => stop.kind is not :passed).map(stop => stop.at)
+  for mark in dots + stops {
+    radius = mark.length()
+    room = min(30.0, radius * min(tau / 10.0, tau * 11.0 / 12.0 / F64(tip_count)))
+    others = drawing.strokes.filter(stroke => {
+      (start, end) = (stroke.points[0], stroke.points[stroke.points.size - 1])
+      end != mark and start.length() < radius - 1e-6 < end.length()
+    })
+
+    for other in others {
+      apart = (angle_of(point_at_radius(other.points, radius)) - angle_of(mark)).abs()
+      expect apart * radius > room - 0.2  // A bend is drawn as straight pieces.
+    }
   }
 }
 
