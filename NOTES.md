@@ -24,8 +24,9 @@
   wait begins.
 - A branch's direction on the page says nothing about geography, and only its progress outward
   shows time.
-- Where a branch ends, every other is at least 30 pixels around the ring from it. On a ring with no
-  room for that, it gets an equal share of the ring, up to a tenth.
+- At each destination's dot, and each stop where someone gets on or off, every other branch is at
+  least 30 pixels around the ring. On a ring with no room for that, each gets an equal share of the
+  ring, up to a tenth.
 - A stop's name, a line's tag or a ring's label is left out if there's no room beside it. The key
   names every line that's drawn, and no others.
 - A destination's label that doesn't fit beside its dot gets a thin leader line. That crosses a

@@ -6,7 +6,7 @@ import ./journeys { Journey }
 import ./layout
 import ./network { Network, PlaceId, Way }
 import ./travel
-import ./tree { Step }
+import ./tree { Merged, Step }
 
 pub data Diagram {
   dial: Dial,
@@ -34,7 +34,7 @@ pub const line_width = 7.0
 
 pub fn Diagram.of(network: Network, journeys: [Journey]) -> Diagram {
   spec branches = tree.merge(journeys)
-  spec laid_out = layout.paths(branches.tree, result.dial)
+  spec laid_out = layout.paths(branches.tree, marked_steps(branches), result.dial)
 
   // Each step that takes any time has one stroke, and there are no others.
   claim are_strokes_of(result.strokes, branches.tree.steps, laid_out, result.dial)
@@ -51,7 +51,7 @@ pub fn Diagram.of(network: Network, journeys: [Journey]) -> Diagram {
   merged = tree.merge(journeys)
   steps = merged.tree.steps
   dial = Dial.new(journeys.map(journey => journey.minutes).max() else 0, journeys.size)
-  paths = layout.paths(merged.tree, dial)
+  paths = layout.paths(merged.tree, marked_steps(merged), dial)
 
   var strokes = List<Stroke>(), stops = List<Stop>()
   for at, kind in stop_kinds(steps) {
@@ -154,6 +154,16 @@ pub fn Stroke.part_way(self, fraction: F64) -> (Point, Point) {
 fn end_of(paths: [List<Point>], step: Size?) -> Point {
   path = paths[step else return geometry.home]
   path[path.size - 1]
+}
+
+// The steps that end at a destination, or where someone gets on or off.
+pub fn marked_steps(merged: Merged) -> Set<Size> {
+  var marked = Set.of(merged.ends.filter_map(end => end))
+  for at, kind in stop_kinds(merged.tree.steps) {
+    if kind is some(:used | :transfer) { _ = marked.add(at) }
+  }
+
+  marked
 }
 
 // The mark, if any, at the end of each step.

@@ -13,13 +13,14 @@ const top_gap = tau / 12.0
 
 const max_bend_pixels = 130.0
 
-// Returns the points of each step, from its start to its end.
-pub fn paths(branches: Tree, dial: Dial) -> List<List<Point>> {
+// Returns the points of each step, from its start to its end. Other branches keep away from the end
+// of each `marked` step, which the tips have to be among.
+pub fn paths(branches: Tree, marked: Set<Size>, dial: Dial) -> List<List<Point>> {
   claim result.size == branches.steps.size
   claim every at, step in branches.steps { spans(result[at], step, dial) }
 
   steps = branches.steps
-  var forest = Forest.of(branches, dial)
+  var forest = Forest.of(branches, marked, dial)
   forest.size_wedges()
   forest.aim_limbs()
 
@@ -44,9 +45,9 @@ pub spec fn spans(path: [Point], step: Step, dial: Dial) -> Bool {
 }
 
 type Limb {
-  start: F64,      // The radius at which it leaves its parent.
-  bend_end: F64,   // The radius from which it runs straight.
-  end: F64 = 0.0,  // The radius of its tip.
+  start: F64,             // The radius at which it leaves its parent.
+  bend_end: F64,          // The radius from which it runs straight.
+  marks: List<F64> = [],  // The radius of each of its marks, from the inside out.
   offshoots: List<Size> = [],
 
   // How far its wedge spreads on the side that faces its parent, and on the other.
@@ -98,7 +99,7 @@ fn crowns_of(branches: Tree) -> List<Crown> {
   crowns
 }
 
-fn Forest.of(branches: Tree, dial: Dial) -> Forest {
+fn Forest.of(branches: Tree, marked: Set<Size>, dial: Dial) -> Forest {
   claim result.limb_of.size == branches.steps.size
   claim every at, step in branches.steps {
     if result.limb_of[at] is none { step.end == 0 and step.leg.minutes == 0 }
@@ -117,21 +118,25 @@ fn Forest.of(branches: Tree, dial: Dial) -> Forest {
     if step.leg.minutes == 0 or (parent is some(before) and crowns[before].straight_on == at) {
       forest.limb_of.push(parent_limb)
     } else {
-      limb = forest.add_limb(parent_limb, dial.radius(step.start()), dial.radius(crowns[at].reach))
+      limb = forest.add_limb(parent_limb, dial.radius(step.start()))
       forest.limb_of.push(limb)
     }
 
-    if forest.limb_of[at] is some(limb) { forest.limbs[limb].extend_to(dial.radius(step.end)) }
+    if marked.has(at) and forest.limb_of[at] is some(limb) {
+      forest.limbs[limb].marks.push(dial.radius(step.end))
+    }
   }
 
   forest
 }
 
-fn Limb.extend_to(edit self, radius: F64) { @end = max(@end, radius) }
+fn Limb.mark_after(self, radius: F64) -> F64 {
+  @marks.get(@marks.partition_point(mark => mark <= radius)) else panic("a limb's tip is marked")
+}
 
-fn Forest.add_limb(edit self, parent: Size?, start: F64, reach: F64) -> Size {
+fn Forest.add_limb(edit self, parent: Size?, start: F64) -> Size {
   id = @limbs.size
-  @limbs.push(Limb { start, bend_end: min(reach, start + max_bend_pixels) })
+  @limbs.push(Limb { start, bend_end: start + max_bend_pixels })
   if parent is some(at) {
     // A limb has to be in its own wedge by the time it forks.
     @limbs[at].bend_end = min(@limbs[at].bend_end, start)
@@ -147,10 +152,13 @@ fn Forest.add_limb(edit self, parent: Size?, start: F64, reach: F64) -> Size {
 fn Forest.size_wedges(edit self) {
   fair_share = (tau - top_gap) / F64(max(@limbs.size, 1))
   for at in reverse 0..@limbs.size {
-    // An offshoot has to be clear of its parent by the time that ends, or it could run through the
-    // dot.
-    tip = @limbs[at].end
-    for id in copy @limbs[at].offshoots { @limbs[id].bend_end = min(@limbs[id].bend_end, tip) }
+    // An offshoot has to be clear of its parent by the next mark on either, or both would seem to
+    // go there.
+    for id in copy @limbs[at].offshoots {
+      fork = @limbs[id].start
+      next_mark = min(@limbs[at].mark_after(fork), @limbs[id].mark_after(fork))
+      @limbs[id].bend_end = min(@limbs[id].bend_end, next_mark)
+    }
 
     inner_first = @limbs[at].offshoots.sorted_by(id => (-@limbs[id].start, -@limbs[id].bend_end))
     var near = 0.0, far = 0.0

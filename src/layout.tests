@@ -31,14 +31,18 @@ fn point_at_radius(path: [Point], radius: F64) -> Point {
   from.mix(to, (radius - from.length()) / (to.length() - from.length()))
 }
 
+fn paths_of(merged: tree.Merged, dial: Dial) -> List<List<Point>> {
+  paths(merged.tree, diagram.marked_steps(merged), dial)
+}
+
 fn expect_sound_layout(file: Str) {
   network = reader.read(file)
   planned = journeys.plan(network)
-  branches = tree.merge(planned).tree
-  steps = branches.steps
+  merged = tree.merge(planned)
+  steps = merged.tree.steps
   dial = Dial.new(planned.map(journey => journey.minutes).max() else 0, planned.size)
   minute = dial.outer_radius() / F64(dial.rings[dial.rings.size - 1])
-  laid_out = paths(branches, dial)
+  laid_out = paths_of(merged, dial)
   ends = laid_out.map(path => path[path.size - 1])
 
   for at, step in steps {
@@ -132,7 +136,7 @@ test "branches that leave one fork soon have clear paper between them" {
 
   planned = journeys.plan(reader.read(file))
   dial = Dial.new(20 + minutes, count)
-  rides = paths(tree.merge(planned).tree, dial)[1..]
+  rides = paths_of(tree.merge(planned), dial)[1..]
     .filter(path => path[path.size - 1].length() > dial.radius(21))
   expect rides.size == count
 
@@ -147,7 +151,7 @@ test "branches that leave one fork soon have clear paper between them" {
 
 test "a short walk near home doesn't wind around it" {
   file = "home A\nwalk A -1- B -40- Far\nwalk B -1- C\ndestination Far\ndestination C"
-  [_, far, near] = paths(tree.merge(journeys.plan(reader.read(file))).tree, Dial.new(41, 2))
+  [_, far, near] = paths_of(tree.merge(journeys.plan(reader.read(file))), Dial.new(41, 2))
     else panic("expected three steps")
   expect (angle_of(near[near.size - 1]) - angle_of(far[0])).abs() < tau / 8.0
 }
