@@ -21,6 +21,8 @@ fn ink_of(drawing: Diagram) -> List<(Point, F64)> {
 
 fn Label.words(self) -> Text { @rows.map(row => row.text[..]).join(" ") }
 
+fn gap_to(label: Label, stop: Stop) -> F64 { distance(label.rect, stop.at) - stop.kind.radius }
+
 fn checked_labels(file: Str) -> List<Label> {
   network = reader.read(file)
   drawing = Diagram.of(network, journeys.plan(network))
@@ -98,6 +100,43 @@ test "a line is named once, and so is a stop where someone boards or gets off" {
     """)
   expect labels.filter(label => label.rows[0].style != :ring).map(label => label.words())
     == ["Pool 23 min", "Work 33 min", "Change", "Board", "Leave", "Blue", "Red"]
+}
+
+test "a leader doesn't come out of the next destination's dot" {
+  file = "home A\nwalk A -40- B -3- C -1- E\nwalk B -1- D\nwalk B -1- F"
+  destinations = ["B", "C", "D", "E", "F"].map(name => "\ndestination {name}").join("")
+  network = reader.read(file + destinations)
+  drawing = Diagram.of(network, journeys.plan(network))
+  for label in place(network, drawing) {
+    dot = label.leader else continue
+    others = drawing.destinations.map(other => other.at).filter(other => other != dot)
+    leader = drawn.samples_along([dot, label.rect.nearest(dot)])
+    expect leader.all(
+      point => others.all(other => (point - other).length() > diagram.destination_radius)
+    )
+  }
+}
+
+test "the name of the stop after a transfer isn't put on the transfer" {
+  network = reader.read("""
+    home A
+    walk A -5- Board
+    line Red
+      wait 4
+      stops Board -1- Change
+    line Blue
+      wait 0
+      stops Change -1- Leave
+    walk Leave -1- Work
+    walk A -40- Far
+    destination Work
+    destination Far
+    """)
+  drawing = Diagram.of(network, journeys.plan(network))
+  [_, change, leave] = drawing.stops else panic("expected three stops")
+  for label in place(network, drawing).filter(label => label.words() == "Leave") {
+    expect gap_to(label, leave) < gap_to(label, change)
+  }
 }
 
 // A dot that's fenced in so closely that its label can't be beside it.
