@@ -40,6 +40,22 @@ fn checked_labels(file: Str) -> List<Label> {
     for other_at, other in labels {
       expect other_at == at or leader.all(point => distance(other.rect, point) > 0.0)
     }
+
+    // Nor may it run through another dot, unless it can't help starting in that.
+    for other in drawing.destinations {
+      if (other.at - dot).length() <= diagram.destination_radius + 2.0 { continue }
+      expect leader.all(point => (point - other.at).length() > diagram.destination_radius)
+    }
+  }
+
+  // A stop's name is nearer to its own mark than to any other that it could be taken for.
+  stops = drawing.stops.filter(stop => stop.kind is not :passed)
+  for label in labels.filter(label => label.rows[0].style is :stop) {
+    nearest = stops.min_by(stop => gap_to(label, stop)) else panic("a name has a stop")
+    expect network.places.name(nearest.place) == label.words()
+    expect drawing.destinations.all(
+      other => distance(label.rect, other.at) - diagram.destination_radius > gap_to(label, nearest)
+    )
   }
 
   for destination in drawing.destinations {
@@ -64,6 +80,12 @@ test "every destination has a label, and labels are clear of everything" (twigs:
 test "that holds where lines meet" (town: Town) { _ = checked_labels(town.full_file()) }
 
 test "that holds for large trees" { _ = checked_labels(towns.seeded_bush_file(each(0..6), 80)) }
+
+test "that holds where stops and destinations are a minute or two apart" (seed: u32) {
+  _ = checked_labels(
+    towns.seeded_bush_file(seed, 20, longest: 2) + "walk P0 -40- Far\ndestination Far"
+  )
+}
 
 test "that holds when one far destination crowds all the others around home" {
   _ = checked_labels(towns.crowded_file(150))

@@ -120,11 +120,11 @@ pub fn bush_file(twigs: [Twig]) -> Text {
 }
 
 // A bush of this size that's the same on every run.
-pub fn seeded_bush_file(seed: Int, size: Size) -> Text {
+pub fn seeded_bush_file(seed: Int, size: Size, longest: Minutes = 9) -> Text {
   var rng = random.new(seed)
   bush_file(List.filled_by(size, _ => Twig {
     from: u8(rng.below(256)),
-    minutes: 1 + rng.below(9),
+    minutes: 1 + rng.below(longest),
     wait: if rng.below(3) == 0 { rng.below(7) } else { none },
     is_destination: rng.below(3) > 0,
   }))
