@@ -27,10 +27,11 @@
 - At each destination's dot, and each stop where someone gets on or off, every other branch is at
   least 30 pixels around the ring. On a ring with no room for that, each gets an equal share of the
   ring, up to a tenth.
-- A stop's name, a line's tag or a ring's label is left out if there's no room beside it. The key
-  names every line that's drawn, and no others.
+- A stop's name, a line's tag or a ring's label is left out if there's no room beside it. A stop's
+  name is always nearest to its own mark. The key names every line that's drawn, and no others.
 - A destination's label that doesn't fit beside its dot gets a thin leader line. That crosses a
-  branch only if no clear way is found, and crosses a label only if it has to go out to the margin.
+  branch only if no clear way is found. It crosses a label or another dot only if it has to go out
+  to the margin, or if that dot lies on top of its own.
 - There are ten stock colors for lines that have none of their own. After that they repeat.
 - The page grows with the longest journey and the number of destinations. The scale is always
   linear, so one very distant destination crowds the near ones, and their marks may overlap.

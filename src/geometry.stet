@@ -62,7 +62,8 @@ fn Capsule.cuts(self, rect: Rect) -> Bool {
     and sides.any(side => side >= 0.0)
 }
 
-fn Capsule.distance_to(self, point: Point) -> F64 {
+// The distance from the center line.
+pub fn Capsule.distance_to(self, point: Point) -> F64 {
   line = @to - @from
   if line.length_squared() == 0.0 { return (point - @from).length() }
   along = ((point - @from).dot(line) / line.length_squared()).clamp(0.0, 1.0)

@@ -30,6 +30,10 @@ const beside = 13.0
 const doubt = 7.0
 const leader_lengths = [30.0, 45.0, 65.0, 90.0, 120.0, 160.0, 210.0, 270.0]
 
+// A leader misses another dot by this much, and a stop's name is this much farther from any other
+// mark than from its own.
+const miss = 2.0
+
 // Every destination gets a label. A ring, a stop or a line only gets one if there's room beside it.
 pub fn place(network: Network, diagram: Diagram) -> List<Label> {
   var sheet = Sheet.with_ink(diagram)
@@ -63,6 +67,7 @@ pub fn place(network: Network, diagram: Diagram) -> List<Label> {
 type Sheet {
   space: Space,
   dots: List<Point>,
+  marks: Space = Space.new(),  // The dots and stops that a name could be taken for.
   labels: List<Label> = [],
   crowded_out: List<(List<Row>, Point)> = [],
 }
@@ -86,7 +91,14 @@ fn Sheet.with_ink(drawing: Diagram) -> Sheet {
     space.add_ink(Capsule.disc(destination.at, beside - clearance * 1.5))
   }
 
-  Sheet { space, dots: drawing.destinations.map(destination => destination.at) }
+  var marks = Space.new()
+  dots = drawing.destinations.map(destination => destination.at)
+  for dot in dots { marks.add_ink(Capsule.disc(dot, diagram.destination_radius)) }
+  for stop in drawing.stops {
+    if stop.kind is not :passed { marks.add_ink(Capsule.disc(stop.at, stop.kind.radius)) }
+  }
+
+  Sheet { space, dots, marks }
 }
 
 fn Sheet.fits(self, label: Label) -> Bool {
@@ -116,9 +128,16 @@ fn Sheet.label_stop(edit self, name: Str, stop: Stop) {
   rows = lettering.wrap(name, :stop, max_stop_width)
   for gap in [4.5, 8.0] {
     for label in labels_around(rows, stop.at, stop.kind.radius + gap) {
-      if @fits(label) { return @add(label) }
+      if @fits(label) and @is_nearest(stop, label.rect) { return @add(label) }
     }
   }
+}
+
+fn Sheet.is_nearest(self, stop: Stop, rect: Rect) -> Bool {
+  reach = rect.distance_to(stop.at) - stop.kind.radius + miss
+  not @marks.any_ink_near(rect.grown(reach), mark => {
+    mark.from != stop.at and rect.distance_to(mark.from) - mark.radius <= reach
+  })
 }
 
 // Tries both sides of the ride, at its middle and then nearer its ends.
@@ -164,7 +183,7 @@ fn Sheet.spot_for(self, rows: [Row], dot: Point) -> Label? {
   for crossing in Crossing.all {
     for length in leader_lengths {
       for label in labels_around(rows, dot, length) {
-        if @fits(label) and @can_lead(dot, label.rect, crossing) {
+        if @fits(label) and @can_lead(dot, label.rect, crossing) and @misses_dots(dot, label.rect) {
           return Label { ..label, leader: dot }
         }
       }
@@ -201,6 +220,14 @@ fn Sheet.can_lead(self, dot: Point, rect: Rect, crossing: Crossing) -> Bool {
     :nothing => @space.is_free(square)
     :only_branches => not @space.has_text(square)
   })
+}
+
+// A leader that ran under another dot would seem to start there. But no leader can miss one that's
+// on top of its own.
+fn Sheet.misses_dots(self, dot: Point, rect: Rect) -> Bool {
+  room = diagram.destination_radius + miss
+  leader = Capsule { from: dot, to: rect.nearest(dot), radius: 0.0 }
+  @dots.all(other => (other - dot).length() <= room or leader.distance_to(other) > room)
 }
 
 // The places at this distance from a point, starting with the one that's away from home.

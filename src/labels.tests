@@ -156,9 +156,8 @@ test "the name of the stop after a transfer isn't put on the transfer" {
     """)
   drawing = Diagram.of(network, journeys.plan(network))
   [_, change, leave] = drawing.stops else panic("expected three stops")
-  for label in place(network, drawing).filter(label => label.words() == "Leave") {
-    expect gap_to(label, leave) < gap_to(label, change)
-  }
+  expect not place(network, drawing)
+    .any(label => label.words() == "Leave" and gap_to(label, change) <= gap_to(label, leave))
 }
 
 // A dot that's fenced in so closely that its label can't be beside it.

@@ -23,9 +23,12 @@ pub fn Space.add_text(edit self, rect: Rect) {
   for cell in cells_under(rect) { @text.get_or_insert(cell, []).push(rect) }
 }
 
-pub fn Space.has_ink(self, rect: Rect) -> Bool {
-  cells_under(rect).any(cell => @ink.get(cell) is some(near) and near.any(ink => ink.touches(rect)))
+// It tries all the ink that touches `rect`, and may try more.
+pub fn Space.any_ink_near(self, rect: Rect, is_wanted: fn(Capsule) -> Bool) -> Bool {
+  cells_under(rect).any(cell => @ink.get(cell) is some(near) and near.any(ink => is_wanted(ink)))
 }
+
+pub fn Space.has_ink(self, rect: Rect) -> Bool { @any_ink_near(rect, ink => ink.touches(rect)) }
 
 pub fn Space.has_text(self, rect: Rect) -> Bool {
   cells_under(rect)
