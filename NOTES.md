@@ -5,6 +5,19 @@
   nothing, so that a listing never goes out with a destination quietly missing.
 - **Can a walk or a ride take 0 minutes?** It's refused, since it would have no length in the
   picture. Two places that are no distance apart should share one name. A wait can be 0.
+- **Should places have to be declared?** A name that's spelled another way is a new place, so its
+  walk or stop is quietly lost, and a time can be too long. `Scool`, a curly apostrophe for a
+  straight one, Turkish `IŞIK` for `Işık` and a `# note` after a name all do that. And `B 4 C`, with
+  no dashes, is one place, so a time can be too short. Declaring places would catch all of these,
+  but no existing file would be accepted.
+- **Can a rider stay aboard at the end of an out-and-back line?** Any line that ends at its first
+  stop is taken for a loop, so there's no second wait there, even if it's really a terminus. The
+  alternative is a word in the file that marks a loop.
+- **What should give when one destination is hours away?** Past about five hours, a dot that's a
+  minute from home is hidden under the home's mark, along with its tooltip. Its label stays. The
+  alternatives are a much larger page, or a scale that isn't linear.
+- **Should a line's own color be checked?** It's drawn as given, so a white line can hardly be seen,
+  and two lines can look alike. The alternatives are to refuse it, or to outline every ride.
 
 ## Rules that must always hold
 1. The time beside a destination is the exact sum of its walks, waits and rides.
@@ -39,6 +52,7 @@
 - A place whose name seems to have an arrow in it, such as `A-4-B` or `A - 4 - B`, is a mistake,
   unless it's the home or a destination. So an address such as `4-12-10 Jingumae` can be either.
 - One walk, hop or wait can be at most 4,294,967,295 minutes.
-- In a browser, pointing at a destination's dot shows its journey in words.
+- In a browser, pointing at a destination's dot shows its journey in words, unless another mark
+  covers the dot.
 - `--out` never replaces the input, or a file with just the same contents, even if the input comes
   through a pipe. A refused run writes nothing.

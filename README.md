@@ -55,7 +55,7 @@ Proved:
   there's no way to some destination, and it reports just those.
 - A journey's branch of the merged tree has just its legs. Two journeys are at the same step of that
   tree if, and only if, they've taken the same legs on the same lines so far, and there's no step
-  that nobody takes.
+  that nobody takes. That different steps are drawn apart is only tested.
 - Each step that takes any time has one stroke, as that walk, wait or ride on that line, and there
   are no other strokes. Each journey has one dot, with its place and its time, at the end of its
   branch. Transfer marks are just where someone who has had a ride starts to wait for another.
@@ -68,12 +68,15 @@ Checked on every run, since those proofs rely on it. A failure would stop the pr
 - What was read names only known places, and each line's hops join up.
 
 Only tested:
-- Reading the file, the words of `--list` and the tooltips, and the command's files and exit codes.
+- Reading the file, including that a mistyped arrow or an invisible character doesn't lose a link.
+- The words of `--list` and the tooltips, the exit codes, and that `--out` spares the input.
 - That a remaining tie goes to the least walking. Generated towns are compared with a plain model.
 - The layout: that each stroke starts where the one before it ends, and that branches keep to their
-  wedges, don't cross, and are far enough apart to tell. The marks for other stops, too.
+  wedges, don't cross, and keep away from each other's dots and stops. The marks for other stops,
+  too.
 - The labels: that each destination has one with the right time, that they're clear of branches,
-  marks and each other, and that a leader takes a clear way if there is one.
+  marks and each other, that a leader takes a clear way if there is one, and that neither a leader
+  nor a stop's name points to the wrong mark.
 - The SVG. Tests read it back and follow each journey from its dot to home, checking the dotted
   walks, each line's color against the key, the rings, the marks and the leaders. test/city.py also
   checks the finished SVG of a city with 2,000 destinations.
