@@ -1,23 +1,11 @@
 # Notes
 
 ## Open questions
-- **What if a destination can't be reached?** The spec doesn't say. The command names it and draws
-  nothing, so that a listing never goes out with a destination quietly missing.
-- **Can a walk or a ride take 0 minutes?** It's refused, since it would have no length in the
-  picture. Two places that are no distance apart should share one name. A wait can be 0.
 - **Should places have to be declared?** A name that's spelled another way is a new place, so its
   walk or stop is quietly lost, and a time can be too long. `Scool`, a curly apostrophe for a
   straight one, Turkish `IŞIK` for `Işık` and a `# note` after a name all do that. And `B 4 C`, with
   no dashes, is one place, so a time can be too short. Declaring places would catch all of these,
   but no existing file would be accepted.
-- **Can a rider stay aboard at the end of an out-and-back line?** Any line that ends at its first
-  stop is taken for a loop, so there's no second wait there, even if it's really a terminus. The
-  alternative is a word in the file that marks a loop.
-- **What should give when one destination is hours away?** Past about five hours, a dot that's a
-  minute from home is hidden under the home's mark, along with its tooltip. Its label stays. The
-  alternatives are a much larger page, or a scale that isn't linear.
-- **Should a line's own color be checked?** It's drawn as given, so a white line can hardly be seen,
-  and two lines can look alike. The alternatives are to refuse it, or to outline every ride.
 
 ## Rules that must always hold
 1. The time beside a destination is the exact sum of its walks, waits and rides.
@@ -29,6 +17,11 @@
 7. Every destination has a label, and no label covers a branch, a mark or another label.
 
 ## Other rules
+- If a destination can't be reached, the command names it and draws nothing, so that a listing never
+  goes out with a destination quietly missing.
+- A walk or a ride of 0 minutes is refused. Two places that are no distance apart share one name.
+- Any line that ends at its first stop is a loop, even one that goes out and back, so there's no
+  second wait there.
 - Of equally quick journeys, the one with the fewest boardings wins, and then the one with the least
   walking.
 - Where a line calls at a stop twice, skipping the part between costs another wait.
@@ -46,8 +39,10 @@
   branch only if no clear way is found. It crosses a label or another dot only if it has to go out
   to the margin, or if that dot lies on top of its own.
 - There are ten stock colors for lines that have none of their own. After that they repeat.
+- A line's own color is drawn as given, even if it's white or looks like another line's.
 - The page grows with the longest journey and the number of destinations. The scale is always
-  linear, so one very distant destination crowds the near ones, and their marks may overlap.
+  linear, so one very distant destination crowds the near ones, and their marks may overlap. Past
+  about five hours, a dot that's a minute from home is hidden under the home's mark. Its label stays.
 - The home can be a destination, at 0 minutes. Naming a destination or a line twice is a mistake.
 - A place whose name seems to have an arrow in it, such as `A-4-B` or `A - 4 - B`, is a mistake,
   unless it's the home or a destination. So an address such as `4-12-10 Jingumae` can be either.

@@ -37,8 +37,8 @@ Here the school is 16 minutes away: a walk of 3, a wait of 4, a ride of 7 and a 
   matter. Any other difference makes a new place, with no warning, so spell each name one way.
 - A line needs a `wait`, which is paid at each boarding, and `stops`. More `stops` rows go on from
   the last stop. `color` is optional.
-- A line that ends at its first stop is a loop, and riders can stay aboard all the way around. Write
-  a line that forks as two lines.
+- A line that ends at its first stop is a loop, and riders can stay aboard all the way around. Where
+  riders must get off at the terminus, write two lines. Write a line that forks as two lines too.
 
 ## What's proved and what's tested
 The proofs start from the walks and lines that were read from the file, and end at the diagram's
