@@ -102,3 +102,29 @@ test "a mistake in the file exits with 1, and a file that can't be read with 2" 
     expect run_command("x") == refusal(2, "\"x\": no such file or folder")
   })
 }
+
+test "a pasted curly apostrophe doesn't lose a stop" with scenarios {
+  with_tool(() => {
+    file = """
+      home Home
+      walk Home -2- King's Cross
+      walk Home -30- School
+      line Bus 4
+        wait 3
+        stops King’s Cross -4- School
+      destination School
+      destination King‘s Cross
+      """
+    listed = """
+      School: 9 min
+         2  walk to King's Cross
+         3  wait for Bus 4
+         4  ride Bus 4 to School
+
+      King's Cross: 2 min
+         2  walk to King's Cross
+
+      """
+    expect run_command("- --list", input: file) == CommandResult { stdout: listed }
+  })
+}
