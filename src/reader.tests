@@ -192,3 +192,24 @@ test "invisible characters neither make a name nor hide an arrow" {
   expect minutes_read("home A\nwalk A -1- B {mark}-{mark}4-{mark} C -2- Z\ndestination Z", 2)
     is none
 }
+
+const apostrophes = ["'", "‘", "’"]
+
+fn any_spelling() -> Text { "{each(apostrophes)}t King{each(apostrophes)}s" }
+
+test "names are the same whichever apostrophes they have, and are shown as first spelled" {
+  (first, later) = (any_spelling(), any_spelling())
+  text = each(
+    "home {first}\ndestination {later}",
+    "destination {first}\nhome {later}",
+    "home {first}\nwalk {later} -1- B\ndestination B",
+    "line L\nwait 1\nstops {first} -1- B\nhome B\ndestination {later}",
+  )
+  expect read(text).places.names.filter(name => name != "B") == [first]
+  expect mistake_in("line {first}\nwait 1\nstops A -1- B\nline {later}")?.row == 4
+}
+
+test "an apostrophe still counts as part of a name" {
+  name = "King{each(apostrophes)}s"
+  expect read("home Kings\ndestination {name}").places.names == ["Kings", name]
+}
