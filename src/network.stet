@@ -47,12 +47,14 @@ pub fn Places.find_or_add(edit self, name: Str) -> PlaceId {
   place
 }
 
-// Names that differ only in case, in extra spaces or in characters that can't be seen have one key.
-// Those characters stay in the name that's shown, since some scripts need them.
+// Names have one key if they differ only in case, in extra spaces, in the curl of an apostrophe or
+// in characters that can't be seen. Those stay in the name that's shown, since some scripts need
+// them.
 pub fn name_key(name: Str) -> Text {
   var visible = ""
   for char in name.chars {
-    if not unicode.is_default_ignorable(char) { visible.push_char(char) }
+    if unicode.is_default_ignorable(char) { continue }
+    visible.push_char(if char is '‘' | '’' { '\'' } else { char })
   }
 
   unicode.name_key(unicode.words(visible).join(" "))
