@@ -128,3 +128,36 @@ test "a pasted curly apostrophe doesn't lose a stop" with scenarios {
     expect run_command("- --list", input: file) == CommandResult { stdout: listed }
   })
 }
+
+test "a note after a row is refused, and doesn't lose its walk" with scenarios {
+  with_tool(() => {
+    file =
+      "home Home\nwalk Home -3- School # by the park\nwalk Home -30- School\ndestination School"
+    expect run_command("- --list", input: file)
+      == refusal(1, "row 2: a note needs a row of its own")
+  })
+}
+
+test "comment rows, colors and names can have a #" with scenarios {
+  with_tool(() => {
+    file = """
+      # Checked in May # twice
+      home Apt #4
+      walk Apt #4 -2- Bay #7
+      line Bus 4
+        # off-peak
+        wait 5
+        color #d7263d
+        stops Bay #7 -6- School
+      destination School
+      """
+    listed = """
+      School: 13 min
+         2  walk to Bay #7
+         5  wait for Bus 4
+         6  ride Bus 4 to School
+
+      """
+    expect run_command("- --list", input: file) == CommandResult { stdout: listed }
+  })
+}
