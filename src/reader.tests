@@ -213,3 +213,31 @@ test "an apostrophe still counts as part of a name" {
   name = "King{each(apostrophes)}s"
   expect read("home Kings\ndestination {name}").places.names == ["Kings", name]
 }
+
+const every_kind_of_row = [
+  "home Apt #4",
+  "walk Apt #4 -2- Mill Lane",
+  "line Bus 4",
+  "wait 5",
+  "color #d7263d",
+  "stops Mill Lane -6> School",
+  "destination School",
+]
+
+test "a # that stands alone is a mistake, anywhere in any kind of row" {
+  var rows = every_kind_of_row.map(row => copy row)
+  at = each(0..rows.size)
+  words = every_kind_of_row[at].words().list()
+  cut = each(1..=words.size)
+  note = each(" #", " # by the park", "\t#\t-1- Park", "\u{a0}#\u{a0}new", " \u{200e}#\u{fe0f} new")
+  rows[at] = "{words[..cut].join(" ")}{note} {words[cut..].join(" ")}"
+  expect mistake_in(rows.join("\n"))
+    == Mistake { row: at + 1, message: "a note needs a row of its own" }
+}
+
+test "a note on a row of its own changes nothing, wherever it is" {
+  var rows = every_kind_of_row.map(row => copy row)
+  rows.insert(each(0..=rows.size), each("#", "# a # b", "  #walk Apt #4 -1- School # later"))
+  expect links_read(rows.join("\n")) is some(links)
+    and links == links_read(every_kind_of_row.join("\n"))
+}
