@@ -2,10 +2,9 @@
 
 ## Open questions
 - **Should places have to be declared?** A name that's spelled another way is a new place, so its
-  walk or stop is quietly lost, and a time can be too long. `Scool`, Turkish `IŞIK` for `Işık`
-  and a `# note` after a name all do that. And `B 4 C`, with
-  no dashes, is one place, so a time can be too short. Declaring places would catch all of these,
-  but no existing file would be accepted.
+  walk or stop is quietly lost, and a time can be too long. `Scool` and Turkish `IŞIK` for `Işık`
+  both do that. And `B 4 C`, with no dashes, is one place, so a time can be too short. Declaring
+  places would catch all of these, but no existing file would be accepted.
 
 ## Rules that must always hold
 1. The time beside a destination is the exact sum of its walks, waits and rides.

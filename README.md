@@ -36,6 +36,8 @@ Here the school is 16 minutes away: a walk of 3, a wait of 4, a ride of 7 and a 
 - A place exists once it's named. Case, extra spaces and invisible characters in a name don't
   matter, and `'`, `‘` and `’` are the same. A name is shown as it was first spelled. Any other
   difference makes a new place, with no warning, so spell each name one way.
+- A note needs a row of its own, so a `#` that stands alone as a word in any other row is a mistake.
+  One that's joined to a word, as in `Apt #4`, is part of the name.
 - A line needs a `wait`, which is paid at each boarding, and `stops`. More `stops` rows go on from
   the last stop. `color` is optional.
 - A line that ends at its first stop is a loop, and riders can stay aboard all the way around. Where
@@ -69,8 +71,8 @@ Checked on every run, since those proofs rely on it. A failure would stop the pr
 - What was read names only known places, and each line's hops join up.
 
 Only tested:
-- Reading the file, including that a mistyped arrow, an invisible character or a curly apostrophe
-  doesn't lose a link.
+- Reading the file, including that a mistyped arrow, an invisible character, a curly apostrophe or
+  a `# note` doesn't lose a link.
 - The words of `--list` and the tooltips, the exit codes, and that `--out` spares the input.
 - That a remaining tie goes to the least walking. Generated towns are compared with a plain model.
 - The layout: that each stroke starts where the one before it ends, and that branches keep to their

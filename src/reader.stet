@@ -43,6 +43,9 @@ fn Reader.read_row(edit self, words: [Str]) {
   keyword = words.first() else return
   if keyword.starts_with("#") { return }
   rest = words[1..]
+  if rest.any(word => word.has('#') and name_key(word) == "#") {
+    fail @mistake("a note needs a row of its own")
+  }
 
   if keyword is "wait" | "color" | "stops" { return @read_line_detail(keyword, rest) }
   @close_line()

@@ -136,7 +136,7 @@ test "a name can have dashes and numbers" {
     "Kinder- und Jugendhaus",
     "I-5 Exit 2",
     "Oshiage <Skytree>",
-    "Calle 10 # 5-51",
+    "Calle 10 #5-51",
   )
   expect minutes_read("home A\nwalk A -1- {name} -2- Z\ndestination Z", 2) == [1, 2]
 }
