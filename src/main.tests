@@ -161,3 +161,72 @@ test "comment rows, colors and names can have a #" with scenarios {
     expect run_command("- --list", input: file) == CommandResult { stdout: listed }
   })
 }
+
+test "a misspelt place is refused once the places are declared" with scenarios {
+  with_tool(() => {
+    file = """
+      place Mill Lane
+      home Home
+      walk Home -2- Mill Lane
+      walk Home -30- School
+      line Bus 4
+        wait 3
+        stops Mill Ln -4- School
+      destination School
+      """
+    expect run_command("- --list", input: file)
+      == refusal(1, "row 7: Mill Ln isn't a declared place")
+    expect run_command("- -o town.svg", input: file).exit_code == 1
+      and read_file("town.svg") is none
+  })
+}
+
+test "every undeclared name is given, ahead of any destination that can't be reached"
+    with scenarios {
+  with_tool(() => {
+    file = """
+      home A
+      place B
+      place C
+      line Tram
+        wait 1
+        stops A -1- B 9 C -1- D
+      walk D -2- Scool
+      destination D
+      destination School
+      """
+    stderr = """
+      journeys: row 6: B 9 C isn't a declared place
+      journeys: row 7: Scool isn't a declared place
+
+      """
+    expect run_command("- --list", input: file) == CommandResult { exit_code: 1, stderr }
+  })
+}
+
+test "a place can be declared late, twice, in capitals or for nothing" with scenarios {
+  with_tool(() => {
+    file = """
+      place MILL LANE
+      home Home
+      walk Home -2- Mill Lane
+      walk Home -30- School
+      line Bus 4
+        wait 3
+        stops mill lane -1- Bridge -3- School
+      place Bridge
+      place Bridge
+      place School
+      place Old Quarry
+      destination School
+      """
+    listed = """
+      School: 9 min
+         2  walk to Mill Lane
+         3  wait for Bus 4
+         4  ride Bus 4 to School
+
+      """
+    expect run_command("- --list", input: file) == CommandResult { stdout: listed }
+  })
+}
