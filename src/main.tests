@@ -1,5 +1,6 @@
 // These tests run the real main on a simulated machine.
 import server/scenarios { CommandResult, read_file, run_command }
+import ./towns { Spot, Town }
 
 const town = """
   home 1 Elm Row
@@ -229,4 +230,86 @@ test "a place can be declared late, twice, in capitals or for nothing" with scen
       """
     expect run_command("- --list", input: file) == CommandResult { stdout: listed }
   })
+}
+
+// A `place` row, and a number that picks where it goes.
+data Declaration { spot: Spot, at: u8 }
+type Declarations = List<Declaration> where 1 <= it.size <= 12
+
+// The names are in lower case, so that it shows if a declaration's spelling gets out.
+fn with_declarations(file: Str, declarations: [Declaration]) -> Text {
+  var rows = file.lines().map(row => copy row)
+  for declaration in declarations {
+    var at = Int(declaration.at) % (rows.size + 1)
+    while rows.get(at) is some(row) and row.cut(' ').0 is "wait" | "stops" { at += 1 }
+    rows.insert(at, "place p{declaration.spot}")
+  }
+
+  rows.join("\n")
+}
+
+// What standard error should say of a generated file, in which each name is one word such as P3.
+fn undeclared_in(file: Str, allowed: [Int]) -> Text {
+  var known = allowed.map(spot => "P{spot}"), complaints = ""
+  for index, row in file.lines() {
+    if row.cut(' ').0 is not "walk" | "stops" { continue }
+    for word in row.words() {
+      if not word.starts_with("P") or known.has(word) { continue }
+      known.push(word)
+      complaints.add("journeys: row {index + 1}: {word} isn't a declared place\n")
+    }
+  }
+
+  complaints
+}
+
+test "declaring refuses just the undeclared names, and otherwise changes nothing" (
+  generated: Town,
+  goal: Spot,
+  declarations: Declarations,
+) with scenarios {
+  plain = generated.file([Int(goal)])
+  declared = with_declarations(plain, declarations)
+  stderr = undeclared_in(declared, declarations.map(each => Int(each.spot)) + [0, Int(goal)])
+  with_tool(() => {
+    for command in ["-", "- --list"] {
+      if stderr.is_empty() {
+        expect run_command(command, input: declared) == run_command(command, input: plain)
+      } else {
+        expect run_command(command, input: declared) == CommandResult { exit_code: 1, stderr }
+      }
+    }
+  })
+}
+
+fn expect_same_output(plain: Str, declared: Str) {
+  with_tool(() => {
+    for command in ["-", "- --list"] {
+      expected = run_command(command, input: plain)
+      expect expected.exit_code == 0 and run_command(command, input: declared) == expected
+    }
+  })
+}
+
+test "a town's picture and list are the same with all its places declared" (
+  generated: Town,
+  positions: [u8; 7],
+) with scenarios {
+  plain = generated.full_file()
+  declarations = List.filled_by(7, spot => Declaration { spot, at: positions[spot] })
+  expect_same_output(plain, with_declarations(plain, declarations))
+}
+
+test "the order of declarations settles no tie and moves no branch" with scenarios {
+  plain = """
+    home P0
+    walk P0 -2- P1 -2- P3
+    walk P0 -2- P2 -2- P3
+    walk P0 -2- P4
+    destination P3
+    destination P4
+    """
+  spots: [Spot; 5] = each([0, 1, 2, 3, 4], [4, 3, 2, 1, 0], [2, 4, 1, 3, 0])
+  declarations = spots.map(spot => Declaration { spot, at: 0 })
+  expect_same_output(plain, with_declarations(plain, declarations))
 }
