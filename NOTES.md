@@ -1,10 +1,7 @@
 # Notes
 
 ## Open questions
-- **Should places have to be declared?** A name that's spelled another way is a new place, so its
-  walk or stop is quietly lost, and a time can be too long. `Scool` and Turkish `IŞIK` for `Işık`
-  both do that. And `B 4 C`, with no dashes, is one place, so a time can be too short. Declaring
-  places would catch all of these, but no existing file would be accepted.
+None.
 
 ## Rules that must always hold
 1. The time beside a destination is the exact sum of its walks, waits and rides.
@@ -14,6 +11,10 @@
 5. A point's distance from the center is in proportion to the minutes that it takes to get there.
 6. Each branch has its own wedge of the page, and branches never cross.
 7. Every destination has a label, and no label covers a branch, a mark or another label.
+8. Once I declare my places, a name that I didn't declare never gets into a picture or a list, and
+   never changes a time. The home and the destinations count as declared.
+9. If a file is accepted both with and without its `place` rows, its picture and its list are the
+   same, byte for byte.
 
 ## Other rules
 - If a destination can't be reached, the command names it and draws nothing, so that a listing never
@@ -44,7 +45,9 @@
   about five hours, a dot that's a minute from home is hidden under the home's mark. Its label stays.
 - The home can be a destination, at 0 minutes. Naming a destination or a line twice is a mistake.
 - A place whose name seems to have an arrow in it, such as `A-4-B` or `A - 4 - B`, is a mistake,
-  unless it's the home or a destination. So an address such as `4-12-10 Jingumae` can be either.
+  unless it's declared, the home or a destination. So `4-12-10 Jingumae` can be any of those.
+- Undeclared names are reported once every row can be read and there's a home and a destination.
+  They're in the file's order, and destinations that can't be reached wait for the next run.
 - One walk, hop or wait can be at most 4,294,967,295 minutes.
 - In a browser, pointing at a destination's dot shows its journey in words, unless another mark
   covers the dot.

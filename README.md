@@ -16,6 +16,10 @@ destination that can't be reached, and with 2 for a wrong option or a file that 
 ## The file
     # A row that starts with # is a comment.
     home 1 Elm Row
+    place Mill Lane
+    place Bridge
+    place Market
+    place Harbor
 
     walk 1 Elm Row -3- Mill Lane -2- Bakery
     walk Market -2> School
@@ -33,9 +37,16 @@ Here the school is 16 minutes away: a walk of 3, a wait of 4, a ride of 7 and a 
 
 - `A -3- B` takes 3 minutes in either direction, and `A -3> B` only goes from A to B. Minutes are
   whole numbers, and only a wait can be 0. An arrow has a space on each side and none inside.
-- A place exists once it's named. Case, extra spaces and invisible characters in a name don't
-  matter, and `'`, `‘` and `’` are the same. A name is shown as it was first spelled. Any other
-  difference makes a new place, with no warning, so spell each name one way.
+- Case, extra spaces and invisible characters in a name don't matter, and `'`, `‘` and `’` are the
+  same. A name is shown as it was first spelled, not counting `place` rows.
+- **Declare your places,** each by a row `place NAME`. Then every name in a `walk` or `stops` row has
+  to be declared, or be the home or a destination. If not, the run is refused, and each such name is
+  given with the first row that uses it. A slip that spells another of your places isn't caught.
+- **A file with no `place` row isn't checked in this way.** There a misspelt name, or `B 9 C` with no
+  dashes, makes a new place with no warning, and a time can be wrong.
+- A `place` row can come anywhere, but it ends the line above it, as a `walk` row does. It's fine to
+  declare a place twice, or one that's never used. A declared name is meant, even if it seems to hold
+  an arrow, as `Ginza-1-chome` does. Declaring changes nothing in the picture or the list.
 - A note needs a row of its own, so a `#` that stands alone as a word in any other row is a mistake.
   One that's joined to a word, as in `Apt #4`, is part of the name.
 - A line needs a `wait`, which is paid at each boarding, and `stops`. More `stops` rows go on from
@@ -44,11 +55,13 @@ Here the school is 16 minutes away: a walk of 3, a wait of 4, a ride of 7 and a 
   riders must get off at the terminus, write two lines. Write a line that forks as two lines too.
 
 ## What's proved and what's tested
-The proofs start from the walks and lines that were read from the file, and end at the diagram's
-strokes, dots and marks, before they're labeled and written as SVG. src/travel.stet has the rules of
-travel that the journeys are held to.
+Apart from the first, the proofs start from the walks and lines that were read from the file, and end
+at the diagram's strokes, dots and marks, before they're labeled and written as SVG. src/travel.stet
+has the rules of travel that the journeys are held to.
 
 Proved:
+- If a file declares places and is accepted, each place that was read from it is declared, or is the
+  home or a destination. Finding the `place` rows, and which spellings are one name, is only tested.
 - Each destination gets a journey that starts at home and ends there. It uses only the given walks
   and hops, in a direction that they allow and at their own minutes.
 - A journey's time is the exact sum of its walks, waits and rides.
@@ -73,6 +86,7 @@ Checked on every run, since those proofs rely on it. A failure would stop the pr
 Only tested:
 - Reading the file, including that a mistyped arrow, an invisible character, a curly apostrophe or
   a `# note` doesn't lose a link.
+- That each undeclared name is reported at its first row, and that declaring changes nothing else.
 - The words of `--list` and the tooltips, the exit codes, and that `--out` spares the input.
 - That a remaining tie goes to the least walking. Generated towns are compared with a plain model.
 - The layout: that each stroke starts where the one before it ends, and that branches keep to their

@@ -55,12 +55,21 @@ fn report(exit_code: u8, message: Str) -> u8 {
   io.report(exit_code, "journeys: {system.unquoted_line(message)}")
 }
 
+fn report_mistakes(mistakes: [reader.Mistake]) -> u8 {
+  for mistake in mistakes {
+    prefix = if mistake.row is some(row) { "row {row}: " } else { "" }
+    _ = report(1, "{prefix}{mistake.message}")
+  }
+
+  1
+}
+
 fn main() -> u8 {
   options = cli.read<Options>("journeys") catch e { return cli.report(e) }
   run(options) catch failure {
     return match failure {
-      reader.Mistake { row: some(row), message } => report(1, "row {row}: {message}")
-      reader.Mistake { row: none, message } => report(1, message)
+      reader.Mistake(mistake) => report_mistakes([mistake])
+      reader.Undeclared { mistakes } => report_mistakes(mistakes)
       WouldOverwriteInput(_) => report(2, "--out would overwrite the input")
       io.Error(e) => report(2, "{e}")
     }

@@ -232,6 +232,28 @@ test "a place can be declared late, twice, in capitals or for nothing" with scen
   })
 }
 
+test "a declared stop can seem to hold an arrow" with scenarios {
+  with_tool(() => {
+    file = """
+      home Home
+      place Ginza-1-chome
+      walk Home -4- Ginza-1-chome
+      line Yurakucho
+        wait 3
+        stops Ginza-1-chome -6- Toyosu
+      destination Toyosu
+      """
+    listed = """
+      Toyosu: 13 min
+         4  walk to Ginza-1-chome
+         3  wait for Yurakucho
+         6  ride Yurakucho to Toyosu
+
+      """
+    expect run_command("- --list", input: file) == CommandResult { stdout: listed }
+  })
+}
+
 // A `place` row, and a number that picks where it goes.
 data Declaration { spot: Spot, at: u8 }
 type Declarations = List<Declaration> where 1 <= it.size <= 12

@@ -5,15 +5,54 @@ import ./network { Color, Line, Link, Network, PlaceId, Places, name_key }
 // `row` counts from 1, and is none if the mistake is something that the file leaves out.
 pub data Mistake { row: Int?, message: Text }
 
+// Each name that should have been declared, at the first row that uses it, in the file's order.
+pub data Undeclared { mistakes: List<Mistake> }
+
 pub fn read(text: Str) -> Network {
+  // Once a file declares any place, no other name gets past here.
+  claim if succeeds and not declared_keys(text).is_empty() { has_only(result, declared_keys(text)) }
+
+  declared = declared_keys(text)
   var reader = Reader {}
-  for index, row in text.trim_prefix("\u{feff}").lines() {
+  for index, row in rows_of(text) {
     reader.row = index + 1
     reader.read_row(unicode.words(row))
   }
 
   reader.close_line()
-  reader.finish()
+  network = reader.finish()
+  if declared.is_empty() {
+    refuse_hidden_arrows(network, reader.first_rows)
+  } else {
+    refuse_undeclared(network, declared, reader.first_rows)
+  }
+
+  network
+}
+
+// Whether each place is the home, a destination or one of those that are declared.
+spec fn has_only(network: Network, declared: Set<Text>) -> Bool {
+  every place: PlaceId {
+    if is_on_the_way(network, place) { declared.has(name_key(network.places.name(place))) }
+  }
+}
+
+spec fn is_on_the_way(network: Network, place: PlaceId) -> Bool {
+  network.places.has(place) and place != network.home and not network.destinations.has(place)
+}
+
+fn rows_of(text: Str) -> List<Str> { text.trim_prefix("\u{feff}").lines() }
+
+// The keys of the names in `place` rows. They're kept out of Places, whose order settles ties and
+// whose spellings are shown.
+fn declared_keys(text: Str) -> Set<Text> {
+  var keys = Set<Text>()
+  for row in rows_of(text) {
+    words = unicode.words(row)
+    if words.first() == "place" { keys.add(name_key(words[1..].join(" "))) }
+  }
+
+  keys
 }
 
 // A line whose rows are still being read.
@@ -34,7 +73,7 @@ type Reader {
   line_keys: Set<Text> = Set(),
   open_line: LineDraft? = none,  // The line that `wait`, `color` and `stops` describe.
   destinations: Set<PlaceId> = Set(),
-  doubtful_places: Map<PlaceId, Int> = Map(),  // The first row of each that may hide an arrow.
+  first_rows: Map<PlaceId, Int> = Map(),  // Where each place is first used.
 }
 
 fn Reader.mistake(self, message: Str) -> Mistake { Mistake { row: @row, message } }
@@ -54,6 +93,7 @@ fn Reader.read_row(edit self, words: [Str]) {
       if @home is not none { fail @mistake("there's already a home") }
       @home = @read_place(rest)
     }
+    "place" => _ = @read_name(rest)  // It's already among the declared keys.
     "walk" => {
       links = @read_links(rest)
       @walks.append(links)
@@ -73,7 +113,7 @@ fn Reader.read_row(edit self, words: [Str]) {
       }
     }
     else => fail @mistake(
-      "expected home, walk, line, wait, color, stops or destination, but found {keyword}"
+      "expected home, place, walk, line, wait, color, stops or destination, but found {keyword}"
     )
   }
 }
@@ -215,7 +255,7 @@ fn Reader.read_name(self, words: [Str]) -> Text {
 fn Reader.read_place(edit self, words: [Str]) -> PlaceId {
   name = @read_name(words)
   place = @places.find_or_add(name)
-  if may_hide_arrow(name) { _ = @doubtful_places.get_or_insert(place, @row) }
+  _ = @first_rows.get_or_insert(place, @row)
   place
 }
 
@@ -225,20 +265,55 @@ fn Reader.finish(self) -> Network {
     fail Mistake { row: none, message: "there's no destination" }
   }
 
-  // The home and the destinations have rows of their own, so an address such as 4-12-10 is meant.
-  for place, row in @doubtful_places {
-    if place == home or @destinations.has(place) { continue }
-    fail Mistake {
-      row,
-      message: "{@places.name(place)} seems to have an arrow in it, so write that as in A -4- B",
-    }
-  }
-
   Network {
     places: @places,
     home,
     walks: @walks,
     lines: @lines,
     destinations: @destinations.keys(),
+  }
+}
+
+// The home and the destinations have rows of their own, so their names are meant, even 4-12-10.
+// These are the other places, in the order in which they're first used.
+fn places_on_the_way(network: Network) -> List<PlaceId> {
+  claim every place: PlaceId { result.has(place) == is_on_the_way(network, place) }
+
+  destinations = Set.of(network.destinations)
+  var places = List<PlaceId>()
+  for at in 0..network.places.names.size {
+    invariant every other: PlaceId {
+      places.has(other) == (Int(other) < at and is_on_the_way(network, other))
+    }
+
+    place = PlaceId.at(network.places.names, at)
+    if place != network.home and not destinations.has(place) { places.push(place) }
+  }
+
+  places
+}
+
+fn refuse_hidden_arrows(network: Network, first_rows: Map<PlaceId, Int>) {
+  for place in places_on_the_way(network) {
+    name = network.places.name(place)
+    if not may_hide_arrow(name) { continue }
+    fail Mistake {
+      row: first_rows[place],
+      message: "{name} seems to have an arrow in it, so write that as in A -4- B",
+    }
+  }
+}
+
+fn refuse_undeclared(network: Network, declared: Set<Text>, first_rows: Map<PlaceId, Int>) {
+  claim succeeds == has_only(network, declared)
+
+  undeclared = places_on_the_way(network)
+    .filter(place => not declared.has(name_key(network.places.name(place))))
+  if undeclared.is_empty() { return }
+  fail Undeclared {
+    mistakes: undeclared.map(place => Mistake {
+      row: first_rows[place],
+      message: "{network.places.name(place)} isn't a declared place",
+    }),
   }
 }

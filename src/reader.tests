@@ -6,7 +6,7 @@ fn links_of(network: Network, links: [Link]) -> List<Text> {
 }
 
 fn mistake_in(text: Str) -> Mistake? {
-  _ = read(text) catch mistake { return mistake }
+  _ = read(text) catch Mistake(mistake) { return mistake }
   none
 }
 
@@ -44,11 +44,14 @@ test "a name is the same whatever its case, its spacing and how its accents were
 
 test "a mistake is reported with its row" {
   (rows, message) = each(
-    ("bus 4", "expected home, walk, line, wait, color, stops or destination, but found bus"),
+    ("bus 4", "expected home, place, walk, line, wait, color, stops or destination, but found bus"),
     ("home B", "there's already a home"),
     ("destination a", "A is already a destination"),
     ("destination", "a name is missing"),
     ("destination B\u{1b}", "a name has a control character in it"),
+    ("place", "a name is missing"),
+    ("place \u{200e}", "a name is missing"),
+    ("line L\nwait 1\nstops A -1- B\nplace B\nstops B -1- C", "stops belongs under a line"),
     ("walk A B", "expected places with minutes between them, as in A -4- B"),
     ("walk A -4-", "a name is missing"),
     ("walk -4- A", "a name is missing"),
@@ -100,7 +103,7 @@ test "an arrow that's run into its names is refused" {
 
 // The minutes of each link, or none if the file is refused at this row.
 fn minutes_read(text: Str, row: Int) -> List<u32>? {
-  network = read(text) catch mistake {
+  network = read(text) catch Mistake(mistake) {
     expect mistake.row == row
     return none
   }
@@ -216,6 +219,7 @@ test "an apostrophe still counts as part of a name" {
 
 const every_kind_of_row = [
   "home Apt #4",
+  "place Mill Lane",
   "walk Apt #4 -2- Mill Lane",
   "line Bus 4",
   "wait 5",
@@ -240,4 +244,25 @@ test "a note on a row of its own changes nothing, wherever it is" {
   rows.insert(each(0..=rows.size), each("#", "# a # b", "  #walk Apt #4 -1- School # later"))
   expect links_read(rows.join("\n")) is some(links)
     and links == links_read(every_kind_of_row.join("\n"))
+}
+
+test "a declaration compares as other names do, and isn't shown" {
+  name = each("KING'S CAFE\u{301}", "king’s \t café", "King‘s Café\u{200e}")
+  network = read("\u{feff}place {name}\nhome A\nwalk A -1- King's Café -1- Z\ndestination Z")
+  expect network.places.names == ["A", "King's Café", "Z"]
+}
+
+fn undeclared_in(text: Str) -> List<Mistake> {
+  _ = read(text) catch Undeclared(names) { return names.mistakes }
+  []
+}
+
+fn undeclared(row: Int, name: Str) -> Mistake {
+  Mistake { row, message: "{name} isn't a declared place" }
+}
+
+test "an undeclared name is given once, as first spelled, even if it seems to hide an arrow" {
+  text = "home A\nwalk A -1- Pier -1- B-9-C\nwalk PIER -1- Elm -1- b-9-c\ndestination A\nplace A"
+  expect undeclared_in(text)
+    == [undeclared(2, "Pier"), undeclared(2, "B-9-C"), undeclared(3, "Elm")]
 }
