@@ -1,7 +1,8 @@
 # Notes
 
 ## Open questions
-None.
+- **Can a declared name hold a real arrow, as in `place B -9- C`?** The row is accepted, but in a walk
+  or a line `-9-` always joins two places. Otherwise declaring could change a time, against rule 9.
 
 ## Rules that must always hold
 1. The time beside a destination is the exact sum of its walks, waits and rides.
@@ -46,6 +47,8 @@ None.
 - The home can be a destination, at 0 minutes. Naming a destination or a line twice is a mistake.
 - A place whose name seems to have an arrow in it, such as `A-4-B` or `A - 4 - B`, is a mistake,
   unless it's declared, the home or a destination. So `4-12-10 Jingumae` can be any of those.
+  A name with a word like a mistyped arrow, such as `Level -1`, can be in a walk or a line only if
+  it has a `place` row.
 - Undeclared names are reported once every row can be read and there's a home and a destination.
   They're in the file's order, and destinations that can't be reached wait for the next run.
 - One walk, hop or wait can be at most 4,294,967,295 minutes.

@@ -46,7 +46,8 @@ Here the school is 16 minutes away: a walk of 3, a wait of 4, a ride of 7 and a 
   dashes, makes a new place with no warning, and a time can be wrong.
 - A `place` row can come anywhere, but it ends the line above it, as a `walk` row does. It's fine to
   declare a place twice, or one that's never used. A declared name is meant, even if it seems to hold
-  an arrow, as `Ginza-1-chome` does. Declaring changes nothing in the picture or the list.
+  an arrow, as `Ginza-1-chome` and `Level -1` do, but a real arrow always joins two places. Declaring
+  changes nothing in the picture or the list.
 - A note needs a row of its own, so a `#` that stands alone as a word in any other row is a mistake.
   One that's joined to a word, as in `Apt #4`, is part of the name.
 - A line needs a `wait`, which is paid at each boarding, and `stops`. More `stops` rows go on from

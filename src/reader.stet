@@ -13,7 +13,7 @@ pub fn read(text: Str) -> Network {
   claim if succeeds and not declared_keys(text).is_empty() { has_only(result, declared_keys(text)) }
 
   declared = declared_keys(text)
-  var reader = Reader {}
+  var reader = Reader { declared }
   for index, row in rows_of(text) {
     reader.row = index + 1
     reader.read_row(unicode.words(row))
@@ -65,6 +65,7 @@ type LineDraft {
 }
 
 type Reader {
+  declared: Set<Text>,
   row: Int = 0,
   places: Places = Places.new(),
   home: PlaceId? = none,
@@ -155,9 +156,12 @@ fn Reader.close_line(edit self) {
 
 // Reads a chain such as `Mill Lane -3- Canal Bridge -2> Market`, which has at least one link.
 fn Reader.read_links(edit self, words: [Str]) -> List<Link> {
+  names = words.split_where(word => is_arrow(word))
+  arrow_words = words.filter(word => is_arrow(word))
   var arrows = List<Arrow>()
-  for word in words {
-    if is_like_arrow(word) { arrows.push(@read_arrow(word)) }
+  for at, name in names {
+    @refuse_mistyped_arrow(name)
+    if arrow_words.get(at) is some(word) { arrows.push(@read_arrow(word)) }
   }
 
   if arrows.is_empty() {
@@ -165,7 +169,7 @@ fn Reader.read_links(edit self, words: [Str]) -> List<Link> {
   }
 
   var stops = List<PlaceId>()
-  for name in words.split_where(word => is_like_arrow(word)) { stops.push(@read_place(name)) }
+  for name in names { stops.push(@read_place(name)) }
 
   var links = List<Link>()
   for at, arrow in arrows {
@@ -187,6 +191,16 @@ fn Reader.read_arrow(self, word: Str) -> Arrow {
   if minutes == 0 { fail @mistake("a walk or a ride takes at least 1 minute") }
   Arrow { minutes, is_two_way: word.ends_with("-") }
 }
+
+// A name such as `Level -1` has to be declared, or it could be two with a slip between them.
+fn Reader.refuse_mistyped_arrow(self, name: [Str]) {
+  word = name.first_where(word => is_like_arrow(word)) else return
+  if @declared.has(name_key(name.join(" "))) { return }
+  _ = @read_arrow(word)  // This fails, and says what's wrong with the arrow.
+}
+
+// No declaration changes which words these are, so a file means the same with and without them.
+fn is_arrow(word: Str) -> Bool { inside_arrow(word)?.to_u64() is not none }
 
 // This also matches a mistyped arrow such as `-4`, `4>` or `<4-`, so that it's reported.
 fn is_like_arrow(word: Str) -> Bool {

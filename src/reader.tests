@@ -266,3 +266,25 @@ test "an undeclared name is given once, as first spelled, even if it seems to hi
   expect undeclared_in(text)
     == [undeclared(2, "Pier"), undeclared(2, "B-9-C"), undeclared(3, "Elm")]
 }
+
+test "a declared name is meant, however much it looks like a mistyped arrow" {
+  name =
+    each("A-4-B", "A - 4 - B", "A –4– B", "A -> B", "Level -1", "-2", "Hall -B1- East", "Exit 4>")
+  chain = "A -1- {name} -2> Z"
+  text = "home A\ndestination Z\n{each("\n\nwalk", "line L\nwait 1\nstops")} {chain}"
+  expect minutes_read(text, 5) is none
+  expect minutes_read("{text}\nplace {name}", 5) == [1, 2]
+  expect read("place {name}\n{text}").places.names == ["A", "Z", name]
+}
+
+test "a mistyped arrow is still refused when the places on both sides are declared" {
+  text =
+    "home A\nwalk A -1- B {each("-4", "4>", "<4-", "-2.5-")} C\ndestination C\nplace B\nplace C"
+  expect minutes_read(text, 2) is none
+}
+
+test "a real arrow joins two places, whatever is declared" {
+  text = "home A\nwalk A -1- B -9- C -1- Z\ndestination Z\nplace B -9- C"
+  expect undeclared_in(text) == [undeclared(2, "B"), undeclared(2, "C")]
+  expect minutes_read("{text}\nplace B\nplace C", 2) == [1, 9, 1]
+}
