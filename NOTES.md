@@ -50,7 +50,7 @@
   A name with a word like a mistyped arrow, such as `Level -1`, can be in a walk or a line only if
   it has a `place` row.
 - Undeclared names are reported once every row can be read and there's a home and a destination.
-  They're in the file's order, and destinations that can't be reached wait for the next run.
+  Rows of stops that don't meet, and destinations that can't be reached, wait for the next run.
 - One walk, hop or wait can be at most 4,294,967,295 minutes.
 - In a browser, pointing at a destination's dot shows its journey in words, unless another mark
   covers the dot.

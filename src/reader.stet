@@ -27,6 +27,7 @@ pub fn read(text: Str) -> Network {
     refuse_undeclared(network, declared, reader.first_rows)
   }
 
+  if reader.first_gap is some(gap) { fail gap }
   network
 }
 
@@ -75,6 +76,7 @@ type Reader {
   open_line: LineDraft? = none,  // The line that `wait`, `color` and `stops` describe.
   destinations: Set<PlaceId> = Set(),
   first_rows: Map<PlaceId, Int> = Map(),  // Where each place is first used.
+  first_gap: Mistake? = none,  // A `stops` row that doesn't go on from the one before it.
 }
 
 fn Reader.mistake(self, message: Str) -> Mistake { Mistake { row: @row, message } }
@@ -133,7 +135,12 @@ fn Reader.read_line_detail(edit self, keyword: Str, rest: [Str]) {
     else => {
       hops = @read_links(rest)
       if line.hops.last() is some(last) and last.to != hops[0].from {
-        fail @mistake("these stops have to go on from {@places.name(last.to)}")
+        gap = @mistake("these stops have to go on from {@places.name(last.to)}")
+        if @declared.is_empty() { fail gap }
+
+        // A misspelt name may be the cause, so read on to find all of those before refusing.
+        if @first_gap is none { @first_gap = gap }
+        line.hops.clear()
       }
 
       line.hops.append(hops)

@@ -288,3 +288,18 @@ test "a real arrow joins two places, whatever is declared" {
   expect undeclared_in(text) == [undeclared(2, "B"), undeclared(2, "C")]
   expect minutes_read("{text}\nplace B\nplace C", 2) == [1, 9, 1]
 }
+
+fn line_in_two_rows(end: Str, start: Str) -> Text {
+  "home A\nplace B\nplace C\nline L\nwait 1\nstops A -1- {end}\nstops {start} -1- Z\ndestination Z"
+}
+
+test "a slip where two rows of stops meet is reported with the other undeclared names" {
+  (end, start, row) = each(("Bee", "B", 6), ("B", "Bee", 7))
+  expect undeclared_in(line_in_two_rows(end, start) + "\nwalk Z -1- Sea")
+    == [undeclared(row, "Bee"), undeclared(9, "Sea")]
+}
+
+test "rows of stops have to meet even if their places are declared" {
+  expect mistake_in(line_in_two_rows("B", "C") + "\nline M\nwait 1\nstops A -1- C\nstops B -1- Z")
+    == Mistake { row: 7, message: "these stops have to go on from B" }
+}
