@@ -1,6 +1,21 @@
 # An invented neighborhood.
 home 14 Alder Street
 
+# Every place besides the home and the destinations, so that a slip in a name is caught.
+place Alder Green
+place Canal Bridge
+place Exchange
+place Harbor
+place Hilltop
+place Market Square
+place Mill Lane
+place Museum Quarter
+place Northfield Station
+place Orchard Road
+place Science Park
+place Sports Park
+place Town Hall
+
 walk 14 Alder Street -3- Mill Lane -4- Corner Bakery
 walk 14 Alder Street -5- Alder Green -6- Oak Primary School
 walk Alder Green -4- Health Center

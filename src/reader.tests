@@ -303,3 +303,23 @@ test "rows of stops have to meet even if their places are declared" {
   expect mistake_in(line_in_two_rows("B", "C") + "\nline M\nwait 1\nstops A -1- C\nstops B -1- Z")
     == Mistake { row: 7, message: "these stops have to go on from B" }
 }
+
+const example: [u8] = embed "../examples/alder-street.txt"
+
+test "the example is accepted, and a slip in any of its walks' or stops' names is reported" {
+  text = example.utf8() else panic("the example is text")
+  rows = text.lines()
+  expect read(text) succeeds
+  for at, row in rows {
+    words = row.words().list()
+    if words.first() is not some("walk" | "stops") { continue }
+    for end in 2..=words.size {
+      if words.get(end) is some(next) and not next.starts_with("-") { continue }
+      start = (words[..end].find_last_where(word => word.starts_with("-")) else 0) + 1
+      var slipped = rows.map(each => copy each)
+      slipped[at] = "{words[..end].join(" ")}e {words[end..].join(" ")}"
+      expect undeclared_in(slipped.join("\n"))
+        == [undeclared(at + 1, "{words[start..end].join(" ")}e")]
+    }
+  }
+}

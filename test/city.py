@@ -57,7 +57,25 @@ for a in range(SIDE):
 goals = rng.sample(sorted(trips), DESTINATIONS)
 rows += [f"destination {name(goal)}" for goal in goals]
 
-output = subprocess.check_output([os.environ["PROGRAM"], "-"], input="\n".join(rows).encode())
+
+def run(file_rows):
+    text = "\n".join(file_rows).encode()
+    return subprocess.run([os.environ["PROGRAM"], "-"], input=text, capture_output=True)
+
+
+drawn = run(rows)
+drawn.check_returncode()
+output = drawn.stdout
+
+# Declaring every place changes nothing, and declaring too few reports each of the others, once.
+places = sorted(trips)
+declared = run([f"place {name(place).lower()}" for place in reversed(places)] + rows)
+assert (declared.returncode, declared.stdout) == (0, output), declared.stderr
+refused = run(rows + [f"place {name(HOME)}"])
+assert (refused.returncode, refused.stdout) == (1, b"")
+reported = [line.split()[3] for line in refused.stderr.decode().splitlines()]
+assert sorted(reported) == sorted(name(place) for place in set(places) - {HOME, *goals})
+
 diagram, _, labels = ElementTree.fromstring(output).findall("{*}g")
 
 
