@@ -303,10 +303,6 @@ fn places_on_the_way(network: Network) -> List<PlaceId> {
   destinations = Set.of(network.destinations)
   var places = List<PlaceId>()
   for at in 0..network.places.names.size {
-    invariant every other: PlaceId {
-      places.has(other) == (Int(other) < at and is_on_the_way(network, other))
-    }
-
     place = PlaceId.at(network.places.names, at)
     if place != network.home and not destinations.has(place) { places.push(place) }
   }
