@@ -1,8 +1,9 @@
 # Notes
 
 ## Open questions
-- **Can a declared name hold a real arrow, as in `place B -9- C`?** The row is accepted, but in a walk
-  or a line `-9-` always joins two places. Otherwise declaring could change a time, against rule 9.
+- **Can a declared name hold a real arrow, as in `place B -9- C`?** The row is accepted, but in a
+  walk or a line `-9-` always joins two places. Otherwise declaring could change a time, against
+  rule 9.
 
 ## Rules that must always hold
 1. The time beside a destination is the exact sum of its walks, waits and rides.
@@ -43,7 +44,8 @@
 - A line's own color is drawn as given, even if it's white or looks like another line's.
 - The page grows with the longest journey and the number of destinations. The scale is always
   linear, so one very distant destination crowds the near ones, and their marks may overlap. Past
-  about five hours, a dot that's a minute from home is hidden under the home's mark. Its label stays.
+  about five hours, a dot that's a minute from home is hidden under the home's mark. Its label
+  stays.
 - The home can be a destination, at 0 minutes. Naming a destination or a line twice is a mistake.
 - A place whose name seems to have an arrow in it, such as `A-4-B` or `A - 4 - B`, is a mistake,
   unless it's declared, the home or a destination. So `4-12-10 Jingumae` can be any of those.

@@ -39,15 +39,16 @@ Here the school is 16 minutes away: a walk of 3, a wait of 4, a ride of 7 and a 
   whole numbers, and only a wait can be 0. An arrow has a space on each side and none inside.
 - Case, extra spaces and invisible characters in a name don't matter, and `'`, `‘` and `’` are the
   same. A name is shown as it was first spelled, not counting `place` rows.
-- **Declare your places,** each by a row `place NAME`. Then every name in a `walk` or `stops` row has
-  to be declared, or be the home or a destination. If not, the run is refused, and each such name is
-  given with the first row that uses it. A slip that spells another of your places isn't caught.
-- **A file with no `place` row isn't checked in this way.** There a misspelt name, or `B 9 C` with no
-  dashes, makes a new place with no warning, and a time can be wrong.
+- **Declare your places,** each by a row `place NAME`. Then every name in a `walk` or `stops` row
+  has to be declared, or be the home or a destination. If not, the run is refused, and each such
+  name is given with the first row that uses it. A slip that spells another of your places isn't
+  caught.
+- **A file with no `place` row isn't checked in this way.** There a misspelt name, or `B 9 C` with
+  no dashes, makes a new place with no warning, and a time can be wrong.
 - A `place` row can come anywhere, but it ends the line above it, as a `walk` row does. It's fine to
-  declare a place twice, or one that's never used. A declared name is meant, even if it seems to hold
-  an arrow, as `Ginza-1-chome` and `Level -1` do, but a real arrow always joins two places. Declaring
-  changes nothing in the picture or the list.
+  declare a place twice, or one that's never used. A declared name is meant, even if it seems to
+  hold an arrow, as `Ginza-1-chome` and `Level -1` do, but a real arrow always joins two places.
+  Declaring changes nothing in the picture or the list.
 - A note needs a row of its own, so a `#` that stands alone as a word in any other row is a mistake.
   One that's joined to a word, as in `Apt #4`, is part of the name.
 - A line needs a `wait`, which is paid at each boarding, and `stops`. More `stops` rows go on from
@@ -56,20 +57,21 @@ Here the school is 16 minutes away: a walk of 3, a wait of 4, a ride of 7 and a 
   riders must get off at the terminus, write two lines. Write a line that forks as two lines too.
 
 ## What's proved and what's tested
-Apart from the first, the proofs start from the walks and lines that were read from the file, and end
-at the diagram's strokes, dots and marks, before they're labeled and written as SVG. src/travel.stet
-has the rules of travel that the journeys are held to.
+Apart from the first, the proofs start from the walks and lines that were read from the file, and
+end at the diagram's strokes, dots and marks, before they're labeled and written as SVG.
+src/travel.stet has the rules of travel that the journeys are held to.
 
 Proved:
-- If a file declares places and is accepted, each place that was read from it is declared, or is the
-  home or a destination. Finding the `place` rows, and which spellings are one name, is only tested.
+- A file that declares places has its names checked on every run, and they pass just when each place
+  that was read is declared, or is the home or a destination. Finding the `place` rows, and which
+  spellings are one name, is only tested.
 - Each destination gets a journey that starts at home and ends there. It uses only the given walks
   and hops, in a direction that they allow and at their own minutes.
 - A journey's time is the exact sum of its walks, waits and rides.
 - Each boarding has one wait, of that line's length, and each wait leads to a ride. Staying aboard
   never adds one: no wait could be left out of a journey, not even one of 0 minutes.
-- No way of getting there is quicker, or as quick with fewer boardings. Planning is refused just when
-  there's no way to some destination, and it reports just those.
+- No way of getting there is quicker, or as quick with fewer boardings. Planning is refused just
+  when there's no way to some destination, and it reports just those.
 - A journey's branch of the merged tree has just its legs. Two journeys are at the same step of that
   tree if, and only if, they've taken the same legs on the same lines so far, and there's no step
   that nobody takes. That different steps are drawn apart is only tested.
