@@ -1,9 +1,7 @@
 # Notes
 
 ## Open questions
-- **Can a declared name hold a real arrow, as in `place B -9- C`?** The row is accepted, but in a
-  walk or a line `-9-` always joins two places. Otherwise declaring could change a time, against
-  rule 9.
+None.
 
 ## Rules that must always hold
 1. The time beside a destination is the exact sum of its walks, waits and rides.
@@ -17,6 +15,12 @@
    never changes a time. The home and the destinations count as declared.
 9. If a file is accepted both with and without its `place` rows, its picture and its list are the
    same, byte for byte.
+10. A close-up never changes a journey or a time, and each destination has just one dot and one
+    label on the page.
+11. Every far journey can be followed from home to the close-up's rim, and is counted on exactly one
+    sign.
+12. Rules 4 to 7 hold in each of a page's two diagrams, signs included, and neither diagram covers
+    anything of the other.
 
 ## Other rules
 - If a destination can't be reached, the command names it and draws nothing, so that a listing never
@@ -35,11 +39,13 @@
 - At each destination's dot, and each stop where someone gets on or off, every other branch is at
   least 30 pixels around the ring. On a ring with no room for that, each gets an equal share of the
   ring, up to a tenth.
-- A stop's name, a line's tag or a ring's label is left out if there's no room beside it. A stop's
-  name is always nearest to its own mark. The key names every line that's drawn, and no others.
+- A stop's name, a line's tag or a ring's label is left out if there's no room beside it, except
+  that a close-up names all its stops. A stop's name is nearest to its own mark, or has a leader to
+  it. The key names every line that's drawn, and no others.
 - A destination's label that doesn't fit beside its dot gets a thin leader line. That crosses a
   branch only if no clear way is found. It crosses a label or another dot only if it has to go out
-  to the margin, or if that dot lies on top of its own.
+  to the margin, or if that dot lies on top of its own. In a close-up, the same goes for a sign and
+  a stop's name, and a leader keeps off stops and arrowheads as it does off dots.
 - There are ten stock colors for lines that have none of their own. After that they repeat.
 - A line's own color is drawn as given, even if it's white or looks like another line's.
 - The page grows with the longest journey and the number of destinations. The scale is always
@@ -51,6 +57,7 @@
   unless it's declared, the home or a destination. So `4-12-10 Jingumae` can be any of those.
   A name with a word like a mistyped arrow, such as `Level -1`, can be in a walk or a line only if
   it has a `place` row.
+- A real arrow always joins two places, whatever is declared, even after `place B -9- C`.
 - Undeclared names are reported once every row can be read and there's a home and a destination.
   Rows of stops that don't meet, and destinations that can't be reached, wait for the next run.
 - One walk, hop or wait can be at most 4,294,967,295 minutes.
@@ -58,3 +65,16 @@
   covers the dot.
 - `--out` never replaces the input, or a file with just the same contents, even if the input comes
   through a pipe. A refused run writes nothing.
+
+## Other rules of the close-up
+- A stop on the rim has the mark that it would have if the journeys went on, so it's a transfer even
+  if the wait is all outside. The arrowhead stands just beyond that mark.
+- Legs are compared whole. Two walks that are both cut at the rim leave apart if they lead to
+  different places.
+- If someone boards at the home, the close-up names the home as a stop.
+- The close-up's inner rings are at round numbers, but not within half a step of the rim.
+- The overview's marks are for the far journeys alone. Where one of those gets on or off at a near
+  destination, it's named like any other stop.
+- The overview's outline is a thin solid line, which labels keep clear of. If it's no larger than
+  the home's mark, it's drawn on top of that.
+- A line has the color that it would have without the option.
