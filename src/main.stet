@@ -2,6 +2,7 @@
 import cli
 import io
 import system
+import ./close_up { CloseUp }
 import ./diagram { Diagram }
 import ./itinerary
 import ./journeys
@@ -10,12 +11,15 @@ import ./svg
 
 // Draws the quickest journeys from one home, as SVG.
 data Options {
-  file: cli.FileOrDash,  // the home, walks, lines and destinations, or - for standard input
-  out: cli.File?,        // save to this file instead of printing
-  list: Bool,            // list the journeys in words instead of drawing them
+  file: cli.FileOrDash,         // the home, walks, lines and destinations, or - for standard input
+  out: cli.File?,               // save to this file instead of printing
+  list: Bool,                   // list the journeys in words instead of drawing them
+  close_up: close_up.Minutes?,  // show the first N minutes in a close-up, for N from 1 to 120
 }
 
-Options is cli.Cli { file as "FILE", out as "-o --out" }
+Options is cli.Cli {
+  file as "FILE", out as "-o --out", close_up as "--close-up N"
+}
 
 fn run(options: Options) {
   input = io.reader_or_stdin(options.file.path()).read_all()
@@ -33,10 +37,11 @@ fn run(options: Options) {
     }
   }
 
-  output = if options.list {
-    planned.map(journey => itinerary.describe(network, journey)).join("\n\n") + "\n"
-  } else {
-    svg.draw(network, Diagram.of(network, planned))
+  split = if options.close_up is some(rim) { CloseUp.of(planned, rim) } else { none }
+  output = match split {
+    some(parts) if options.list => itinerary.list_with_close_up(network, planned, parts)
+    none if options.list => itinerary.list(network, planned)
+    else => svg.draw(network, Diagram.of(network, planned))
   }
 
   io.save_or_print(options.out?.path(), add => add(output))

@@ -335,3 +335,221 @@ test "the order of declarations settles no tie and moves no branch" with scenari
   declarations = spots.map(spot => Declaration { spot, at: 0 })
   expect_same_output(plain, with_declarations(plain, declarations))
 }
+
+fn expect_close_up_list(file: Str, minutes: Int, listed: Str) {
+  with_tool(() => {
+    expect run_command("- --close-up {minutes} --list", input: file)
+      == CommandResult { stdout: listed }
+  })
+}
+
+test "a close-up's list has the near journeys, and then each group under its sign" with scenarios {
+  listed = """
+    == Within 10 min ==
+
+    Corner Shop: 2 min
+       2  walk to Corner Shop
+
+    Pharmacy: 3 min
+       3  walk to Pharmacy
+
+    Post Office: 4 min
+       4  walk to Post Office
+
+    Café Müller: 4 min
+       4  walk to Café Müller
+
+    Playground: 2 min
+       2  walk to Playground
+
+    Little Acorns Nursery: 4 min
+       4  walk to Little Acorns Nursery
+
+    St Mary's Primary School: 7 min
+       7  walk to St Mary's Primary School
+
+    Doctor's Surgery: 6 min
+       6  walk to Doctor's Surgery
+
+    == To Supermarket and 6 more ==
+
+    Supermarket: 18 min
+       3  walk to High Street stop
+       6  wait for 12
+       7  ride 12 to Retail Park
+       2  walk to Supermarket
+
+    Eastgate Academy: 22 min
+       3  walk to High Street stop
+       6  wait for 12
+      11  ride 12 to Academy Gates
+       2  walk to Eastgate Academy
+
+    Infirmary: 25 min
+       3  walk to High Street stop
+       6  wait for 12
+      16  ride 12 to Infirmary
+
+    City Central: 44 min
+       3  walk to High Street stop
+       6  wait for 12
+       4  ride 12 to Eastgate Station
+       8  wait for Coast Line
+      23  ride Coast Line to City Central
+
+    Office: 54 min
+       3  walk to High Street stop
+       6  wait for 12
+       4  ride 12 to Eastgate Station
+       8  wait for Coast Line
+      23  ride Coast Line to City Central
+       0  wait for Tram
+       7  ride Tram to Business Quarter
+       3  walk to Office
+
+    University: 51 min
+       3  walk to High Street stop
+       6  wait for 12
+       4  ride 12 to Eastgate Station
+       8  wait for Coast Line
+      23  ride Coast Line to City Central
+       0  wait for Tram
+       3  ride Tram to Cathedral
+       4  walk to University
+
+    Airport: 69 min
+       3  walk to High Street stop
+       6  wait for 12
+       4  ride 12 to Eastgate Station
+       8  wait for Coast Line
+      48  ride Coast Line to Airport
+
+    == To Leisure Centre ==
+
+    Leisure Centre: 19 min
+       3  walk to High Street stop
+       8  wait for 12A
+       8  ride 12A to Leisure Centre
+
+    """
+  expect_close_up_list(towns.wren_road, 10, listed)
+}
+
+test "the home, and a destination on the rim, are near" with scenarios {
+  file = """
+    home Home
+    walk Home -4- Shop -3- Library -1- Pool
+    walk Home -8- Clinic
+    destination Pool
+    destination Library
+    destination Clinic
+    destination Home
+    destination Shop
+    """
+  listed = """
+    == Within 7 min ==
+
+    Library: 7 min
+       7  walk to Library
+
+    Home: 0 min
+
+    Shop: 4 min
+       4  walk to Shop
+
+    == To Pool ==
+
+    Pool: 8 min
+       8  walk to Pool
+
+    == To Clinic ==
+
+    Clinic: 8 min
+       8  walk to Clinic
+
+    """
+  expect_close_up_list(file, 7, listed)
+}
+
+test "a leg that begins on the rim doesn't split a group, even a wait of 0" with scenarios {
+  listed = """
+    == Within 5 min ==
+
+    Bakery: 2 min
+       2  walk to Bakery
+
+    == To Work and 3 more ==
+
+    Work: 15 min
+       5  walk to Square
+       3  wait for Bus 4
+       7  ride Bus 4 to Work
+
+    Park: 9 min
+       9  walk to Park
+
+    Museum: 11 min
+       5  walk to Square
+       0  wait for Tram
+       6  ride Tram to Museum
+
+    School: 13 min
+       5  walk to Square
+       3  wait for Bus 4
+       5  ride Bus 4 to School
+
+    """
+  expect_close_up_list(towns.square, 5, listed)
+}
+
+test "journeys that wait together up to the rim leave together" with scenarios {
+  listed = """
+    == Within 8 min ==
+
+    Bakery: 2 min
+       2  walk to Bakery
+
+    == To Work and 1 more ==
+
+    Work: 15 min
+       5  walk to Square
+       3  wait for Bus 4
+       7  ride Bus 4 to Work
+
+    School: 13 min
+       5  walk to Square
+       3  wait for Bus 4
+       5  ride Bus 4 to School
+
+    == To Park ==
+
+    Park: 9 min
+       9  walk to Park
+
+    == To Museum ==
+
+    Museum: 11 min
+       5  walk to Square
+       0  wait for Tram
+       6  ride Tram to Museum
+
+    """
+  expect_close_up_list(towns.square, 8, listed)
+}
+
+test "a close-up changes nothing if no destination is near, or none is far" with scenarios {
+  (minutes, format) = (each(1, 15, 120), each("", " --list"))
+  with_tool(() => {
+    plain = run_command("-{format}", input: towns.square)
+    expect plain.exit_code == 0
+    expect run_command("- --close-up {minutes}{format}", input: towns.square) == plain
+  })
+}
+
+test "a close-up has to be a whole number of minutes from 1 to 120" with scenarios {
+  value = each("0", "121", "-1", "2.5", "10.0", "1e1", "ten", "10m", "99999999999999999999", "")
+  with_tool(() => {
+    refused = run_command("town --list --close-up {value}")
+    expect refused.exit_code == 2 and refused.stdout == "" and refused.stderr.contains("close-up")
+  })
+}

@@ -139,3 +139,64 @@ pub fn crowded_file(shop_count: Size) -> Text {
 
   file
 }
+
+// Eight errands within ten minutes, and a commute of up to 69.
+pub const wren_road = """
+  home Flat 3, 27 Wren Road
+  walk Flat 3, 27 Wren Road -1- Wren Road corner -1- Corner Shop
+  walk Wren Road corner -2- Pharmacy -1- Post Office
+  walk Wren Road corner -2- High Street stop -1- Café Müller
+  walk Flat 3, 27 Wren Road -2- Playground
+  walk Flat 3, 27 Wren Road -4- Little Acorns Nursery -3- St Mary's Primary School
+  walk High Street stop -3- Doctor's Surgery
+  walk High Street stop -14- Eastgate Station
+  line 12
+   wait 6
+   stops High Street stop -2- Baker Street -2- Eastgate Station -3- Retail Park -4- Academy Gates -5- Infirmary
+  line 12A
+   wait 8
+   stops High Street stop -2- Baker Street -2- Eastgate Station -4- Leisure Centre
+  line Coast Line
+   wait 8
+   stops Eastgate Station -9- Millford -14- City Central -25- Airport
+  line Tram
+   wait 0
+   stops City Central -3- Cathedral -4- Business Quarter
+  walk Academy Gates -2- Eastgate Academy
+  walk Business Quarter -3- Office
+  walk Cathedral -4- University
+  walk Retail Park -2- Supermarket
+  destination Corner Shop
+  destination Pharmacy
+  destination Post Office
+  destination Café Müller
+  destination Playground
+  destination Little Acorns Nursery
+  destination St Mary's Primary School
+  destination Doctor's Surgery
+  destination Supermarket
+  destination Eastgate Academy
+  destination Infirmary
+  destination Leisure Centre
+  destination City Central
+  destination Office
+  destination University
+  destination Airport
+  """
+
+// At minute 5, journeys walk on from the square, wait 3 minutes there, or board at once.
+pub const square = """
+  home Home
+  walk Home -2- Bakery -3- Square -4- Park
+  line Tram
+    wait 0
+    stops Square -6- Museum
+  line Bus 4
+    wait 3
+    stops School -5- Square -7- Work
+  destination Work
+  destination Park
+  destination Bakery
+  destination Museum
+  destination School
+  """
