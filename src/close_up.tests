@@ -1,8 +1,6 @@
 import ./journeys
 import ./reader
-import ./towns { Town }
-
-type Rim = Int where 1 <= it <= 20
+import ./towns { Rim, Town }
 
 // What a journey is doing in each of its first minutes, as the number of the leg and the leg.
 fn diary(journey: Journey, rim: Int) -> List<(Int, Leg)> {

@@ -1,4 +1,5 @@
 // Everything that the picture shows, and where. The svg module only has to write it down.
+import ./close_up { CloseUp }
 import ./dial { Dial }
 import ./geometry { Point }
 import ./itinerary
@@ -6,18 +7,22 @@ import ./journeys { Journey }
 import ./layout
 import ./network { Network, PlaceId, Way }
 import ./travel
-import ./tree { Merged, Step }
+import ./tree { Merged, Step, Tree }
 
 pub data Diagram {
   dial: Dial,
   strokes: List<Stroke>,
   stops: List<Stop>,
   destinations: List<Destination>,
+  exits: List<Exit> = [],
 }
 
 pub data Stroke { way: Way, points: List<Point> }
 pub data Stop { kind: StopKind, place: PlaceId, at: Point }
 pub data Destination { place: PlaceId, minutes: Int, itinerary: Text, at: Point }
+
+// Where a group of far journeys gets to a close-up's rim.
+pub data Exit { sign: Text, at: Point }
 
 // At a transfer, a journey that has already had a ride boards again. A stop is `used` if someone
 // boards for the first time or gets off there, and `passed` if they all stay aboard.
@@ -36,6 +41,9 @@ pub fn Diagram.of(network: Network, journeys: [Journey]) -> Diagram {
   spec branches = tree.merge(journeys)
   spec laid_out = layout.paths(branches.tree, marked_steps(branches), result.dial)
 
+  // Nothing is cut off.
+  claim result.dial.rim is none
+
   // Each step that takes any time has one stroke, and there are no others.
   claim are_strokes_of(result.strokes, branches.tree.steps, laid_out, result.dial)
 
@@ -46,24 +54,14 @@ pub fn Diagram.of(network: Network, journeys: [Journey]) -> Diagram {
   }
 
   // The transfer marks are just where someone who has had a ride starts to wait for another.
-  claim are_transfers_of(result.stops, branches.tree.steps, laid_out, branches.tree.steps.size)
+  claim are_transfers_of(
+    result.stops, branches.tree.steps, laid_out, result.dial, branches.tree.steps.size,
+  )
 
   merged = tree.merge(journeys)
-  steps = merged.tree.steps
   dial = Dial.new(journeys.map(journey => journey.minutes).max() else 0, journeys.size)
   paths = layout.paths(merged.tree, marked_steps(merged), dial)
-
-  var strokes = List<Stroke>(), stops = List<Stop>()
-  for at, kind in stop_kinds(steps) {
-    invariant are_strokes_of(strokes, steps[..at], paths, dial)
-    invariant are_transfers_of(stops, steps, paths, at)
-
-    leg = steps[at].leg
-    if leg.minutes > 0 { strokes.push(Stroke { way: leg.way, points: paths[at] }) }
-    if kind is some(stop) {
-      stops.push(Stop { kind: stop, place: leg.to, at: end_of(paths, at) })
-    }
-  }
+  (strokes, stops) = strokes_and_stops(merged.tree, paths, dial)
 
   var destinations = List<Destination>()
   for at, journey in journeys {
@@ -72,18 +70,68 @@ pub fn Diagram.of(network: Network, journeys: [Journey]) -> Diagram {
         and is_end_of(destinations[done].at, paths, merged.ends[done])
     }
 
-    destinations.push(Destination {
-      place: journey.destination,
-      minutes: journey.minutes,
-      itinerary: itinerary.describe(network, journey),
-      at: end_of(paths, merged.ends[at]),
-    })
+    destinations.push(Destination.of(network, journey, end_of(paths, merged.ends[at])))
   }
 
   Diagram { dial, strokes, stops, destinations }
 }
 
-// `paths` has the points of each step.
+// The journeys are merged whole, and only their drawing is cut. So legs that differ beyond the rim
+// aren't shared, and a stop on the rim is marked for what people go on to do there.
+pub fn Diagram.close_up(network: Network, journeys: [Journey], split: CloseUp) -> Diagram {
+  merged = tree.merge(journeys)
+  dial = Dial.with_rim(split.rim, split.near.size + split.groups.size)
+  paths = layout.paths(merged.tree, marked_steps(merged), dial)
+  (strokes, stops) = strokes_and_stops(merged.tree, paths, dial)
+  destinations =
+    split.near.map(at => Destination.of(network, journeys[at], end_of(paths, merged.ends[at])))
+  exits = split.groups.map(group => Exit {
+    sign: close_up.sign(network, journeys, group),
+    at: end_of(paths, merged.ends[group[0]]),
+  })
+
+  Diagram { dial, strokes, stops, destinations, exits }
+}
+
+fn Destination.of(network: Network, journey: Journey, at: Point) -> Destination {
+  Destination {
+    place: journey.destination,
+    minutes: journey.minutes,
+    itinerary: itinerary.describe(network, journey),
+    at,
+  }
+}
+
+fn strokes_and_stops(
+  branches: Tree,
+  paths: [List<Point>],
+  dial: Dial,
+) -> (List<Stroke>, List<Stop>) {
+  proved require paths.size == branches.steps.size
+  proved require every at, step in branches.steps { layout.spans(paths[at], step, dial) }
+  claim are_strokes_of(result.0, branches.steps, paths, dial)
+  claim are_transfers_of(result.1, branches.steps, paths, dial, branches.steps.size)
+
+  steps = branches.steps
+  var strokes = List<Stroke>(), stops = List<Stop>()
+  for at, kind in stop_kinds(steps) {
+    invariant are_strokes_of(strokes, steps[..at], paths, dial)
+    invariant are_transfers_of(stops, steps, paths, dial, at)
+
+    step = steps[at]
+    if layout.has_length(step, dial) {
+      strokes.push(Stroke { way: step.leg.way, points: paths[at] })
+    }
+
+    if kind is some(stop) and dial.cut(step.end) == step.end {
+      stops.push(Stop { kind: stop, place: step.leg.to, at: end_of(paths, at) })
+    }
+  }
+
+  (strokes, stops)
+}
+
+// `paths` has the points of each step. One that begins on the rim or beyond it has no stroke.
 pub spec fn are_strokes_of(
   strokes: [Stroke],
   steps: [Step],
@@ -92,7 +140,9 @@ pub spec fn are_strokes_of(
 ) -> Bool {
   step = steps.last() else return strokes.is_empty()
   earlier = steps[..steps.size - 1]
-  if step.leg.minutes == 0 { return are_strokes_of(strokes, earlier, paths, dial) }
+  if step.leg.minutes == 0 or (dial.rim is some(rim) and step.end - step.leg.minutes >= rim) {
+    return are_strokes_of(strokes, earlier, paths, dial)
+  }
 
   stroke = strokes.last() else return false
   stroke.way == step.leg.way
@@ -108,16 +158,18 @@ pub spec fn is_dot_of(dot: Destination, journey: Journey, dial: Dial) -> Bool {
     and dial.shows(dot.at, dot.minutes)
 }
 
-// It only looks at the first `count` steps.
+// It only looks at the first `count` steps, and not beyond the rim.
 pub spec fn are_transfers_of(
   stops: [Stop],
   steps: [Step],
   paths: [List<Point>],
+  dial: Dial,
   count: Size,
 ) -> Bool {
   if count > steps.size { return false }
   marks = stops.filter(stop => stop.kind is :transfer)
-  transfers = range_list(0, count).filter(at => is_transfer(steps, at))
+  transfers = range_list(0, count)
+    .filter(at => is_transfer(steps, at) and not (dial.rim is some(rim) and steps[at].end > rim))
   marks.size == transfers.size and every n, at in transfers {
     marks[n].place == steps[at].leg.to and is_end_of(marks[n].at, paths, at)
   }

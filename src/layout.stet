@@ -14,7 +14,8 @@ const top_gap = tau / 12.0
 const max_bend_pixels = 130.0
 
 // Returns the points of each step, from its start to its end. Other branches keep away from the end
-// of each `marked` step, which the tips have to be among.
+// of each `marked` step, which the tips have to be among. A step is cut at the dial's rim, and one
+// that's beyond it stays at the point where its branch got there.
 pub fn paths(branches: Tree, marked: Set<Size>, dial: Dial) -> List<List<Point>> {
   claim result.size == branches.steps.size
   claim every at, step in branches.steps { spans(result[at], step, dial) }
@@ -29,7 +30,10 @@ pub fn paths(branches: Tree, marked: Set<Size>, dial: Dial) -> List<List<Point>>
     invariant result.size == at and every done in 0..at { spans(result[done], steps[done], dial) }
 
     result.push(match forest.limb_of[at] {
-      some(limb) => forest.limbs[limb].path(dial.radius(step.start()), dial.radius(step.end))
+      some(limb) => forest.limbs[limb].path(
+        dial.radius(dial.cut(step.start())),
+        dial.radius(dial.cut(step.end)),
+      )
       none => [geometry.home]
     })
   }
@@ -37,12 +41,15 @@ pub fn paths(branches: Tree, marked: Set<Size>, dial: Dial) -> List<List<Point>>
   result
 }
 
-// Whether a path runs from the minute at which its step starts to the one at which it ends.
+// Whether a path runs from the minute at which its step starts to the one at which it ends, as far
+// as those are on the dial.
 pub spec fn spans(path: [Point], step: Step, dial: Dial) -> Bool {
   path.size > 0
-    and dial.shows(path[0], step.end - step.leg.minutes)
-    and dial.shows(path[path.size - 1], step.end)
+    and dial.shows(path[0], dial.cut(step.end - step.leg.minutes))
+    and dial.shows(path[path.size - 1], dial.cut(step.end))
 }
+
+pub fn has_length(step: Step, dial: Dial) -> Bool { dial.cut(step.start()) < dial.cut(step.end) }
 
 type Limb {
   start: F64,             // The radius at which it leaves its parent.
@@ -59,11 +66,11 @@ type Limb {
   angle: F64 = 0.0,
 }
 
-// A limb comes after its parent. A wait of 0 minutes has no length, so it's on the limb that it
-// starts from, which is none at home.
+// A limb comes after its parent. A wait of 0 minutes, or a step beyond the rim, has no length, so
+// it's on the limb that it starts from, which is none at home.
 type Forest { limbs: List<Limb> = [], roots: List<Size> = [], limb_of: List<Size?> = [] }
 
-// The last step before this one that has any length.
+// The last step before this one that takes any time.
 fn origin(branches: Tree, step: Step) -> Size? {
   claim tree.minute_of(branches.steps, result) == tree.minute_of(branches.steps, step.previous)
   claim if result is some(at) {
@@ -81,11 +88,11 @@ fn origin(branches: Tree, step: Step) -> Size? {
 // What lies beyond a step: how many tips, the last minute, and which child goes straight on.
 type Crown { tips: Int = 0, reach: Int, straight_on: Size? = none }
 
-fn crowns_of(branches: Tree) -> List<Crown> {
+fn crowns_of(branches: Tree, dial: Dial) -> List<Crown> {
   steps = branches.steps
   var crowns = steps.map(step => Crown { reach: step.end })
   for at, step in reverse steps {
-    if step.leg.minutes == 0 { continue }
+    if not has_length(step, dial) { continue }
     crowns[at].tips = max(crowns[at].tips, 1)
     parent = origin(branches, step) else continue
     crown = crowns[at]
@@ -106,7 +113,7 @@ fn Forest.of(branches: Tree, marked: Set<Size>, dial: Dial) -> Forest {
   }
 
   steps = branches.steps
-  crowns = crowns_of(branches)
+  crowns = crowns_of(branches, dial)
   var forest = Forest {}
   for at, step in steps {
     invariant forest.limb_of.size == at and every done in 0..at {
@@ -115,7 +122,7 @@ fn Forest.of(branches: Tree, marked: Set<Size>, dial: Dial) -> Forest {
 
     parent = origin(branches, step)
     parent_limb = if parent is some(before) { forest.limb_of[before] } else { none }
-    if step.leg.minutes == 0 or (parent is some(before) and crowns[before].straight_on == at) {
+    if not has_length(step, dial) or (parent is some(before) and crowns[before].straight_on == at) {
       forest.limb_of.push(parent_limb)
     } else {
       limb = forest.add_limb(parent_limb, dial.radius(step.start()))
@@ -123,7 +130,7 @@ fn Forest.of(branches: Tree, marked: Set<Size>, dial: Dial) -> Forest {
     }
 
     if marked.has(at) and forest.limb_of[at] is some(limb) {
-      forest.limbs[limb].marks.push(dial.radius(step.end))
+      forest.limbs[limb].marks.push(dial.radius(dial.cut(step.end)))
     }
   }
 

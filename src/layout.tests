@@ -1,8 +1,9 @@
+import ./close_up { CloseUp }
 import ./diagram { Diagram }
 import ./drawn { samples_along }
 import ./journeys
 import ./reader
-import ./towns { Town, Twig }
+import ./towns { Rim, Town, Twig }
 import ./tree
 
 fn turn(a: Point, b: Point, c: Point) -> F64 { (b - a).cross(c - a) }
@@ -38,9 +39,20 @@ fn paths_of(merged: tree.Merged, dial: Dial) -> List<List<Point>> {
 fn expect_sound_layout(file: Str) {
   network = reader.read(file)
   planned = journeys.plan(network)
-  merged = tree.merge(planned)
+  expect_sound_diagram(tree.merge(planned), Diagram.of(network, planned))
+}
+
+fn expect_sound_close_up(file: Str, rim: Rim) {
+  network = reader.read(file)
+  planned = journeys.plan(network)
+  split = CloseUp.of(planned, rim) else return
+  expect_sound_diagram(tree.merge(planned), Diagram.close_up(network, planned, split))
+}
+
+fn expect_sound_diagram(merged: tree.Merged, drawing: Diagram) {
   steps = merged.tree.steps
-  dial = Dial.new(planned.map(journey => journey.minutes).max() else 0, planned.size)
+  dial = drawing.dial
+  rim: Int = dial.rim else Int.max_value()
   minute = dial.outer_radius() / F64(dial.rings[dial.rings.size - 1])
   laid_out = paths_of(merged, dial)
   ends = laid_out.map(path => path[path.size - 1])
@@ -50,7 +62,7 @@ fn expect_sound_layout(file: Str) {
     path = laid_out[at]
     start = if step.previous is some(previous) { ends[previous] } else { geometry.home }
     expect (path[0] - start).length() < 1e-6
-    expect (ends[at].length() - F64(step.end) * minute).abs() < 1e-6
+    expect (ends[at].length() - F64(min(step.end, rim)) * minute).abs() < 1e-6
     for i in 1..path.size { expect path[i].length() >= path[i - 1].length() }
     expect path.all(
       point => point.length() == 0.0 or top_gap / 2.0 < angle_of(point) < tau - top_gap / 2.0
@@ -63,17 +75,19 @@ fn expect_sound_layout(file: Str) {
   }
 
   // The tips beyond a step are next to each other around the page, and no two have one angle.
-  var tips =
-    List.filled_by(steps.size, at => at).filter(at => not steps.any(step => step.previous == at))
+  var tips = List.filled_by(steps.size, at => at).filter(at => {
+    steps[at].start() < rim and not steps.any(step => step.previous == at and step.start() < rim)
+  })
+
   tips.sort_by(tip => angle_of(ends[tip]))
   for i in 1..tips.size {
     expect angle_of(ends[tips[i]]) - angle_of(ends[tips[i - 1]]) > 1e-6
   }
 
-  expect_room_at_marks(Diagram.of(network, planned), tips.size)
+  expect_room_at_marks(drawing, tips.size)
 
   for at, step in steps {
-    if step.leg.minutes == 0 { continue }
+    if step.leg.minutes == 0 or step.start() >= rim { continue }
     expect tips
         .chunks_by(tip => is_beyond(steps, tip, at))
         .count(run => is_beyond(steps, run[0], at))
@@ -81,12 +95,13 @@ fn expect_sound_layout(file: Str) {
   }
 }
 
-// At each dot, and each stop where someone gets on or off, every other branch is at least 30 pixels
-// around the ring. If the ring has no room for that, it gets an equal share, of at most a tenth.
+// At each dot, each arrowhead, and each stop where someone gets on or off, every other branch is at
+// least 30 pixels around the ring. If the ring has no room for that, it gets an equal share, of at
+// most a tenth.
 fn expect_room_at_marks(drawing: Diagram, tip_count: Size) {
   dots = drawing.destinations.map(destination => destination.at)
   stops = drawing.stops.filter(stop => stop.kind is not :passed).map(stop => stop.at)
-  for mark in dots + stops {
+  for mark in dots + stops + drawing.exits.map(exit => exit.at) {
     radius = mark.length()
     room = min(30.0, radius * min(tau / 10.0, tau * 11.0 / 12.0 / F64(tip_count)))
     others = drawing.strokes.filter(stroke => {
@@ -161,4 +176,16 @@ test "a long branch has left a short one by the time that ends" {
   minutes = each(15, 100)
   walks = "walk A -1- B -1- C -1- D\nwalk C -1- E\nwalk B -{minutes}- Far"
   expect_sound_layout("home A\n{walks}\ndestination D\ndestination E\ndestination Far")
+}
+
+test "a close-up's branches are cut at its rim, and keep to their wedges" (town: Town, rim: Rim) {
+  expect_sound_close_up(town.full_file(), rim)
+}
+
+test "that holds for a close-up with many forks" (seed: u32, rim: Rim) {
+  expect_sound_close_up(towns.seeded_bush_file(seed, 16, longest: 5), rim)
+}
+
+test "that holds for a close-up of a large tree" {
+  expect_sound_close_up(towns.seeded_bush_file(each(0..3), 80), each(9, 20))
 }

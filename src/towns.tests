@@ -7,6 +7,9 @@ pub type Spot = Int where 0 <= it <= 6
 pub type Minutes = Int where 1 <= it <= 9
 pub type Wait = Int where 0 <= it <= 6
 
+// A close-up's minutes, which are few enough that a generated town has some destinations beyond.
+pub type Rim = Int where 1 <= it <= 20
+
 pub data Hop { to: Spot, minutes: Minutes, is_two_way: Bool }
 pub data Chain { start: Spot, hops: List<Hop> } where hops.size <= 8
 pub data Service { wait: Wait, chain: Chain }
