@@ -21,8 +21,8 @@ pub data Stroke { way: Way, points: List<Point> }
 pub data Stop { kind: StopKind, place: PlaceId, at: Point }
 pub data Destination { place: PlaceId, minutes: Int, itinerary: Text, at: Point }
 
-// Where a group of far journeys gets to a close-up's rim.
-pub data Exit { sign: Text, at: Point }
+// Where a group of far journeys gets to a close-up's rim, and the center of its arrowhead.
+pub data Exit { sign: Text, at: Point, head: Point }
 
 // At a transfer, a journey that has already had a ride boards again. A stop is `used` if someone
 // boards for the first time or gets off there, and `passed` if they all stay aboard.
@@ -34,6 +34,7 @@ pub table StopKind | radius: F64 {
 
 pub const home_radius = 11.0
 pub const destination_radius = 6.0
+pub const arrowhead_radius = 9.0
 pub const walk_width = 3.4
 pub const line_width = 7.0
 
@@ -85,12 +86,34 @@ pub fn Diagram.close_up(network: Network, journeys: [Journey], split: CloseUp) -
   (strokes, stops) = strokes_and_stops(merged.tree, paths, dial)
   destinations =
     split.near.map(at => Destination.of(network, journeys[at], end_of(paths, merged.ends[at])))
-  exits = split.groups.map(group => Exit {
-    sign: close_up.sign(network, journeys, group),
-    at: end_of(paths, merged.ends[group[0]]),
+  exits = split.groups.map(group => {
+    at = end_of(paths, merged.ends[group[0]])
+    Exit {
+      sign: close_up.sign(network, journeys, group),
+      at,
+      head: arrowhead_at(at, stops, destinations),
+    }
   })
 
   Diagram { dial, strokes, stops, destinations, exits }
+}
+
+// An arrowhead's base is on the rim, or just beyond a mark that's there.
+fn arrowhead_at(end: Point, stops: [Stop], destinations: [Destination]) -> Point {
+  var mark = if destinations.any(dot => dot.at == end) { destination_radius } else { 0.0 }
+  if stops.first_where(stop => stop.at == end) is some(stop) { mark = max(mark, stop.kind.radius) }
+  end + end.normalize_or_zero() * (mark * 1.2 + arrowhead_radius / 2.0)
+}
+
+// How far from home anything is drawn, besides the labels and the marks on the last ring.
+pub fn Diagram.radius(self) -> F64 {
+  var radius = @dial.outer_radius()
+  for exit in @exits { radius = max(radius, exit.head.length() + arrowhead_radius) }
+  radius
+}
+
+pub fn Diagram.has_boarding_at_home(self) -> Bool {
+  @strokes.any(stroke => stroke.way is not :walk and stroke.points[0] == geometry.home)
 }
 
 fn Destination.of(network: Network, journey: Journey, at: Point) -> Destination {

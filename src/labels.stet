@@ -23,6 +23,8 @@ const clearance = 2.5  // The least space around a label.
 const word_gap = 9.0   // Labels that are side by side need more, or they read as one.
 const max_row_width = 140.0
 const max_stop_width = 80.0
+const max_sign_width = 260.0
+const sign_padding: Point = vec2(16.0, 8.0)  // A sign's words are in a frame.
 const directions = 24
 
 // A label without a leader is about this far from its dot, and `doubt` farther from any other.
@@ -34,20 +36,36 @@ const leader_lengths = [30.0, 45.0, 65.0, 90.0, 120.0, 160.0, 210.0, 270.0]
 // mark than from its own.
 const miss = 2.0
 
-// Every destination gets a label. A ring, a stop or a line only gets one if there's room beside it.
+const home_mark = Capsule.disc(geometry.home, diagram.home_radius)
+
+// Every destination gets a label. A ring, a stop or a line only gets one if there's room beside it,
+// but a close-up has all its signs and names all its stops.
 pub fn place(network: Network, diagram: Diagram) -> List<Label> {
   var sheet = Sheet.with_ink(diagram)
   for minutes in diagram.dial.rings { sheet.label_ring(minutes, diagram.dial.radius(minutes)) }
+
+  for exit in diagram.exits {
+    sheet.label_point(lettering.wrap(exit.sign, :sign, max_sign_width), exit.head)
+  }
 
   // There's least room near home, so those destinations choose first.
   for destination in diagram.destinations.sorted_by(destination => destination.minutes) {
     sheet.label_destination(network.places.name(destination.place), destination)
   }
 
-  named = Set.of(network.destinations)
+  named = Set.of(diagram.destinations.map(destination => destination.place))
+  is_close_up = diagram.dial.rim is not none
+  if is_close_up and diagram.has_boarding_at_home() and not named.has(network.home) {
+    sheet.label_stop(network.places.name(network.home), home_mark, is_required: true)
+  }
+
   for stop in diagram.stops.sorted_by(stop => stop.kind != :transfer) {
     if stop.kind is :passed or named.has(stop.place) { continue }
-    sheet.label_stop(network.places.name(stop.place), stop)
+    sheet.label_stop(
+      network.places.name(stop.place),
+      Capsule.disc(stop.at, stop.kind.radius),
+      is_close_up,
+    )
   }
 
   var tagged = Set<LineId>()
@@ -60,14 +78,15 @@ pub fn place(network: Network, diagram: Diagram) -> List<Label> {
     }
   }
 
-  sheet.add_columns(diagram.dial.outer_radius())
+  sheet.add_columns(diagram.radius())
   sheet.labels
 }
 
 type Sheet {
   space: Space,
-  dots: List<Point>,
+  dots: List<Point>,  // An arrowhead counts as a dot, and its sign is placed like a dot's label.
   marks: Space = Space.new(),  // The dots and stops that a name could be taken for.
+  led_marks: List<Capsule> = [],  // What else a leader could seem to start from.
   labels: List<Label> = [],
   crowded_out: List<(List<Row>, Point)> = [],
 }
@@ -85,7 +104,7 @@ fn Sheet.with_ink(drawing: Diagram) -> Sheet {
     }
   }
 
-  space.add_ink(Capsule.disc(geometry.home, diagram.home_radius))
+  space.add_ink(home_mark)
   for stop in drawing.stops { space.add_ink(Capsule.disc(stop.at, stop.kind.radius)) }
   for destination in drawing.destinations {
     space.add_ink(Capsule.disc(destination.at, beside - clearance * 1.5))
@@ -94,11 +113,25 @@ fn Sheet.with_ink(drawing: Diagram) -> Sheet {
   var marks = Space.new()
   dots = drawing.destinations.map(destination => destination.at)
   for dot in dots { marks.add_ink(Capsule.disc(dot, diagram.destination_radius)) }
-  for stop in drawing.stops {
-    if stop.kind is not :passed { marks.add_ink(Capsule.disc(stop.at, stop.kind.radius)) }
+  stops = drawing.stops
+    .filter(stop => stop.kind is not :passed)
+    .map(stop => Capsule.disc(stop.at, stop.kind.radius))
+  for stop in stops { marks.add_ink(stop) }
+  if drawing.dial.rim is none { return Sheet { space, dots, marks } }
+
+  heads = drawing.exits.map(exit => Capsule.disc(exit.head, diagram.arrowhead_radius))
+  for head in heads {
+    space.add_ink(head)
+    marks.add_ink(head)
   }
 
-  Sheet { space, dots, marks }
+  marks.add_ink(home_mark)
+  Sheet {
+    space,
+    dots: dots + heads.map(head => head.from),
+    marks,
+    led_marks: stops + heads + [home_mark],
+  }
 }
 
 fn Sheet.fits(self, label: Label) -> Bool {
@@ -124,19 +157,23 @@ fn Sheet.label_ring(edit self, minutes: Int, radius: F64) {
   if @fits(label) { @add(label) }
 }
 
-fn Sheet.label_stop(edit self, name: Str, stop: Stop) {
+fn Sheet.label_stop(edit self, name: Str, stop: Capsule, is_required: Bool) {
   rows = lettering.wrap(name, :stop, max_stop_width)
   for gap in [4.5, 8.0] {
-    for label in labels_around(rows, stop.at, stop.kind.radius + gap) {
+    for label in labels_around(rows, stop.from, stop.radius + gap) {
       if @fits(label) and @is_nearest(stop, label.rect) { return @add(label) }
     }
   }
+
+  if not is_required { return }
+  spot = @spot_with_leader(rows, stop.from, max(beside, stop.radius + 3.0))
+  @add_or_crowd_out(spot, rows, stop.from)
 }
 
-fn Sheet.is_nearest(self, stop: Stop, rect: Rect) -> Bool {
-  reach = rect.distance_to(stop.at) - stop.kind.radius + miss
+fn Sheet.is_nearest(self, stop: Capsule, rect: Rect) -> Bool {
+  reach = rect.distance_to(stop.from) - stop.radius + miss
   not @marks.any_ink_near(rect.grown(reach), mark => {
-    mark.from != stop.at and rect.distance_to(mark.from) - mark.radius <= reach
+    mark.from != stop.from and rect.distance_to(mark.from) - mark.radius <= reach
   })
 }
 
@@ -163,14 +200,22 @@ type Crossing = nothing | only_branches
 fn Sheet.label_destination(edit self, name: Str, destination: Destination) {
   var rows = lettering.wrap(name, :destination, max_row_width)
   rows.push(Row.of("{destination.minutes} min", :minutes))
-  match @spot_for(rows, destination.at) {
+  @label_point(rows, destination.at)
+}
+
+fn Sheet.label_point(edit self, rows: [Row], point: Point) {
+  @add_or_crowd_out(@spot_for(rows, point), rows, point)
+}
+
+fn Sheet.add_or_crowd_out(edit self, take spot: Label?, rows: [Row], point: Point) {
+  match take spot {
     some(label) => @add(label)
-    none => @crowded_out.push((rows, destination.at))
+    none => @crowded_out.push((rows, point))
   }
 }
 
 fn Sheet.spot_for(self, rows: [Row], dot: Point) -> Label? {
-  reach = lettering.block_size(rows).length() + beside * 4.0
+  reach = size_of(rows).length() + beside * 4.0
   rivals = @dots.filter(other => other != dot and (other - dot).length() < reach)
   for distance in [beside, beside + 5.0] {
     for label in labels_around(rows, dot, distance) {
@@ -180,10 +225,17 @@ fn Sheet.spot_for(self, rows: [Row], dot: Point) -> Label? {
     }
   }
 
+  @spot_with_leader(rows, dot, beside)
+}
+
+// The leader's first `hidden` pixels are in or right beside its own mark.
+fn Sheet.spot_with_leader(self, rows: [Row], dot: Point, hidden: F64) -> Label? {
   for crossing in Crossing.all {
     for length in leader_lengths {
       for label in labels_around(rows, dot, length) {
-        if @fits(label) and @can_lead(dot, label.rect, crossing) and @misses_dots(dot, label.rect) {
+        if @fits(label)
+            and @can_lead(dot, hidden, label.rect, crossing)
+            and @misses_dots(dot, label.rect) {
           return Label { ..label, leader: dot }
         }
       }
@@ -202,10 +254,10 @@ fn Sheet.add_columns(edit self, outer_radius: F64) {
   for (side, align) in [(1.0, Align.start), (-1.0, Align.end)] {
     column = waiting.filter(((_, dot)) => (dot.x >= 0.0) == (side > 0.0))
     var top = 0.0
-    for (rows, _) in column { top -= (lettering.block_size(rows).y + word_gap) / 2.0 }
+    for (rows, _) in column { top -= (size_of(rows).y + word_gap) / 2.0 }
 
     for (rows, dot) in column {
-      size = lettering.block_size(rows)
+      size = size_of(rows)
       center = vec2(side * (edge + beside * 2.0 + size.x / 2.0), top + size.y / 2.0)
       @labels.push(Label { rows, rect: Rect.around(center, size), align, leader: dot })
       top += size.y + word_gap
@@ -213,9 +265,9 @@ fn Sheet.add_columns(edit self, outer_radius: F64) {
   }
 }
 
-fn Sheet.can_lead(self, dot: Point, rect: Rect, crossing: Crossing) -> Bool {
+fn Sheet.can_lead(self, dot: Point, hidden: F64, rect: Rect, crossing: Crossing) -> Bool {
   end = rect.nearest(dot)
-  start = dot + (end - dot).normalize_or_zero() * beside
+  start = dot + (end - dot).normalize_or_zero() * hidden
   space.squares_along(start, end).all(square => match crossing {
     :nothing => @space.is_free(square)
     :only_branches => not @space.has_text(square)
@@ -228,13 +280,22 @@ fn Sheet.misses_dots(self, dot: Point, rect: Rect) -> Bool {
   room = diagram.destination_radius + miss
   leader = Capsule { from: dot, to: rect.nearest(dot), radius: 0.0 }
   @dots.all(other => (other - dot).length() <= room or leader.distance_to(other) > room)
+    and @led_marks.all(mark => {
+      (mark.from - dot).length() <= mark.radius + miss
+        or leader.distance_to(mark.from) > mark.radius + miss
+    })
+}
+
+fn size_of(rows: [Row]) -> Point {
+  size = lettering.block_size(rows)
+  if rows.any(row => row.style is :sign) { size + sign_padding } else { size }
 }
 
 // The places at this distance from a point, starting with the one that's away from home.
 fn labels_around(rows: [Row], point: Point, distance: F64) -> List<Label> {
   outward = point.x.atan2(-point.y)
   angles = List.filled_by(directions, at => tau * F64(at) / F64(directions))
-  size = lettering.block_size(rows)
+  size = size_of(rows)
   angles.sorted_by(angle => ((angle - outward + pi).floor_mod(tau) - pi).abs()).map(angle => {
     // The label touches the circle around the point with the side or corner that faces it.
     side = polar(angle, 2.0).map(part => part.clamp(-1.0, 1.0))

@@ -1,7 +1,8 @@
+import ./close_up { CloseUp }
 import ./drawn { are_apart, distance }
 import ./journeys
 import ./reader
-import ./towns { Town, Twig }
+import ./towns { Rim, Town, Twig }
 
 // Discs that cover all the branches and marks, each a center and a radius.
 fn ink_of(drawing: Diagram) -> List<(Point, F64)> {
@@ -11,6 +12,7 @@ fn ink_of(drawing: Diagram) -> List<(Point, F64)> {
     discs.push((destination.at, diagram.destination_radius))
   }
 
+  for exit in drawing.exits { discs.push((exit.head, diagram.arrowhead_radius)) }
   for stroke in drawing.strokes {
     width = if stroke.way is :walk { diagram.walk_width } else { diagram.line_width }
     for point in drawn.samples_along(stroke.points) { discs.push((point, width / 2.0 + 1.0)) }
@@ -25,7 +27,10 @@ fn gap_to(label: Label, stop: Stop) -> F64 { distance(label.rect, stop.at) - sto
 
 fn checked_labels(file: Str) -> List<Label> {
   network = reader.read(file)
-  drawing = Diagram.of(network, journeys.plan(network))
+  checked_labels_of(network, Diagram.of(network, journeys.plan(network)))
+}
+
+fn checked_labels_of(network: Network, drawing: Diagram) -> List<Label> {
   labels = place(network, drawing)
   ink = ink_of(drawing)
   for at, label in labels {
@@ -51,6 +56,11 @@ fn checked_labels(file: Str) -> List<Label> {
   // A stop's name is nearer to its own mark than to any other that it could be taken for.
   stops = drawing.stops.filter(stop => stop.kind is not :passed)
   for label in labels.filter(label => label.rows[0].style is :stop) {
+    if drawing.dial.rim is not none
+        and (label.leader is not none or label.words() == network.places.name(network.home)) {
+      continue  // `checked_close_up` looks at these.
+    }
+
     nearest = stops.min_by(stop => gap_to(label, stop)) else panic("a name has a stop")
     expect network.places.name(nearest.place) == label.words()
     expect drawing.destinations.all(
@@ -202,4 +212,121 @@ test "with no clear way, a leader crosses a branch but not a label" {
   words = fence(each(0..12))
   expect leader_past(fence(none), words) is some(leader) and not does_cross(leader, words)
   expect leader_past([], fence(none)) is none
+}
+
+// The marks that have words of their own in a close-up, each a center and a radius.
+fn marks_of(drawing: Diagram) -> List<(Point, F64)> {
+  drawing.stops.filter(stop => stop.kind is not :passed).map(stop => (stop.at, stop.kind.radius))
+    + drawing.destinations.map(destination => (destination.at, diagram.destination_radius))
+    + drawing.exits.map(exit => (exit.head, diagram.arrowhead_radius))
+    + [(geometry.home, diagram.home_radius)]
+}
+
+fn label_with(labels: [Label], style: lettering.Style, words: Str) -> Label {
+  [label] = labels.filter(label => label.rows[0].style == style and label.words() == words)
+    else panic("expected one label for {words}")
+  label
+}
+
+// The places where someone gets on or off by this minute, going by the journeys alone.
+fn stops_used(network: Network, planned: [journeys.Journey], rim: Int) -> Set<network.PlaceId> {
+  var used = Set<network.PlaceId>()
+  for journey in planned {
+    var minute = 0, here = network.home, is_aboard = false
+    for leg in journey.legs {
+      if minute > rim { break }
+      if leg.way is :wait(_) or (is_aboard and leg.way is :walk) { _ = used.add(here) }
+      minute += leg.minutes
+      here = leg.to
+      is_aboard = leg.way is :ride(_)
+    }
+  }
+
+  used
+}
+
+fn checked_close_up(file: Str, rim: close_up.Minutes) -> List<Label> {
+  network = reader.read(file)
+  planned = journeys.plan(network)
+  split = CloseUp.of(planned, rim) else return []
+  drawing = Diagram.close_up(network, planned, split)
+  labels = checked_labels_of(network, drawing)
+  marks = marks_of(drawing)
+  _ = label_with(labels, :ring, "{rim} min")
+
+  for exit in drawing.exits {
+    sign = label_with(labels, :sign, exit.sign)
+    gap = distance(sign.rect, exit.head)
+    expect sign.leader == exit.head
+      or (gap < 19.0
+        and drawing.exits.count(other => distance(sign.rect, other.head) < gap + 5.0) == 1)
+  }
+
+  var name_count = 0
+  for place in stops_used(network, planned, rim) {
+    at = if place == network.home {
+      geometry.home
+    } else {
+      drawing.stops.first_where(stop => stop.place == place and stop.kind is not :passed)?.at
+        else panic("a stop that's used has a mark")
+    }
+
+    if drawing.destinations.any(dot => dot.place == place and dot.at == at) { continue }
+    name_count += 1
+    name = label_with(labels, :stop, network.places.name(place))
+    nearest = marks.min_by(((center, radius)) => distance(name.rect, center) - radius)
+    expect (name.leader else nearest?.0) == at
+  }
+
+  expect labels.count(label => label.rows[0].style is :stop) == name_count
+
+  // Unless it goes to the margin, a leader only runs through a mark that it can't help starting in.
+  for label in labels {
+    start = label.leader else continue
+    end = label.rect.nearest(start)
+    if end.x.abs() > drawing.radius() + 25.0 { continue }
+    leader = drawn.samples_along([start, end])
+    for (center, radius) in marks {
+      expect (center - start).length() <= radius + 2.0
+        or leader.all(point => (point - center).length() > radius)
+    }
+  }
+
+  labels
+}
+
+test "a close-up has every sign and names every stop, clear of everything" (town: Town, rim: Rim) {
+  _ = checked_close_up(town.full_file(), rim)
+}
+
+test "that holds for a close-up with many forks" (seed: u32, rim: Rim) {
+  _ = checked_close_up(towns.seeded_bush_file(seed, 20, longest: 4), rim)
+}
+
+test "that holds where a close-up's stops and dots are only 10 pixels apart" {
+  file = towns.seeded_bush_file(each(0..3), 60, longest: 2) + "walk P0 -200- Far\ndestination Far"
+  _ = checked_close_up(file, 45)
+}
+
+test "that holds when the stops' names have to move away, some as far as the margin" {
+  (count, reach) = each((12, 30.0), (90, 1200.0))
+  var file = "home A\ndestination A\n"
+  for n in 0..count {
+    file.add("walk A -1- Stop {n}\nline L{n}\nwait 0\nstops Stop {n} -200- End {n}\n")
+    file.add("destination End {n}\n")
+  }
+
+  names = checked_close_up(file, 120).filter(label => label.rows[0].style is :stop)
+  expect names.any(name => name.leader is not none and name.rect.center().length() > reach)
+}
+
+test "that holds for a sign with a very long name" {
+  name = each("W".repeat(300), "Long Road ".repeat(60))
+  _ = checked_close_up("home A\nwalk A -9- {name}\ndestination A\ndestination {name}", 5)
+}
+
+test "the home is named if someone boards there, even with no wait" {
+  file =
+    "home A\nwalk A -1- B\nline Red\nwait {each(0, 2)}\nstops A -9- C\ndestination B\ndestination C"
+  _ = label_with(checked_close_up(file, 5), :stop, "A")
 }

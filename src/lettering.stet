@@ -10,6 +10,7 @@ pub const font_family = "Helvetica, Arial, Liberation Sans, sans-serif"
 pub table Style | size: F64 | is_bold: Bool {
   destination   | 14.0      | true
   minutes       | 13.0      | false
+  sign          | 13.0      | false
   stop          | 11.0      | false
   line          | 11.0      | true
   ring          | 12.0      | false

@@ -185,7 +185,7 @@ fn draw_tag(rect: Rect, color: Color) -> Html {
 fn text_color(style: Style, tag_color: Color?) -> Str {
   match style {
     :destination | :minutes | :key | :title => ink
-    :stop | :subtitle => walk_ink
+    :sign | :stop | :subtitle => walk_ink
     :ring => faint_ink
     :line => if tag_color is some(color) and not palette.is_light(color) { "#fff" } else { ink }
   }
