@@ -98,6 +98,11 @@ pub fn Diagram.close_up(network: Network, journeys: [Journey], split: CloseUp) -
   Diagram { dial, strokes, stops, destinations, exits }
 }
 
+// The far journeys, whole.
+pub fn Diagram.overview(network: Network, journeys: [Journey], rim: close_up.Minutes) -> Diagram {
+  Diagram.of(network, journeys.filter(journey => journey.minutes > rim))
+}
+
 // An arrowhead's base is on the rim, or just beyond a mark that's there.
 fn arrowhead_at(end: Point, stops: [Stop], destinations: [Destination]) -> Point {
   var mark = if destinations.any(dot => dot.at == end) { destination_radius } else { 0.0 }

@@ -47,6 +47,11 @@ pub fn Element.points(self) -> List<Point> {
 
 pub fn Element.center(self) -> Point { vec2(@number("cx"), @number("cy")) }
 
+pub fn Element.frame(self) -> Rect {
+  low = vec2(@number("x"), @number("y"))
+  Rect { low, high: low + vec2(@number("width"), @number("height")) }
+}
+
 // What a row of text covers, from its capitals down to its descenders.
 pub fn Element.text_box(self) -> Rect {
   (x, y, size) = (@number("x"), @number("y"), @number("font-size"))

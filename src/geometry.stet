@@ -23,6 +23,8 @@ pub fn Rect.grown(self, margin: F64) -> Rect {
   Rect { low: @low - vec2(margin, margin), high: @high + vec2(margin, margin) }
 }
 
+pub fn Rect.moved(self, offset: Point) -> Rect { Rect { low: @low + offset, high: @high + offset } }
+
 pub fn Rect.union(self, other: Rect) -> Rect {
   Rect { low: @low.min(other.low), high: @high.max(other.high) }
 }

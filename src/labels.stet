@@ -17,6 +17,8 @@ pub data Label {
   line: LineId? = none,
 }
 
+pub fn Label.is_sign(self) -> Bool { @rows.any(row => row.style is :sign) }
+
 pub type Align = start | middle | end
 
 const clearance = 2.5  // The least space around a label.

@@ -15,6 +15,7 @@ pub table Style | size: F64 | is_bold: Bool {
   line          | 11.0      | true
   ring          | 12.0      | false
   key           | 13.0      | false
+  caption       | 20.0      | true
   title         | 28.0      | true
   subtitle      | 15.0      | false
 }

@@ -40,8 +40,9 @@ fn run(options: Options) {
   split = if options.close_up is some(rim) { CloseUp.of(planned, rim) } else { none }
   output = match split {
     some(parts) if options.list => itinerary.list_with_close_up(network, planned, parts)
+    some(parts) => svg.draw_with_close_up(network, planned, parts)
     none if options.list => itinerary.list(network, planned)
-    else => svg.draw(network, Diagram.of(network, planned))
+    none => svg.draw(network, Diagram.of(network, planned))
   }
 
   io.save_or_print(options.out?.path(), add => add(output))

@@ -553,3 +553,12 @@ test "a close-up has to be a whole number of minutes from 1 to 120" with scenari
     expect refused.exit_code == 2 and refused.stdout == "" and refused.stderr.contains("close-up")
   })
 }
+
+test "a close-up's page has two diagrams, and is the same printed or saved" with scenarios {
+  with_tool(() => {
+    expect run_command("- --close-up 10 -o page.svg", input: towns.wren_road) == CommandResult {}
+    printed = run_command("- --close-up 10", input: towns.wren_road).stdout
+    expect read_file("page.svg") == printed
+    expect printed.count("class=\"home\"") == 2 and printed.count("class=\"title-text\"") == 1
+  })
+}

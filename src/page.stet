@@ -1,6 +1,6 @@
-// Puts a heading above the diagram and a key below it, on a page that holds them all.
+// Puts a heading above the diagrams and a key below them, on a page that holds them all.
 import vectors { vec2 }
-import ./dial { Dial }
+import ./diagram { Diagram }
 import ./geometry { Point, Rect }
 import ./labels { Label }
 import ./lettering { Row }
@@ -14,18 +14,36 @@ pub type Symbol = destination | walk | wait | ride(LineId) | stop | transfer
 
 const margin = 36.0
 const sample_size: Point = vec2(30.0, 20.0)
+const panel_gap = 48.0
 
-// `lines` are the ones that are drawn.
-pub fn Page.around(
-  network: Network,
-  dial: Dial,
-  take labels: List<Label>,
-  lines: [LineId],
-) -> Page {
-  var bounds = Rect.around(geometry.home, vec2(2.0, 2.0) * dial.outer_radius())
-  for label in labels { bounds = bounds.union(label.rect) }
+// A diagram with its labels, around its own home. `bounds` holds them all.
+pub data Panel { diagram: Diagram, labels: List<Label>, bounds: Rect }
 
-  var page = Page { bounds, labels, samples: [] }
+pub fn Panel.of(network: Network, take diagram: Diagram) -> Panel {
+  placed = labels.place(network, diagram)
+  var bounds = Rect.around(geometry.home, vec2(2.0, 2.0) * diagram.radius())
+  for label in placed { bounds = bounds.union(label.rect) }
+  Panel { diagram, labels: placed, bounds }
+}
+
+pub fn Panel.captioned(network: Network, take diagram: Diagram, caption: Str) -> Panel {
+  var panel = Panel.of(network, diagram)
+  row = Row.of(caption, :caption)
+  center = vec2(0.0, panel.bounds.low.y - 10.0 - row.height() / 2.0)
+  rect = Rect.around(center, vec2(row.width, row.height()))
+  panel.labels.push(Label { rows: [row], rect })
+  panel.bounds = panel.bounds.union(rect.grown(8.0))
+  panel
+}
+
+// How far this panel's home has to be from that of the one above.
+pub fn Panel.offset_below(self, above: Panel) -> Point {
+  vec2(0.0, (above.bounds.high.y + panel_gap - @bounds.low.y).ceil())
+}
+
+// `panels` is the part of the page that they take, and `lines` are the ones that are drawn.
+pub fn Page.around(network: Network, panels: Rect, lines: [LineId]) -> Page {
+  var page = Page { bounds: panels, labels: [], samples: [] }
   page.add_heading(network.places.name(network.home))
   page.bounds.high.y += 16.0
   page.add_key(lines.map(line => (Symbol.ride(line), network.lines[line].name[..])))

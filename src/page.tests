@@ -1,4 +1,3 @@
-import ./diagram { Diagram }
 import ./journeys
 import ./palette { Palette }
 import ./reader
@@ -8,9 +7,11 @@ fn checked_page(file: Str) -> Page {
   network = reader.read(file)
   drawing = Diagram.of(network, journeys.plan(network))
   lines = Palette.of(network, drawing.strokes).colors.keys()
-  page = Page.around(network, drawing.dial, labels.place(network, drawing), lines)
+  panel = Panel.of(network, drawing)
+  page = Page.around(network, panel.bounds, lines)
 
-  rects = page.labels.map(label => label.rect) + page.samples.map(sample => sample.rect)
+  rects =
+    (panel.labels + page.labels).map(label => label.rect) + page.samples.map(sample => sample.rect)
   for at, rect in rects {
     expect page.bounds.union(rect) == page.bounds
     expect rects[..at].all(other => not rect.overlaps(other))

@@ -1,12 +1,14 @@
-// Writes a diagram as SVG.
+// Writes a page of one or two diagrams as SVG.
 import markup
 import vectors { vec2 }
-import ./diagram { Diagram, StopKind, Stroke }
+import ./close_up { CloseUp }
+import ./diagram { Diagram, Exit, StopKind, Stroke }
 import ./geometry { Point, Rect }
+import ./journeys { Journey }
 import ./labels { Align, Label }
 import ./lettering { Row, Style }
 import ./network { Color, Network }
-import ./page { Page, Sample }
+import ./page { Page, Panel, Sample }
 import ./palette { Palette }
 
 const paper = "#fdfbf6"
@@ -17,18 +19,37 @@ const walk_ink = "#59626d"
 const faint_ink = "#7d7766"
 const any_line: Color = 0x59626d
 
-pub fn draw(network: Network, diagram: Diagram) -> Text {
+pub fn draw(network: Network, take diagram: Diagram) -> Text {
   palette = Palette.of(network, diagram.strokes)
-  rings = draw_rings(diagram)
-  strokes =
-    diagram.strokes.sorted_by(stroke => layer(stroke)).map(stroke => draw_stroke(stroke, palette))
-  stops = diagram.stops.map(stop => draw_stop(stop.kind, stop.at))
-  destinations =
-    diagram.destinations.map(destination => draw_destination(destination.at, destination.itinerary))
+  panel = Panel.of(network, diagram)
+  page = Page.around(network, panel.bounds, palette.colors.keys())
+  body: Html = "<g id=\"diagram\">\n{draw_shapes(panel, palette)}</g>\n"
+  draw_page(network, page, body, draw_labels(panel.labels + page.labels, palette), palette)
+}
 
-  page = Page.around(network, diagram.dial, labels.place(network, diagram), palette.colors.keys())
-  leaders = page.labels.filter_map(label => draw_leader(label))
-  texts = page.labels.flat_map(label => draw_label(label, palette))
+pub fn draw_with_close_up(network: Network, journeys: [Journey], split: CloseUp) -> Text {
+  upper = Panel.captioned(network, Diagram.close_up(network, journeys, split), split.caption())
+  lower = Panel.captioned(network, Diagram.overview(network, journeys, split.rim), "Farther away")
+  palette = Palette.of(network, upper.diagram.strokes + lower.diagram.strokes)
+  offset = lower.offset_below(upper)
+  page = Page.around(network, upper.bounds.union(lower.bounds.moved(offset)), palette.colors.keys())
+  body: Html = """
+    <g id="close-up">
+    {draw_shapes(upper, palette)}{draw_labels(upper.labels, palette)}</g>
+    <g id="overview" transform="translate({offset.x} {offset.y})">
+    {draw_shapes(lower, palette)}{draw_labels(lower.labels, palette)}</g>
+
+    """
+  draw_page(network, page, body, draw_labels(page.labels, palette), palette)
+}
+
+fn draw_page(
+  network: Network,
+  page: Page,
+  body: Html,
+  texts: List<Html>,
+  palette: Palette,
+) -> Text {
   samples = page.samples.map(sample => draw_sample(sample, palette))
 
   (corner, size) = (page.bounds.low.map(px), page.bounds.size().map(px))
@@ -36,9 +57,7 @@ pub fn draw(network: Network, diagram: Diagram) -> Text {
     <svg xmlns="http://www.w3.org/2000/svg" width="{size.x}" height="{size.y}" viewBox="{corner.x} {corner.y} {size.x} {size.y}" font-family="{lettering.font_family}">
     <title>Journeys from {network.places.name(network.home)}</title>
     <rect x="{corner.x}" y="{corner.y}" width="{size.x}" height="{size.y}" fill="{paper}"/>
-    <g id="diagram">
-    {rings}{leaders}{strokes}{stops}{destinations}{draw_home()}</g>
-    <g id="key">
+    {body}<g id="key">
     {samples}</g>
     <g id="labels">
     {texts}</g>
@@ -46,6 +65,19 @@ pub fn draw(network: Network, diagram: Diagram) -> Text {
 
     """
   document.xml()
+}
+
+fn draw_shapes(panel: Panel, palette: Palette) -> Html {
+  drawing = panel.diagram
+  rings = draw_rings(drawing)
+  leaders = panel.labels.filter_map(label => draw_leader(label))
+  strokes =
+    drawing.strokes.sorted_by(stroke => layer(stroke)).map(stroke => draw_stroke(stroke, palette))
+  arrowheads = drawing.exits.map(exit => draw_arrowhead(exit))
+  stops = drawing.stops.map(stop => draw_stop(stop.kind, stop.at))
+  destinations =
+    drawing.destinations.map(destination => draw_destination(destination.at, destination.itinerary))
+  "{rings}{leaders}{strokes}{arrowheads}{stops}{destinations}{draw_home()}"
 }
 
 // Adding 0 turns -0 into 0.
@@ -107,6 +139,14 @@ fn draw_ride(points: [Point], color: Color) -> Html {
     """
 }
 
+// It has no line's color, since its group may go on by several.
+fn draw_arrowhead(exit: Exit) -> Html {
+  ahead = exit.head.normalize_or_zero() * diagram.arrowhead_radius
+  (base, across) = (exit.head - ahead / 2.0, vec2(ahead.y, -ahead.x) * 0.8)
+  points = point_list([exit.head + ahead, base + across, base - across])
+  "<polygon class=\"arrowhead\" points=\"{points}\" fill=\"{walk_ink}\"/>\n"
+}
+
 // The outline is inside the mark's radius.
 fn draw_stop(kind: StopKind, at: Point) -> Html {
   outline = match kind {
@@ -156,12 +196,18 @@ fn draw_leader(label: Label) -> Html? {
   "<polyline class=\"leader\" points=\"{points}\" stroke=\"{faint_ink}\" stroke-width=\"0.8\"/>\n"
 }
 
+fn draw_labels(labels: [Label], palette: Palette) -> List<Html> {
+  labels.flat_map(label => draw_label(label, palette))
+}
+
 fn draw_label(label: Label, palette: Palette) -> List<Html> {
   tag_color = label.line.map(line => palette.color(line))
   var texts = List<Html>(), top = label.rect.center().y - lettering.block_size(label.rows).y / 2.0
   if tag_color is some(color) { texts.push(draw_tag(label.rect, color)) }
+  if label.is_sign() { texts.push(draw_frame(label.rect)) }
+  align: Align = if label.is_sign() { :middle } else { label.align }
   for row in label.rows {
-    left = match label.align {
+    left = match align {
       :start => label.rect.low.x
       :middle => label.rect.center().x - row.width / 2.0
       :end => label.rect.high.x - row.width
@@ -182,9 +228,17 @@ fn draw_tag(rect: Rect, color: Color) -> Html {
     """
 }
 
+fn draw_frame(rect: Rect) -> Html {
+  (corner, size) = (rect.low.map(px), rect.size().map(px))
+  """
+    <rect class="sign" x="{corner.x}" y="{corner.y}" width="{size.x}" height="{size.y}" rx="2" fill="#fff" stroke="{walk_ink}"/>
+
+    """
+}
+
 fn text_color(style: Style, tag_color: Color?) -> Str {
   match style {
-    :destination | :minutes | :key | :title => ink
+    :destination | :minutes | :key | :caption | :title => ink
     :sign | :stop | :subtitle => walk_ink
     :ring => faint_ink
     :line => if tag_color is some(color) and not palette.is_light(color) { "#fff" } else { ink }

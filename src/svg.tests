@@ -1,11 +1,19 @@
 // These tests follow each journey through the finished SVG, as a reader would.
 import ./drawn { Element, is_same_point }
-import ./journeys { Journey }
-import ./network { Leg }
+import ./network { Leg, PlaceId }
 import ./reader
-import ./towns { Town, Twig }
+import ./towns { Rim, Town, Twig }
 
-data Picture { network: Network, journeys: List<Journey>, elements: List<Element> }
+// One diagram of a page, whose shapes are in `group`. In a close-up, `signs` has the words that
+// count each far destination.
+data Picture {
+  network: Network,
+  journeys: List<Journey>,
+  elements: List<Element>,
+  group: Text = "diagram",
+  rim: Int? = none,
+  signs: Map<PlaceId, Text> = Map(),
+}
 
 fn Picture.of(file: Str) -> Picture {
   network = reader.read(file)
@@ -18,7 +26,7 @@ fn Picture.of(file: Str) -> Picture {
 }
 
 fn Picture.shapes(self, classes: [Str]) -> List<Element> {
-  @elements.filter(shape => shape.group == "diagram" and classes.has(shape.class()))
+  @elements.filter(shape => shape.group == @group and classes.has(shape.class()))
 }
 
 // The sample that's just to the left of these words in the key.
@@ -41,7 +49,36 @@ fn Picture.dot_of(self, journey: Journey) -> Point {
   dot.center()
 }
 
+// The end of the branch that has the arrowhead with this sign.
+fn Picture.exit_of(self, sign: Str) -> Point {
+  parts = @shapes(["sign", "sign-text"])
+  row = parts.find_where(part => part.text == sign) else panic("expected the sign {sign}")
+  frame = parts[row - 1].frame()
+  expect frame.union(parts[row].text_box()) == frame
+
+  leader = @shapes(["leader"])
+    .map(line => line.points())
+    .first_where(line => drawn.distance(frame, line[1]) < 3.0)
+  head = @shapes(["arrowhead"]).map(arrow => arrow.points()).min_by(corners => {
+    center = (corners[0] + corners[1] + corners[2]) / 3.0
+    if leader is some(line) { (center - line[0]).length() } else { drawn.distance(frame, center) }
+  }) else panic("a sign has an arrowhead")
+
+  // It points outward, from the end of the branch or from just beyond a mark that's there.
+  base = head[1].mix(head[2], 0.5)
+  expect head[0].length() > base.length() + 10.0
+  end = @shapes(["walk", "wait", "ride"])
+      .filter_map(stroke => stroke.points().last())
+      .min_by(point => (point - base).length())
+    else panic("there are branches")
+  is_marked = @shapes(["passed", "used", "transfer", "destination"])
+    .any(mark => is_same_point(mark.center(), end))
+  expect (end - base).length() < if is_marked { 12.0 } else { 0.3 }
+  end
+}
+
 fn Picture.pixels_per_minute(self) -> F64 {
+  if @rim is some(rim) { return @shapes(["ring"])[0].number("r") / F64(rim) }
   longest = @journeys.max_by(journey => journey.minutes) else panic("there's a destination")
   @dot_of(longest).length() / F64(max(longest.minutes, 1))
 }
@@ -80,15 +117,23 @@ fn Picture.expect_journeys_can_be_followed(self) {
   strokes = @shapes(["walk", "wait", "ride"])
   paths = strokes.map(stroke => stroke.points())
   scale = @pixels_per_minute()
+  rim = @rim else Int.max_value()
 
   // The legs from home that each stroke stands for, and where someone changes.
   var legs_to = Map<Int, List<Leg>>(), changes = Map<List<Leg>, Point>()
   for journey in @journeys {
-    var here = @dot_of(journey)
+    var here = if journey.minutes > rim {
+      @exit_of(@signs[journey.destination])
+    } else {
+      @dot_of(journey)
+    }
+
     for at, leg in reverse journey.legs {
       minute = journey.legs[..=at].sum(earlier => Int(earlier.minutes))
-      expect (here.length() - F64(minute) * scale).abs() < 0.2
-      if leg.minutes > 0 {
+      start = minute - leg.minutes
+      if start > rim { continue }
+      expect (here.length() - F64(min(minute, rim)) * scale).abs() < 0.2
+      if leg.minutes > 0 and start < rim {
         stroke = paths.find_where(path => is_same_point(path[path.size - 1], here))
           else panic("no stroke ends at minute {minute}")
         @expect_drawn_as(strokes[stroke], leg)
@@ -106,7 +151,8 @@ fn Picture.expect_journeys_can_be_followed(self) {
 
   // No stroke is spare, and no shared leg is drawn twice.
   expect legs_to.size == strokes.size and Set.of(legs_to.values()).size == strokes.size
-  expect @shapes(["destination"]).size == @journeys.size and @shapes(["home"]).size == 1
+  expect @shapes(["destination"]).size == @journeys.count(journey => journey.minutes <= rim)
+    and @shapes(["home"]).size == 1
 
   marks = @shapes(["transfer"])
   expect marks.size == changes.size
@@ -310,4 +356,137 @@ test "a destination's words are nearest to its own dot, or a leader joins them" 
 test "that holds when the labels have to move away, some as far as the margin" {
   count = each(12, 150)
   expect Picture.of(towns.crowded_file(count)).expect_labels_belong_to_dots() == count
+}
+
+// The close-up and the overview, or none if the page would have just one diagram.
+fn Picture.pair_of(file: Str, rim: close_up.Minutes) -> (Picture, Picture)? {
+  network = reader.read(file)
+  planned = journeys.plan(network)
+  split = try CloseUp.of(planned, rim)
+  elements = drawn.elements_of(draw_with_close_up(network, planned, split))
+
+  var signs = Map<PlaceId, Text>()
+  for group in split.groups {
+    for at in group {
+      signs[planned[at].destination] = close_up.sign(network, planned, group)
+    }
+  }
+
+  far = planned.filter(journey => journey.minutes > rim)
+  (
+    Picture { network, journeys: planned, elements, group: "close-up", rim, signs },
+    Picture { network, journeys: far, elements, group: "overview" },
+  )
+}
+
+fn Picture.words(self, class: Str) -> List<Text> { @shapes([class]).map(row => copy row.text) }
+
+// All that a group covers on the page.
+fn Picture.covered(self, group: Str) -> Rect {
+  var offset = vec2(0.0, 0.0), rects = List<Rect>()
+  for element in @elements.filter(element => element.group == group) {
+    if element.get("transform").strip_prefix("translate(0 ") is some(rest) {
+      offset.y = rest.trim_suffix(")").to_float() else panic("it's a number")
+    }
+
+    rects += match element.tag[..] {
+      "text" => [element.text_box()]
+      "rect" => [element.frame()]
+      "circle" => [
+        Rect { low: element.center(), high: element.center() }.grown(element.number("r")),
+      ]
+      else => element.points().map(point => Rect { low: point, high: point }.grown(3.5))
+    }
+  }
+
+  var whole = rects[0]
+  for rect in rects { whole = whole.union(rect) }
+  Rect { low: whole.low + offset, high: whole.high + offset }
+}
+
+fn expect_sound_pair(file: Str, rim: close_up.Minutes) {
+  (upper, lower) = Picture.pair_of(file, rim) else return
+  upper.expect_journeys_can_be_followed()
+  lower.expect_journeys_can_be_followed()
+  expect upper.words("caption-text") == ["Within {rim} min"]
+  expect lower.words("caption-text") == ["Farther away"]
+  expect upper.shapes(["ring"])[0].number("r") >= 400.0
+  expect upper.words("ring-text").last() == "{rim} min"
+
+  // Each destination has one label on the page, and each far one is counted on one sign.
+  rows = upper.shapes(["destination-text", "minutes-text"])
+    + lower.shapes(["destination-text", "minutes-text"])
+  expect rows.chunks(2).map(pair => "{pair[0].text}: {pair[1].text}").sorted()
+    == upper.journeys
+      .map(journey => "{upper.network.places.name(journey.destination)}: {journey.minutes} min")
+      .sorted()
+  signs = upper.words("sign-text")
+  expect signs.sum(sign => 1 + (sign.words().get(3)?.to_int() else 0)) == lower.journeys.size
+  expect upper.shapes(["arrowhead"]).size == signs.size
+    and lower.shapes(["arrowhead", "sign"]).is_empty()
+
+  // The title, the two diagrams and the key are each below the one before, and all on the page.
+  [subtitle] =
+    upper.elements.filter(row => row.class() == "subtitle-text") else panic("expected one heading")
+  parts = [
+    subtitle.text_box(),
+    upper.covered("close-up"),
+    upper.covered("overview"),
+    upper.covered("key"),
+  ]
+  view = upper.elements[0].numbers("viewBox")
+  page = Rect { low: vec2(view[0], view[1]), high: vec2(view[0] + view[2], view[1] + view[3]) }
+  for at, part in parts {
+    expect page.union(part) == page and (at == 0 or parts[at - 1].high.y < part.low.y)
+  }
+
+  // The one key is as it would be without a close-up, colors included.
+  plain = Picture.of(file)
+  key = plain.elements.filter(row => row.class() == "key-text").map(row => copy row.text)
+  expect upper.elements.filter(row => row.class() == "key-text").map(row => copy row.text) == key
+  for words in key {
+    expect upper.key_sample(words).look() == plain.key_sample(words).look()
+  }
+}
+
+test "each journey can be followed in the close-up, and each far one in the overview" (
+  town: Town,
+  rim: Rim,
+) {
+  expect_sound_pair(town.full_file(), rim)
+}
+
+test "that holds for a pair of diagrams with many forks" (seed: u32, rim: Rim) {
+  expect_sound_pair(towns.seeded_bush_file(seed, 12, longest: 4), rim)
+}
+
+test "that holds wherever the rim cuts a walk, a wait or a ride" {
+  expect_sound_pair(towns.square, each(2..15))
+}
+
+test "that holds when both diagrams have labels out in the margin" {
+  var file = towns.crowded_file(150)
+  for n in 0..150 { file.add("walk A -121- Pool {n}\ndestination Pool {n}\n") }
+  (upper, _) = Picture.pair_of(file, 120) else panic("there's a close-up")
+  expect upper.covered("close-up").high.y < upper.covered("overview").low.y
+}
+
+test "Wren Road has eight dots in each diagram, its bus stop's name, and two signs" {
+  (upper, lower) = Picture.pair_of(towns.wren_road, 10) else panic("there's a close-up")
+  expect upper.shapes(["destination"]).size == 8 and lower.shapes(["destination"]).size == 8
+  expect upper.words("stop-text") == ["High Street stop"]
+  expect upper.words("sign-text") == ["To Supermarket and 6 more", "To Leisure Centre"]
+
+  (sign, class, line, start) = each(
+    ("To Supermarket and 6 more", "ride", "12", 9.0),
+    ("To Leisure Centre", "wait", "12A", 3.0),
+  )
+  last = upper.shapes([class]).first_where(stroke => stroke.points().last() == upper.exit_of(sign))
+    else panic("a {class} leads to the sign")
+  expect last.get("stroke") == upper.key_sample(line).get("stroke")
+  expect (last.points()[0].length() - start * upper.pixels_per_minute()).abs() < 0.2
+
+  // A sign is framed, and isn't bold as a destination's name is.
+  expect upper.shapes(["sign"]).all(frame => frame.get("stroke") == walk_ink)
+  expect upper.shapes(["sign-text"]).all(row => row.get("font-weight") == "normal")
 }
