@@ -15,6 +15,7 @@ pub data Diagram {
   stops: List<Stop>,
   destinations: List<Destination>,
   exits: List<Exit> = [],
+  outline: Int? = none,  // In an overview, the minutes that the close-up shows.
 }
 
 pub data Stroke { way: Way, points: List<Point> }
@@ -100,7 +101,7 @@ pub fn Diagram.close_up(network: Network, journeys: [Journey], split: CloseUp) -
 
 // The far journeys, whole.
 pub fn Diagram.overview(network: Network, journeys: [Journey], rim: close_up.Minutes) -> Diagram {
-  Diagram.of(network, journeys.filter(journey => journey.minutes > rim))
+  Diagram { ..Diagram.of(network, journeys.filter(journey => journey.minutes > rim)), outline: rim }
 }
 
 // An arrowhead's base is on the rim, or just beyond a mark that's there.

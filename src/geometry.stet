@@ -36,6 +36,11 @@ pub fn Rect.overlaps(self, other: Rect) -> Bool {
     and other.low.y <= @high.y
 }
 
+// Whether the circle of this radius around home runs through it.
+pub fn Rect.is_on_circle(self, radius: F64) -> Bool {
+  @distance_to(home) <= radius and @corners().any(corner => corner.length() >= radius)
+}
+
 fn Rect.corners(self) -> [Point; 4] { [@low, vec2(@high.x, @low.y), @high, vec2(@low.x, @high.y)] }
 
 // All that's within `radius` of a straight line. It's a disc if the line's ends are the same.

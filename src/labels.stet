@@ -44,7 +44,9 @@ const home_mark = Capsule.disc(geometry.home, diagram.home_radius)
 // but a close-up has all its signs and names all its stops.
 pub fn place(network: Network, diagram: Diagram) -> List<Label> {
   var sheet = Sheet.with_ink(diagram)
+  sheet.outline = diagram.outline.map(minutes => diagram.dial.radius(minutes))
   for minutes in diagram.dial.rings { sheet.label_ring(minutes, diagram.dial.radius(minutes)) }
+  if sheet.outline is some(radius) { sheet.label_outline(radius) }
 
   for exit in diagram.exits {
     sheet.label_point(lettering.wrap(exit.sign, :sign, max_sign_width), exit.head)
@@ -89,6 +91,7 @@ type Sheet {
   dots: List<Point>,  // An arrowhead counts as a dot, and its sign is placed like a dot's label.
   marks: Space = Space.new(),  // The dots and stops that a name could be taken for.
   led_marks: List<Capsule> = [],  // What else a leader could seem to start from.
+  outline: F64? = none,  // Its radius. Labels keep off it, but a leader may cross it.
   labels: List<Label> = [],
   crowded_out: List<(List<Row>, Point)> = [],
 }
@@ -140,6 +143,7 @@ fn Sheet.fits(self, label: Label) -> Bool {
   rect = label.rect
   not @space.has_text(Rect.around(rect.center(), rect.size() + vec2(word_gap, clearance) * 2.0))
     and not @space.has_ink(rect.grown(clearance))
+    and not (@outline is some(radius) and rect.grown(clearance).is_on_circle(radius))
 }
 
 fn Sheet.add(edit self, take label: Label) {
@@ -154,9 +158,20 @@ fn Sheet.add(edit self, take label: Label) {
 // The layout leaves the top of the page free for these.
 fn Sheet.label_ring(edit self, minutes: Int, radius: F64) {
   row = Row.of("{minutes} min", :ring)
-  center = vec2(0.0, -radius - row.height() / 2.0 - 1.0)
+  gap = if @outline == radius { clearance + 1.0 } else { 1.0 }
+  center = vec2(0.0, -radius - row.height() / 2.0 - gap)
   label = Label { rect: Rect.around(center, vec2(row.width, row.height())), rows: [row] }
   if @fits(label) { @add(label) }
+}
+
+// Tries all the way around the outside, from the top down.
+fn Sheet.label_outline(edit self, radius: F64) {
+  rows = [Row.of("Close-up", :outline)]
+  around = labels_around(rows, geometry.home, max(radius, diagram.home_radius) + clearance * 2.0)
+  match around.sorted_by(label => label.rect.center().y).first_where(label => @fits(label)) {
+    some(label) => @add(label)
+    none => @label_point(rows, polar(0.0, radius))
+  }
 }
 
 fn Sheet.label_stop(edit self, name: Str, stop: Capsule, is_required: Bool) {

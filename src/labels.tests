@@ -330,3 +330,49 @@ test "the home is named if someone boards there, even with no wait" {
     "home A\nwalk A -1- B\nline Red\nwait {each(0, 2)}\nstops A -9- C\ndestination B\ndestination C"
   _ = label_with(checked_close_up(file, 5), :stop, "A")
 }
+
+// Returns the outline's name.
+fn checked_overview(file: Str, rim: close_up.Minutes) -> Label? {
+  network = reader.read(file)
+  planned = journeys.plan(network)
+  _ = try CloseUp.of(planned, rim)
+  drawing = Diagram.overview(network, planned, rim)
+  labels = checked_labels_of(network, drawing)
+  radius = drawing.dial.radius(rim)
+  circle =
+    drawn.samples_along(List.filled_by(361, degrees => polar(F64(degrees).to_radians(), radius)))
+  expect labels.all(label => circle.all(point => distance(label.rect, point) > 1.0))
+
+  name = label_with(labels, :outline, "Close-up")
+  if name.leader is some(start) {
+    expect (start.length() - radius).abs() < 1e-6
+  } else {
+    expect circle.any(point => distance(name.rect, point) < 19.0)
+  }
+
+  name
+}
+
+test "an overview's outline is named, and its labels are clear of it" (town: Town, rim: Rim) {
+  _ = checked_overview(town.full_file(), rim)
+}
+
+test "that holds for an overview with many forks" (seed: u32, rim: Rim) {
+  _ = checked_overview(towns.seeded_bush_file(seed, 20), rim)
+}
+
+test "that holds for an outline that's tiny, or has branches all around it" {
+  var file = "home A\ndestination A\n"
+  (count, minutes) = (each(1, 40), each(30, 9000))
+  for n in 0..count { file.add("walk A -{minutes}- B{n}\ndestination B{n}\n") }
+  expect checked_overview(file, each(1, 10)) is not none
+}
+
+test "a stop at a near destination is named in the overview" {
+  network = reader.read(
+    "home A\nwalk A -9- B\nline Red\nwait 2\nstops B -9- C\ndestination B\ndestination C"
+  )
+  labels = checked_labels_of(network, Diagram.overview(network, journeys.plan(network), 15))
+  _ = label_with(labels, :stop, "B")
+  _ = label_with(labels, :ring, "15 min")
+}

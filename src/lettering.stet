@@ -14,6 +14,7 @@ pub table Style | size: F64 | is_bold: Bool {
   stop          | 11.0      | false
   line          | 11.0      | true
   ring          | 12.0      | false
+  outline       | 12.0      | true
   key           | 13.0      | false
   caption       | 20.0      | true
   title         | 28.0      | true

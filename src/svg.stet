@@ -17,6 +17,7 @@ const ring_line = "#e2dccb"
 const ink = "#22272e"
 const walk_ink = "#59626d"
 const faint_ink = "#7d7766"
+const outline_ink = "#a0701f"  // It shows up on the paper, and on the home's mark.
 const any_line: Color = 0x59626d
 
 pub fn draw(network: Network, take diagram: Diagram) -> Text {
@@ -77,7 +78,19 @@ fn draw_shapes(panel: Panel, palette: Palette) -> Html {
   stops = drawing.stops.map(stop => draw_stop(stop.kind, stop.at))
   destinations =
     drawing.destinations.map(destination => draw_destination(destination.at, destination.itinerary))
-  "{rings}{leaders}{strokes}{arrowheads}{stops}{destinations}{draw_home()}"
+  shapes: Html = "{leaders}{strokes}{arrowheads}{stops}{destinations}{draw_home()}"
+  radius = drawing.dial.radius(drawing.outline else return "{rings}{shapes}")
+
+  // The outline goes under the branches, unless the home's mark would hide it.
+  outline = draw_outline(radius)
+  if radius > diagram.home_radius { "{rings}{outline}{shapes}" } else { "{rings}{shapes}{outline}" }
+}
+
+fn draw_outline(radius: F64) -> Html {
+  """
+    <circle class="outline" r="{px(radius)}" fill="none" stroke="{outline_ink}" stroke-width="2"/>
+
+    """
 }
 
 // Adding 0 turns -0 into 0.
@@ -241,6 +254,7 @@ fn text_color(style: Style, tag_color: Color?) -> Str {
     :destination | :minutes | :key | :caption | :title => ink
     :sign | :stop | :subtitle => walk_ink
     :ring => faint_ink
+    :outline => outline_ink
     :line => if tag_color is some(color) and not palette.is_light(color) { "#fff" } else { ink }
   }
 }

@@ -413,6 +413,11 @@ fn expect_sound_pair(file: Str, rim: close_up.Minutes) {
   expect upper.shapes(["ring"])[0].number("r") >= 400.0
   expect upper.words("ring-text").last() == "{rim} min"
 
+  [outline] = lower.shapes(["outline"]) else panic("expected one outline")
+  expect (outline.number("r") - F64(rim) * lower.pixels_per_minute()).abs() < 0.2
+  expect outline.get("stroke-dasharray") == "" and outline.get("stroke") != walk_ink
+  expect lower.words("outline-text") == ["Close-up"] and upper.shapes(["outline"]).is_empty()
+
   // Each destination has one label on the page, and each far one is counted on one sign.
   rows = upper.shapes(["destination-text", "minutes-text"])
     + lower.shapes(["destination-text", "minutes-text"])
@@ -489,4 +494,11 @@ test "Wren Road has eight dots in each diagram, its bus stop's name, and two sig
   // A sign is framed, and isn't bold as a destination's name is.
   expect upper.shapes(["sign"]).all(frame => frame.get("stroke") == walk_ink)
   expect upper.shapes(["sign-text"]).all(row => row.get("font-weight") == "normal")
+}
+
+test "the outline is under the branches, unless the home's mark would hide it" {
+  (rim, order) = each((1, "walk home outline"), (2, "outline walk home"))
+  (_, lower) = Picture.pair_of("home A\nwalk A -60- B\ndestination A\ndestination B", rim)
+    else panic("there's a close-up")
+  expect lower.shapes(["outline", "walk", "home"]).map(shape => shape.class()).join(" ") == order
 }
