@@ -1,4 +1,5 @@
 // Everything that the picture shows, and where. The svg module only has to write it down.
+import vectors { vec2 }
 import ./close_up { CloseUp }
 import ./dial { Dial }
 import ./geometry { Point }
@@ -36,6 +37,7 @@ pub table StopKind | radius: F64 {
 pub const home_radius = 11.0
 pub const destination_radius = 6.0
 pub const arrowhead_radius = 9.0
+const arrowhead_base = 6.7  // How far that is behind its center.
 pub const walk_width = 3.4
 pub const line_width = 7.0
 
@@ -108,7 +110,15 @@ pub fn Diagram.overview(network: Network, journeys: [Journey], rim: close_up.Min
 fn arrowhead_at(end: Point, stops: [Stop], destinations: [Destination]) -> Point {
   var mark = if destinations.any(dot => dot.at == end) { destination_radius } else { 0.0 }
   if stops.first_where(stop => stop.at == end) is some(stop) { mark = max(mark, stop.kind.radius) }
-  end + end.normalize_or_zero() * (mark * 1.2 + arrowhead_radius / 2.0)
+  end + end.normalize_or_zero() * (mark * 1.2 + arrowhead_base)
+}
+
+// The arrowhead's tip, and then the corners of its base. It's longer than it's wide, so that it
+// plainly points away from home.
+pub fn Exit.arrowhead(self) -> [Point; 3] {
+  ahead = @head.normalize_or_zero()
+  (base, across) = (@head - ahead * arrowhead_base, vec2(ahead.y, -ahead.x) * 6.0)
+  [@head + ahead * arrowhead_radius, base + across, base - across]
 }
 
 // How far from home anything is drawn, besides the labels and the marks on the last ring.

@@ -154,9 +154,7 @@ fn draw_ride(points: [Point], color: Color) -> Html {
 
 // It has no line's color, since its group may go on by several.
 fn draw_arrowhead(exit: Exit) -> Html {
-  ahead = exit.head.normalize_or_zero() * diagram.arrowhead_radius
-  (base, across) = (exit.head - ahead / 2.0, vec2(ahead.y, -ahead.x) * 0.8)
-  points = point_list([exit.head + ahead, base + across, base - across])
+  points = point_list(exit.arrowhead())
   "<polygon class=\"arrowhead\" points=\"{points}\" fill=\"{walk_ink}\"/>\n"
 }
 

@@ -66,7 +66,7 @@ fn Picture.exit_of(self, sign: Str) -> Point {
 
   // It points outward, from the end of the branch or from just beyond a mark that's there.
   base = head[1].mix(head[2], 0.5)
-  expect head[0].length() > base.length() + 10.0
+  expect head[0].length() > base.length() + (head[1] - head[2]).length() * 1.2
   end = @shapes(["walk", "wait", "ride"])
       .filter_map(stroke => stroke.points().last())
       .min_by(point => (point - base).length())
