@@ -83,6 +83,33 @@ pub fn Diagram.of(network: Network, journeys: [Journey]) -> Diagram {
 // The journeys are merged whole, and only their drawing is cut. So legs that differ beyond the rim
 // aren't shared, and a stop on the rim is marked for what people go on to do there.
 pub fn Diagram.close_up(network: Network, journeys: [Journey], split: CloseUp) -> Diagram {
+  spec branches = tree.merge(journeys)
+  spec steps = branches.tree.steps
+  spec laid_out = layout.paths(branches.tree, marked_steps(branches), result.dial)
+
+  // The strokes and the transfer marks are those of the whole journeys, up to the rim.
+  claim result.dial.rim == split.rim
+  claim are_strokes_of(result.strokes, steps, laid_out, result.dial)
+  claim are_transfers_of(result.stops, steps, laid_out, result.dial, steps.size)
+
+  // Each near journey has one dot, with its place and its time, at the end of its own branch.
+  claim result.destinations.size == split.near.size and every n, at in split.near {
+    at < journeys.size
+      and is_end_of(result.destinations[n].at, laid_out, branches.ends[at])
+      and if journeys[at].minutes <= split.rim {
+        is_dot_of(result.destinations[n], journeys[at], result.dial)
+      }
+  }
+
+  // Each group has one exit, on the rim, at the end of its first journey's branch.
+  claim result.exits.size == split.groups.size and every n, group in split.groups {
+    group[0] < journeys.size
+      and is_end_of(result.exits[n].at, laid_out, branches.ends[group[0]])
+      and if journeys[group[0]].minutes > split.rim {
+        result.dial.shows(result.exits[n].at, split.rim)
+      }
+  }
+
   merged = tree.merge(journeys)
   dial = Dial.with_rim(split.rim, split.near.size + split.groups.size)
   paths = layout.paths(merged.tree, marked_steps(merged), dial)
@@ -103,6 +130,10 @@ pub fn Diagram.close_up(network: Network, journeys: [Journey], split: CloseUp) -
 
 // The far journeys, whole.
 pub fn Diagram.overview(network: Network, journeys: [Journey], rim: close_up.Minutes) -> Diagram {
+  spec far = journeys.filter(journey => journey.minutes > rim)
+  claim result.destinations.size == far.size
+    and every at, journey in far { is_dot_of(result.destinations[at], journey, result.dial) }
+
   Diagram { ..Diagram.of(network, journeys.filter(journey => journey.minutes > rim)), outline: rim }
 }
 

@@ -39,9 +39,13 @@ fn Dial.with_rings(take rings: List<Int>, rim: Minutes?, end_count: Size) -> Dia
 
 // The minute as it's drawn. All that happens beyond the rim is drawn on it, and so has no length.
 pub fn Dial.cut(self, minute: Int) -> Int {
-  claim result == if @rim is some(rim) and minute > rim { Int(rim) } else { minute }
+  claim result == @up_to_rim(minute)
 
   min(minute, @rim else return minute)
+}
+
+pub spec fn Dial.up_to_rim(self, minute: Int) -> Int {
+  if @rim is some(rim) and minute > rim { rim } else { minute }
 }
 
 pub fn Dial.radius(self, minutes: Int) -> F64 { F64(minutes) * @pixels_per_minute }

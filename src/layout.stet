@@ -45,8 +45,8 @@ pub fn paths(branches: Tree, marked: Set<Size>, dial: Dial) -> List<List<Point>>
 // as those are on the dial.
 pub spec fn spans(path: [Point], step: Step, dial: Dial) -> Bool {
   path.size > 0
-    and dial.shows(path[0], dial.cut(step.end - step.leg.minutes))
-    and dial.shows(path[path.size - 1], dial.cut(step.end))
+    and dial.shows(path[0], dial.up_to_rim(step.end - step.leg.minutes))
+    and dial.shows(path[path.size - 1], dial.up_to_rim(step.end))
 }
 
 pub fn has_length(step: Step, dial: Dial) -> Bool { dial.cut(step.start()) < dial.cut(step.end) }
