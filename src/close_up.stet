@@ -36,7 +36,6 @@ pub fn CloseUp.of(journeys: [Journey], rim: Minutes) -> CloseUp? {
         and times_in(far, at) == (if 0 <= at < done and journeys[at].minutes > rim { 1 } else { 0 })
     }
 
-    invariant every at in far { at < done }
     invariant near.is_empty() == every at in 0..done { journeys[at].minutes > rim }
     invariant far.is_empty() == every at in 0..done { journeys[at].minutes <= rim }
 
