@@ -58,9 +58,9 @@ goals = rng.sample(sorted(trips), DESTINATIONS)
 rows += [f"destination {name(goal)}" for goal in goals]
 
 
-def run(file_rows):
+def run(file_rows, *options):
     text = "\n".join(file_rows).encode()
-    return subprocess.run([os.environ["PROGRAM"], "-"], input=text, capture_output=True)
+    return subprocess.run([os.environ["PROGRAM"], "-", *options], input=text, capture_output=True)
 
 
 drawn = run(rows)
@@ -76,8 +76,6 @@ assert (refused.returncode, refused.stdout) == (1, b"")
 reported = [line.split()[3] for line in refused.stderr.decode().splitlines()]
 assert sorted(reported) == sorted(name(place) for place in set(places) - {HOME, *goals})
 
-diagram, _, labels = ElementTree.fromstring(output).findall("{*}g")
-
 
 def of_class(group, *kinds):
     return [element for element in group if element.get("class") in kinds]
@@ -88,39 +86,78 @@ def numbers(element, *attributes):
 
 
 # Each label has the least time, and each dot is that far out by the scale of the rings' labels.
-times = least_times()
-expected = {name(goal): times[goal] for goal in goals}
-names, written = of_class(labels, "destination-text"), of_class(labels, "minutes-text")
-assert len(names) == DESTINATIONS
-assert {a.text: b.text for a, b in zip(names, written)} == {
-    place: f"{minutes} min" for place, minutes in expected.items()
-}
+def check_destinations(diagram, labels, expected):
+    names, written = of_class(labels, "destination-text"), of_class(labels, "minutes-text")
+    assert len(names) == len(expected)
+    assert {a.text: b.text for a, b in zip(names, written)} == {
+        place: f"{minutes} min" for place, minutes in expected.items()
+    }
 
-outer_minutes = int(of_class(labels, "ring-text")[-1].text.split()[0])
-scale = float(of_class(diagram, "ring")[0].get("r")) / outer_minutes
-dots = of_class(diagram, "destination")
-assert len(dots) == DESTINATIONS
-for dot in dots:
-    heading, *legs = dot[0].text.split("\n")
-    minutes = expected[heading.split(":")[0]]
-    assert sum(int(leg.split()[0]) for leg in legs) == minutes, dot[0].text
-    assert abs(math.hypot(*numbers(dot, "cx", "cy")) - minutes * scale) < 0.2, heading
+    outer_minutes = int(of_class(labels, "ring-text")[-1].text.split()[0])
+    scale = float(of_class(diagram, "ring")[0].get("r")) / outer_minutes
+    dots = of_class(diagram, "destination")
+    assert len(dots) == len(expected)
+    for dot in dots:
+        heading, *legs = dot[0].text.split("\n")
+        minutes = expected[heading.split(":")[0]]
+        assert sum(int(leg.split()[0]) for leg in legs) == minutes, dot[0].text
+        assert abs(math.hypot(*numbers(dot, "cx", "cy")) - minutes * scale) < 0.2, heading
+    return scale
+
 
 # No branch runs through any text.
-boxes = defaultdict(list)
-for text in labels.findall("{*}text"):
-    x, y, width, size = numbers(text, "x", "y", "textLength", "font-size")
-    box = (x - 3.5, y - size * 0.9 - 3.5, x + width + 3.5, y + size * 0.25 + 3.5, text.text)
-    for column in range(int(box[0] // CELL), int(box[2] // CELL) + 1):
-        for row in range(int(box[1] // CELL), int(box[3] // CELL) + 1):
-            boxes[column, row].append(box)
+def check_text_is_clear(diagram, labels):
+    boxes = defaultdict(list)
+    for text in labels.findall("{*}text"):
+        x, y, width, size = numbers(text, "x", "y", "textLength", "font-size")
+        box = (x - 3.5, y - size * 0.9 - 3.5, x + width + 3.5, y + size * 0.25 + 3.5, text.text)
+        for column in range(int(box[0] // CELL), int(box[2] // CELL) + 1):
+            for row in range(int(box[1] // CELL), int(box[3] // CELL) + 1):
+                boxes[column, row].append(box)
 
-for branch in of_class(diagram, "walk", "wait", "ride"):
-    points = [complex(*map(float, point.split(","))) for point in branch.get("points").split()]
-    for start, end in zip(points, points[1:]):
-        count = 1 + int(abs(end - start) / 10)
-        for step in range(count + 1):
-            point = start + (end - start) * step / count
-            x, y = point.real, point.imag
-            for left, top, right, bottom, words in boxes.get((x // CELL, y // CELL), ()):
-                assert not (left < x < right and top < y < bottom), words
+    for branch in of_class(diagram, "walk", "wait", "ride"):
+        points = [complex(*map(float, point.split(","))) for point in branch.get("points").split()]
+        for start, end in zip(points, points[1:]):
+            count = 1 + int(abs(end - start) / 10)
+            for step in range(count + 1):
+                point = start + (end - start) * step / count
+                x, y = point.real, point.imag
+                for left, top, right, bottom, words in boxes.get((x // CELL, y // CELL), ()):
+                    assert not (left < x < right and top < y < bottom), words
+
+
+times = least_times()
+expected = {name(goal): times[goal] for goal in goals}
+diagram, _, labels = ElementTree.fromstring(output).findall("{*}g")
+assert len(expected) == DESTINATIONS
+check_destinations(diagram, labels, expected)
+check_text_is_clear(diagram, labels)
+
+# A close-up shares out the same destinations, and has a sign for each of the list's groups.
+journeys = run(rows, "--list").stdout.decode().strip().split("\n\n")
+for rim in [30, 120]:
+    page = run(rows, "--close-up", str(rim)).stdout
+    close_up, overview, _, _ = ElementTree.fromstring(page).findall("{*}g")
+    near = {place: minutes for place, minutes in expected.items() if minutes <= rim}
+    far = {place: minutes for place, minutes in expected.items() if minutes > rim}
+    scale = check_destinations(close_up, close_up, near)
+    check_destinations(overview, overview, far)
+    for panel in close_up, overview:
+        check_text_is_clear(panel, panel)
+
+    signs = [row.text for row in of_class(close_up, "sign-text")]
+    assert sum(1 + int(sign.split()[3]) if " and " in sign else 1 for sign in signs) == len(far)
+    assert len(of_class(close_up, "arrowhead")) == len(signs)
+    for branch in of_class(close_up, "walk", "wait", "ride"):
+        end = branch.get("points").split()[-1]
+        assert math.hypot(*map(float, end.split(","))) < rim * scale + 0.2
+
+    # Every stop has a name, unless it's at a dot.
+    dots = {tuple(numbers(dot, "cx", "cy")) for dot in of_class(close_up, "destination")}
+    stops = [tuple(numbers(stop, "cx", "cy")) for stop in of_class(close_up, "used", "transfer")]
+    named = [row for row in of_class(close_up, "stop-text") if row.text != name(HOME)]
+    assert len(named) == sum(stop not in dots for stop in stops)
+
+    listed = run(rows, "--close-up", str(rim), "--list").stdout.decode().strip().split("\n\n")
+    headings = [f"== {heading} ==" for heading in [f"Within {rim} min", *signs]]
+    assert sorted(listed) == sorted(journeys + headings)
