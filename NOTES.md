@@ -1,7 +1,9 @@
 # Notes
 
 ## Open questions
-None.
+- **May the overview name a stop that is a near destination?** It does, in a stop's small type and
+  with no dot or time, if a far journey gets on or off there. That's taken to be the stop's name,
+  and not a second label under rule 10.
 
 ## Rules that must always hold
 1. The time beside a destination is the exact sum of its walks, waits and rides.
@@ -73,8 +75,7 @@ None.
   different places.
 - If someone boards at the home, the close-up names the home as a stop.
 - The close-up's inner rings are at round numbers, but not within half a step of the rim.
-- The overview's marks are for the far journeys alone. Where one of those gets on or off at a near
-  destination, it's named like any other stop.
+- The overview's marks are for the far journeys alone.
 - The overview's outline is a thin solid line, which labels keep clear of. If it's no larger than
   the home's mark, it's drawn on top of that.
 - A line has the color that it would have without the option.

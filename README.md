@@ -9,9 +9,22 @@ color, and a large white circle marks a transfer.
     stet build                                              # writes tmp/main
     tmp/main examples/alder-street.txt -o tmp/journeys.svg  # without -o, it prints the SVG
     tmp/main examples/alder-street.txt --list               # the same journeys, in words
+    tmp/main examples/alder-street.txt --close-up 14        # with a close-up of the first minutes
 
 The file can be `-`, for standard input. The command exits with 1 for a mistake in the file or a
 destination that can't be reached, and with 2 for a wrong option or a file that it can't use.
+
+## The close-up
+`--close-up N` takes a whole number of minutes from 1 to 120. A destination is near if its time is N
+or less, and otherwise far. If none is near, or none is far, the option changes nothing. Otherwise
+the page has two diagrams, each with its own scale:
+
+- **Within N min** has the near journeys whole, and the far ones cut at its rim. Far journeys that
+  use the same legs on the same lines for all N minutes leave together, by an arrowhead with a sign
+  such as `To School and 2 more`. Every stop where someone gets on or off is named.
+- **Farther away** has the far journeys whole, and outlines the close-up's circle.
+
+With `--list`, the near journeys come first, and then each group under its sign.
 
 ## The file
     # A row that starts with # is a comment.
@@ -80,6 +93,13 @@ Proved:
   branch. Transfer marks are just where someone who has had a ride starts to wait for another.
 - Each end of a stroke, and each dot, is put at a radius of its minutes times the one scale. Turning
   a radius and an angle into a point is only tested.
+- There's a close-up just when some journey is near and some is far. Each near journey is counted
+  once as near, and each far one is in just one group. Two far journeys are in the same group just
+  when they begin the same legs on the same lines before minute N.
+- A close-up has the strokes and transfer marks of the whole journeys, as far as its rim. Each near
+  journey has its one dot there, and each far one has its dot in the overview, with its own time.
+  Each group has one exit, on the rim, where its first journey's branch gets to. That the rest of
+  the group gets to the same point is only tested.
 
 Checked on every run, since those proofs rely on it. A failure would stop the program:
 - The route that the graph library picks has no gaps, and meets the time and the number of boardings
@@ -98,6 +118,9 @@ Only tested:
 - The labels: that each destination has one with the right time, that they're clear of branches,
   marks and each other, that a leader takes a clear way if there is one, and that neither a leader
   nor a stop's name points to the wrong mark.
-- The SVG. Tests read it back and follow each journey from its dot to home, checking the dotted
-  walks, each line's color against the key, the rings, the marks and the leaders. test/city.py also
-  checks the finished SVG of a city with 2,000 destinations.
+- The close-up's signs, their words and their order, its arrowheads and rings, that it names every
+  stop, the overview's outline, and that the two diagrams are apart and have the same colors.
+- The SVG. Tests read it back and follow each journey from its dot or its sign to home, checking
+  the dotted walks, each line's color against the key, the rings, the marks and the leaders.
+  test/city.py also checks the finished SVG of a city with 2,000 destinations, with and without a
+  close-up.

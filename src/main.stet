@@ -14,7 +14,7 @@ data Options {
   file: cli.FileOrDash,         // the home, walks, lines and destinations, or - for standard input
   out: cli.File?,               // save to this file instead of printing
   list: Bool,                   // list the journeys in words instead of drawing them
-  close_up: close_up.Minutes?,  // show the first N minutes in a close-up, for N from 1 to 120
+  close_up: close_up.Minutes?,  // show the first N minutes in a close-up
 }
 
 Options is cli.Cli {
