@@ -122,6 +122,7 @@ fn is_beyond(steps: [Step], step: Size, ancestor: Size) -> Bool {
 }
 
 test "distance shows minutes, and branches keep to their own wedges" (twigs: List<Twig>) {
+  set_time_limit(120s)  // It compares every pair of branches, piece by piece.
   expect_sound_layout(towns.bush_file(twigs))
 }
 
