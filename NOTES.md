@@ -1,9 +1,10 @@
 # Notes
 
 ## Open questions
-- **May the overview name a stop that is a near destination?** It does, in a stop's small type and
-  with no dot or time, if a far journey gets on or off there. That's taken to be the stop's name,
-  and not a second label under rule 10.
+- **May a `--walk` pass through an undeclared place, in a file that declares its places?** It can't,
+  since rule 8 comes first: a slip in a `--walk` would lose a link just as one in a row does. The
+  run exits with 2, and names the option and the place. One row, `place Towpath`, serves every
+  listing, and changes none that doesn't use it. A file with no `place` row takes any new place.
 
 ## Rules that must always hold
 1. The time beside a destination is the exact sum of its walks, waits and rides.
@@ -14,7 +15,8 @@
 6. Each branch has its own wedge of the page, and branches never cross.
 7. Every destination has a label, and no label covers a branch, a mark or another label.
 8. Once I declare my places, a name that I didn't declare never gets into a picture or a list, and
-   never changes a time. The home and the destinations count as declared.
+   never changes a time. The home and the destinations count as declared, and so does the place in
+   a `home` row that `--home` stands in for.
 9. If a file is accepted both with and without its `place` rows, its picture and its list are the
    same, byte for byte.
 10. A close-up never changes a journey or a time, and each destination has just one dot and one
@@ -23,6 +25,9 @@
     sign.
 12. Rules 4 to 7 hold in each of a page's two diagrams, signs included, and neither diagram covers
     anything of the other.
+13. Every journey starts at the chosen home, and is the quickest by the file's walks and lines
+    together with the added walks.
+14. A run never changes the file, so nothing from one listing gets into the next.
 
 ## Other rules
 - If a destination can't be reached, the command names it and draws nothing, so that a listing never
@@ -56,7 +61,7 @@
   stays.
 - The home can be a destination, at 0 minutes. Naming a destination or a line twice is a mistake.
 - A place whose name seems to have an arrow in it, such as `A-4-B` or `A - 4 - B`, is a mistake,
-  unless it's declared, the home or a destination. So `4-12-10 Jingumae` can be any of those.
+  unless it's declared or counts as declared. So `4-12-10 Jingumae` can be a home or a destination.
   A name with a word like a mistyped arrow, such as `Level -1`, can be in a walk or a line only if
   it has a `place` row.
 - A real arrow always joins two places, whatever is declared, even after `place B -9- C`.
@@ -68,6 +73,13 @@
 - `--out` never replaces the input, or a file with just the same contents, even if the input comes
   through a pipe. A refused run writes nothing.
 
+## Other rules of `--home` and `--walk`
+- Each is held to the rules of a `home` or a `walk` row, so a `#` that stands alone is refused. So
+  is a line break inside one, which could join two walks into a wrong one.
+- With `--home`, a second `home` row is still a mistake. If `--home` is given twice, the last wins.
+- The file's rows are read before the options. If both have undeclared names, all are reported, and
+  the run exits with 1.
+
 ## Other rules of the close-up
 - A stop on the rim has the mark that it would have if the journeys went on, so it's a transfer even
   if the wait is all outside. The arrowhead stands just beyond that mark.
@@ -75,7 +87,11 @@
   different places.
 - If someone boards at the home, the close-up names the home as a stop.
 - The close-up's inner rings are at round numbers, but not within half a step of the rim.
-- The overview's marks are for the far journeys alone.
+- A line that's waited for in the close-up, but not ridden there, has one tag beside a wait. It only
+  takes room that's left over, so it never moves another label or makes the page larger.
+- The overview's marks are for the far journeys alone. It names a near destination as a stop, in a
+  stop's small type and with no dot or time, if a far journey gets on or off there. That isn't a
+  second label under rule 10.
 - The overview's outline is a thin solid line, which labels keep clear of. If it's no larger than
   the home's mark, it's drawn on top of that.
 - A line has the color that it would have without the option.
