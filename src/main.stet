@@ -12,13 +12,14 @@ import ./svg
 // Draws the quickest journeys from one home, as SVG.
 data Options {
   file: cli.FileOrDash,         // the home, walks, lines and destinations, or - for standard input
+  home: Text?,                  // start the journeys here, in place of the file's home
   out: cli.File?,               // save to this file instead of printing
   list: Bool,                   // list the journeys in words instead of drawing them
   close_up: close_up.Minutes?,  // show the first N minutes in a close-up
 }
 
 Options is cli.Cli {
-  file as "FILE", out as "-o --out", close_up as "--close-up N"
+  file as "FILE", home as "--home NAME", out as "-o --out", close_up as "--close-up N"
 }
 
 fn run(options: Options) {
@@ -28,7 +29,7 @@ fn run(options: Options) {
   }
 
   text = input.utf8() else fail reader.Mistake { row: none, message: "the file isn't UTF-8 text" }
-  network = reader.read(text)
+  network = reader.read(text, reader.Listing { home: options.home })
   planned = journeys.plan(network) catch unreachable {
     names = unreachable.destinations.map(place => network.places.name(place))
     fail reader.Mistake {
@@ -62,12 +63,14 @@ fn report(exit_code: u8, message: Str) -> u8 {
 }
 
 fn report_mistakes(mistakes: [reader.Mistake]) -> u8 {
+  exit_code: u8 = if mistakes.all(mistake => mistake.option is not none) { 2 } else { 1 }
   for mistake in mistakes {
-    prefix = if mistake.row is some(row) { "row {row}: " } else { "" }
-    _ = report(1, "{prefix}{mistake.message}")
+    source = mistake.option else mistake.row.map(row => "row {row}")
+    prefix = if source is some(name) { "{name}: " } else { "" }
+    _ = report(exit_code, "{prefix}{mistake.message}")
   }
 
-  1
+  exit_code
 }
 
 fn main() -> u8 {

@@ -1,4 +1,5 @@
 // These tests run the real main on a simulated machine.
+import shlex
 import server/scenarios { CommandResult, read_file, run_command }
 import ./towns { Spot, Town }
 
@@ -560,5 +561,98 @@ test "a close-up's page has two diagrams, and is the same printed or saved" with
     printed = run_command("- --close-up 10", input: towns.wren_road).stdout
     expect read_file("page.svg") == printed
     expect printed.count("class=\"home\"") == 2 and printed.count("class=\"title-text\"") == 1
+  })
+}
+
+// One neighborhood, with no home of its own.
+const streets = """
+  walk Mill Lane -2- Bakery
+  walk Mill Lane -12- Bridge
+  walk Market -2> School
+  line Tram 2
+    wait 4
+    stops Mill Lane -5- Bridge -2- Market -6- Harbor
+  destination Bakery
+  destination School
+  destination Harbor
+
+  """
+
+const elm_row = "home 1 Elm Row\nwalk 1 Elm Row -3- Mill Lane\n{streets}"
+
+fn list_with(file: Str, options: [Str]) -> CommandResult {
+  run_command("- --list {shlex.join(options)}", input: file)
+}
+
+test "--home starts the journeys at one of the file's places" with scenarios {
+  listed = """
+    Bakery: 0 min
+
+    School: 15 min
+       2  walk to Mill Lane
+       4  wait for Tram 2
+       7  ride Tram 2 to Market
+       2  walk to School
+
+    Harbor: 19 min
+       2  walk to Mill Lane
+       4  wait for Tram 2
+      13  ride Tram 2 to Harbor
+
+    """
+  file = each(streets, elm_row)
+  with_tool(() => {
+    expect list_with(file, ["--home", "BAKERY"]) == CommandResult { stdout: listed }
+    picture = run_command("- --home BAKERY", input: file).stdout
+    expect picture.count(">Journeys from Bakery<") == 2 and not picture.contains("Elm Row")
+  })
+}
+
+test "--home changes nothing if it names the file's home" with scenarios {
+  format = each("", "--list", "--close-up 20")
+  with_tool(() => {
+    plain = run_command("town {format}")
+    expect plain.exit_code == 0 and run_command("town --home ' 1  ELM row' {format}") == plain
+  })
+}
+
+test "the file's home is somewhere on the way, and is still a name that's meant" with scenarios {
+  name = each("1 Elm Row", "4-12-10 Jingumae")
+  file =
+    "{each("", "place Park")}\nhome {name}\nwalk 2-1-1 Ginza -1- {name} -3- Shop\ndestination Shop"
+  with_tool(() => {
+    expect list_with(file, ["--home", "2-1-1 Ginza"])
+      == CommandResult { stdout: "Shop: 4 min\n   4  walk to Shop\n" }
+  })
+}
+
+test "a --home that leads nowhere reaches no destination" with scenarios {
+  with_tool(() => {
+    expect list_with(elm_row, ["--home", "5 Elm Row"])
+      == refusal(1, "there's no way from home to Bakery, or to School, or to Harbor")
+  })
+}
+
+test "a --home that can't be read exits with 2, and names the option" with scenarios {
+  (name, message) = each(
+    ("", "a name is missing"),
+    (" ", "a name is missing"),
+    ("\u{200b}\u{a0}", "a name is missing"),
+    ("Bakery\u{1b}", "a name has a control character in it"),
+    ("Bakery # for now", "a # can't stand alone in it"),
+    ("Bakery\nwalk Bakery -1- School", "there's a line break in it"),
+  )
+  file = each(streets, elm_row)
+  with_tool(() => {
+    expect list_with(file, ["--home", name]) == refusal(2, "--home: {message}")
+  })
+}
+
+test "--home excuses no mistake in the file" with scenarios {
+  with_tool(() => {
+    expect list_with("home A\n{elm_row}", ["--home", "Bakery"])
+      == refusal(1, "row 2: there's already a home")
+    expect list_with("place Mill Lane\nplace Market\n{elm_row}", ["--home", "Bakery"])
+      == refusal(1, "row 6: Bridge isn't a declared place")
   })
 }

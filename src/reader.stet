@@ -1,30 +1,39 @@
-// Reads the listing editor's file. README.md describes its format.
+// Reads the listing editor's file, and the options for one listing. README.md describes the format.
+import system
 import unicode
 import ./network { Color, Line, Link, Network, PlaceId, Places, name_key }
 
-// `row` counts from 1, and is none if the mistake is something that the file leaves out.
-pub data Mistake { row: Int?, message: Text }
+// What the command line adds to the file for one run, as it was typed.
+pub data Listing { home: Text? = none }
+
+// `row` counts from 1. It's none if the mistake is in an `option`, or is something that the file
+// leaves out.
+pub data Mistake { row: Int?, option: Text? = none, message: Text }
 
 // Each name that should have been declared, at the first row that uses it, in the file's order.
 pub data Undeclared { mistakes: List<Mistake> }
 
-pub fn read(text: Str) -> Network {
+pub fn read(text: Str, listing: Listing = Listing {}) -> Network {
   // Once a file declares any place, no other name gets past here.
-  claim if succeeds and not declared_keys(text).is_empty() { has_only(result, declared_keys(text)) }
+  claim if succeeds and not keys_in_rows(text, "place").is_empty() {
+    has_only(result, keys_in_rows(text, "place").union(former_home_keys(text, listing)))
+  }
 
-  declared = declared_keys(text)
+  declared = keys_in_rows(text, "place")
   var reader = Reader { declared }
   for index, row in rows_of(text) {
-    reader.row = index + 1
+    reader.source = :row(index + 1)
     reader.read_row(unicode.words(row))
   }
 
   reader.close_line()
+  reader.read_listing(listing)
   network = reader.finish()
+  meant = declared.union(former_home_keys(text, listing))
   if declared.is_empty() {
-    refuse_hidden_arrows(network, reader.first_rows)
+    refuse_hidden_arrows(network, meant, reader.first_uses)
   } else {
-    refuse_undeclared(network, declared, reader.first_rows)
+    refuse_undeclared(network, meant, reader.first_uses)
   }
 
   if reader.first_gap is some(gap) { fail gap }
@@ -44,22 +53,37 @@ spec fn is_on_the_way(network: Network, place: PlaceId) -> Bool {
 
 fn rows_of(text: Str) -> List<Str> { text.trim_prefix("\u{feff}").lines() }
 
-// The keys of the names in `place` rows. They're kept out of Places, whose order settles ties and
-// whose spellings are shown.
-fn declared_keys(text: Str) -> Set<Text> {
+// The keys of the names in one kind of row. Those of `place` rows are kept out of Places, whose
+// order settles ties and whose spellings are shown.
+fn keys_in_rows(text: Str, keyword: Str) -> Set<Text> {
   var keys = Set<Text>()
   for row in rows_of(text) {
     words = unicode.words(row)
-    if words.first() == "place" { keys.add(name_key(words[1..].join(" "))) }
+    if words.first() == keyword { keys.add(name_key(words[1..].join(" "))) }
   }
 
   keys
 }
 
+// The place in the `home` row still counts as declared when the journeys start somewhere else.
+fn former_home_keys(text: Str, listing: Listing) -> Set<Text> {
+  if listing.home is none { Set<Text>() } else { keys_in_rows(text, "home") }
+}
+
+// Where something was written.
+type Source = row(Int) | option(Text)
+
+fn Source.mistake(self, message: Str) -> Mistake {
+  match self {
+    :row(row) => Mistake { row, message }
+    :option(option) => Mistake { row: none, option, message }
+  }
+}
+
 // A line whose rows are still being read.
 type LineDraft {
   name: Text,
-  row: Int,
+  source: Source,
   wait: u32? = none,
   color: Color? = none,
   hops: List<Link> = [],
@@ -67,7 +91,7 @@ type LineDraft {
 
 type Reader {
   declared: Set<Text>,
-  row: Int = 0,
+  source: Source = :row(1),  // What's being read.
   places: Places = Places.new(),
   home: PlaceId? = none,
   walks: List<Link> = [],
@@ -75,20 +99,17 @@ type Reader {
   line_keys: Set<Text> = Set(),
   open_line: LineDraft? = none,  // The line that `wait`, `color` and `stops` describe.
   destinations: Set<PlaceId> = Set(),
-  first_rows: Map<PlaceId, Int> = Map(),  // Where each place is first used.
+  first_uses: Map<PlaceId, Source> = Map(),
   first_gap: Mistake? = none,  // A `stops` row that doesn't go on from the one before it.
 }
 
-fn Reader.mistake(self, message: Str) -> Mistake { Mistake { row: @row, message } }
+fn Reader.mistake(self, message: Str) -> Mistake { @source.mistake(message) }
 
 fn Reader.read_row(edit self, words: [Str]) {
   keyword = words.first() else return
   if keyword.starts_with("#") { return }
   rest = words[1..]
-  if rest.any(word => word.has('#') and name_key(word) == "#") {
-    fail @mistake("a note needs a row of its own")
-  }
-
+  if has_note(rest) { fail @mistake("a note needs a row of its own") }
   if keyword is "wait" | "color" | "stops" { return @read_line_detail(keyword, rest) }
   @close_line()
   match keyword {
@@ -107,7 +128,7 @@ fn Reader.read_row(edit self, words: [Str]) {
         fail @mistake("there's already a line called {name}")
       }
 
-      @open_line = LineDraft { name, row: @row }
+      @open_line = LineDraft { name, source: @source }
     }
     "destination" => {
       place = @read_place(rest)
@@ -119,6 +140,27 @@ fn Reader.read_row(edit self, words: [Str]) {
       "expected home, place, walk, line, wait, color, stops or destination, but found {keyword}"
     )
   }
+}
+
+fn has_note(words: [Str]) -> Bool { words.any(word => word.has('#') and name_key(word) == "#") }
+
+// This comes after the file's rows, since a place keeps the spelling that it's first given.
+fn Reader.read_listing(edit self, listing: Listing) {
+  if listing.home is some(name) {
+    @source = :option("--home")
+    @home = @read_place(@option_words(name))
+  }
+}
+
+// An option holds what would follow the keyword in one row.
+fn Reader.option_words(self, value: Str) -> List<Str> {
+  from value
+
+  if system.raw_name_bytes(value).utf8() is none { fail @mistake("it isn't UTF-8 text") }
+  if value.trim().has('\n') { fail @mistake("there's a line break in it") }
+  words = unicode.words(value)
+  if has_note(words) { fail @mistake("a # can't stand alone in it") }
+  words
 }
 
 fn Reader.read_line_detail(edit self, keyword: Str, rest: [Str]) {
@@ -152,10 +194,8 @@ fn Reader.read_line_detail(edit self, keyword: Str, rest: [Str]) {
 
 fn Reader.close_line(edit self) {
   line = @open_line.take() else return
-  wait = line.wait else fail Mistake { row: line.row, message: "{line.name} has no wait" }
-  if line.hops.is_empty() {
-    fail Mistake { row: line.row, message: "{line.name} has no stops" }
-  }
+  wait = line.wait else fail line.source.mistake("{line.name} has no wait")
+  if line.hops.is_empty() { fail line.source.mistake("{line.name} has no stops") }
 
   // allow(slow-guard): each line's hops are checked only once
   @lines.push(Line { name: line.name, wait, color: line.color, hops: line.hops })
@@ -276,7 +316,7 @@ fn Reader.read_name(self, words: [Str]) -> Text {
 fn Reader.read_place(edit self, words: [Str]) -> PlaceId {
   name = @read_name(words)
   place = @places.find_or_add(name)
-  _ = @first_rows.get_or_insert(place, @row)
+  _ = @first_uses.get_or_insert(place, @source)
   place
 }
 
@@ -310,27 +350,25 @@ fn places_on_the_way(network: Network) -> List<PlaceId> {
   places
 }
 
-fn refuse_hidden_arrows(network: Network, first_rows: Map<PlaceId, Int>) {
+fn refuse_hidden_arrows(network: Network, meant: Set<Text>, first_uses: Map<PlaceId, Source>) {
   for place in places_on_the_way(network) {
     name = network.places.name(place)
-    if not may_hide_arrow(name) { continue }
-    fail Mistake {
-      row: first_rows[place],
-      message: "{name} seems to have an arrow in it, so write that as in A -4- B",
-    }
+    if not may_hide_arrow(name) or meant.has(name_key(name)) { continue }
+    fail first_uses[place].mistake(
+      "{name} seems to have an arrow in it, so write that as in A -4- B"
+    )
   }
 }
 
-fn refuse_undeclared(network: Network, declared: Set<Text>, first_rows: Map<PlaceId, Int>) {
+fn refuse_undeclared(network: Network, declared: Set<Text>, first_uses: Map<PlaceId, Source>) {
   claim succeeds == has_only(network, declared)
 
   undeclared = places_on_the_way(network)
     .filter(place => not declared.has(name_key(network.places.name(place))))
   if undeclared.is_empty() { return }
   fail Undeclared {
-    mistakes: undeclared.map(place => Mistake {
-      row: first_rows[place],
-      message: "{network.places.name(place)} isn't a declared place",
+    mistakes: undeclared.map(place => {
+      first_uses[place].mistake("{network.places.name(place)} isn't a declared place")
     }),
   }
 }

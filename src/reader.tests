@@ -80,15 +80,17 @@ test "a mistake is reported with its row" {
 }
 
 test "what the file leaves out is reported" {
-  expect read("") fails Mistake { row: none, message: "there's no home" }
-  expect read("home A") fails Mistake { row: none, message: "there's no destination" }
+  expect read("") fails Mistake { row: none, option: none, message: "there's no home" }
+  expect read("home A") fails Mistake { row: none, option: none, message: "there's no destination" }
   expect read("home A\ndestination A\nline L\nstops A -1- B") fails Mistake {
     row: some(3),
+    option: none,
     message: "L has no wait",
   }
 
   expect read("home A\ndestination A\nline L\nwait 1") fails Mistake {
     row: some(3),
+    option: none,
     message: "L has no stops",
   }
 }

@@ -43,6 +43,9 @@ tr 4 5 < in > other
 expect_exit 0 "$PROGRAM" - -o other < in
 cmp other in.svg
 
+expect_exit 2 "$PROGRAM" --home "$(printf 'Caf\351')" in
+expect_text err "--home: it isn't UTF-8 text"
+
 expect_exit 2 "$PROGRAM" missing
 expect_text err 'no such file or folder'
 
