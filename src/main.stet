@@ -13,13 +13,18 @@ import ./svg
 data Options {
   file: cli.FileOrDash,         // the home, walks, lines and destinations, or - for standard input
   home: Text?,                  // start the journeys here, in place of the file's home
+  walks: List<Text>,            // add walks for this run, as in "Door -2- Towpath -3> Bridge"
   out: cli.File?,               // save to this file instead of printing
   list: Bool,                   // list the journeys in words instead of drawing them
   close_up: close_up.Minutes?,  // show the first N minutes in a close-up
 }
 
 Options is cli.Cli {
-  file as "FILE", home as "--home NAME", out as "-o --out", close_up as "--close-up N"
+  file as "FILE",
+  home as "--home NAME",
+  walks as "--walk WALK",
+  out as "-o --out",
+  close_up as "--close-up N"
 }
 
 fn run(options: Options) {
@@ -29,7 +34,7 @@ fn run(options: Options) {
   }
 
   text = input.utf8() else fail reader.Mistake { row: none, message: "the file isn't UTF-8 text" }
-  network = reader.read(text, reader.Listing { home: options.home })
+  network = reader.read(text, reader.Listing { home: options.home, walks: options.walks })
   planned = journeys.plan(network) catch unreachable {
     names = unreachable.destinations.map(place => network.places.name(place))
     fail reader.Mistake {

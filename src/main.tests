@@ -1,7 +1,7 @@
 // These tests run the real main on a simulated machine.
 import shlex
 import server/scenarios { CommandResult, read_file, run_command }
-import ./towns { Spot, Town }
+import ./towns { Rim, Spot, Town }
 
 const town = """
   home 1 Elm Row
@@ -654,5 +654,200 @@ test "--home excuses no mistake in the file" with scenarios {
       == refusal(1, "row 2: there's already a home")
     expect list_with("place Mill Lane\nplace Market\n{elm_row}", ["--home", "Bakery"])
       == refusal(1, "row 6: Bridge isn't a declared place")
+  })
+}
+
+test "a new home is joined to the file by a --walk" with scenarios {
+  listed = """
+    Bakery: 5 min
+       5  walk to Bakery
+
+    School: 16 min
+       3  walk to Mill Lane
+       4  wait for Tram 2
+       7  ride Tram 2 to Market
+       2  walk to School
+
+    Harbor: 20 min
+       3  walk to Mill Lane
+       4  wait for Tram 2
+      13  ride Tram 2 to Harbor
+
+    """
+  with_tool(() => {
+    expect list_with(streets, ["--home", "5 Elm Row", "--walk", "5 Elm Row -3- Mill Lane"])
+      == CommandResult { stdout: listed }
+  })
+}
+
+const ninth_door =
+  "--home '9 Elm Row' --walk '9 Elm Row -1- 1 Elm Row' --walk '9 Elm Row -2- Towpath -3> Bridge'"
+
+const elm_row_places = "place Mill Lane\nplace Bridge\nplace Market\n"
+
+test "a --walk can pass through the file's home, or a place that the file doesn't use"
+    with scenarios {
+  listed = """
+    Bakery: 6 min
+       6  walk to Bakery
+
+    School: 13 min
+       5  walk to Bridge
+       4  wait for Tram 2
+       2  ride Tram 2 to Market
+       2  walk to School
+
+    Harbor: 17 min
+       5  walk to Bridge
+       4  wait for Tram 2
+       8  ride Tram 2 to Harbor
+
+    """
+  file = each(elm_row, "{elm_row}{elm_row_places}place Towpath")
+  with_tool(() => {
+    expect run_command("- --list {ninth_door}", input: file) == CommandResult { stdout: listed }
+  })
+}
+
+test "a --walk needs no --home, and replaces none of the file's walks" with scenarios {
+  listed = """
+    Bakery: 5 min
+       5  walk to Bakery
+
+    School: 14 min
+      14  walk to School
+
+    Harbor: 20 min
+       3  walk to Mill Lane
+       4  wait for Tram 2
+      13  ride Tram 2 to Harbor
+
+    """
+  options = ["--walk", "1 Elm Row -9- Mill Lane", "--walk", "1 elm row -14- SCHOOL"]
+  with_tool(() => {
+    expect list_with(elm_row, options) == CommandResult { stdout: listed }
+  })
+}
+
+test "--home and --walk work with a close-up" with scenarios {
+  listed = """
+    == Within 10 min ==
+
+    Harbor: 1 min
+       1  walk to Harbor
+
+    == To Bakery and 1 more ==
+
+    Bakery: 20 min
+       1  walk to Harbor
+       4  wait for Tram 2
+      13  ride Tram 2 to Mill Lane
+       2  walk to Bakery
+
+    School: 13 min
+       1  walk to Harbor
+       4  wait for Tram 2
+       6  ride Tram 2 to Market
+       2  walk to School
+
+    """
+  options = ["--walk", "2 quay street -1- Harbor", "--home", "2 Quay Street", "--close-up", "10"]
+  with_tool(() => {
+    expect list_with(streets, options) == CommandResult { stdout: listed }
+    picture = run_command("- {shlex.join(options)}", input: streets).stdout
+    expect picture.count("class=\"home\"") == 2
+    expect picture.count(">Journeys from 2 Quay Street<") == 2
+  })
+}
+
+test "a one-way --walk to the home doesn't lead away from it" with scenarios {
+  with_tool(() => {
+    expect list_with(elm_row, ["--home", "5 Elm Row", "--walk", "Mill Lane -3> 5 Elm Row"])
+      == refusal(1, "there's no way from home to Bakery, or to School, or to Harbor")
+  })
+}
+
+test "a --walk that can't be read exits with 2, and the message says which" with scenarios {
+  (walk, message) = each(
+    ("5 Elm Row -0- Mill Lane", "a walk or a ride takes at least 1 minute"),
+    ("", "expected places with minutes between them, as in A -4- B"),
+    ("5 Elm Row -3-", "a name is missing"),
+    ("-3- Bridge", "a name is missing"),
+    ("5 Elm Row -3- 5 elm row", "5 Elm Row is linked to itself"),
+    ("5 Elm Row <3- Bridge", "expected minutes as -4-, or as -4> for one way, but found <3-"),
+    ("5 Elm Row -4294967296- Bridge", "that's too many minutes"),
+    ("5 Elm Row -1- A-3-B", "A-3-B seems to have an arrow in it, so write that as in A -4- B"),
+    ("5 Elm Row -3- Bridge # by the park", "a # can't stand alone in it"),
+    ("5 Elm Row -3- Bridge\nMarket -1- School", "there's a line break in it"),
+  )
+  options = ["--home", "5 Elm Row", "--walk", walk][..]
+  with_tool(() => {
+    expect list_with(streets, options) == refusal(2, "--walk: {message}")
+    expect list_with(streets, options + ["--walk", "5 Elm Row -3- Mill Lane"])
+      == refusal(2, "--walk 1 of 2: {message}")
+  })
+}
+
+test "once the places are declared, a --walk can't bring in another" with scenarios {
+  complaint = "--walk 2 of 2: Towpath isn't a declared place"
+  with_tool(() => {
+    expect run_command("- {ninth_door}", input: elm_row + elm_row_places) == refusal(2, complaint)
+    expect run_command("- {ninth_door}", input: "{elm_row}place Mill Lane\nplace Market")
+      == refusal(1, "row 4: Bridge isn't a declared place\njourneys: {complaint}")
+  })
+}
+
+test "a listing leaves the file as it was, and nothing of it gets into the next" with scenarios {
+  options = "--home '2 Quay Street' --walk '2 Quay Street -1- Harbor' --walk 'Harbor -1- Work'"
+  with_tool(() => {
+    printed = run_command("town {options}")
+    expect run_command("town {options} -o quay.svg") == CommandResult {}
+    expect printed.exit_code == 0 and read_file("quay.svg") == printed.stdout
+    expect run_command("town {options} -o town") == refusal(2, "--out would overwrite the input")
+    expect read_file("town") == town
+    expect run_command("town --list") == CommandResult { stdout: town_journeys }
+  })
+}
+
+// Takes the home out of a generated file, and each walk whose flag is set. Returns what's left, the
+// options that make up for that, and the same as rows.
+fn split_listing(file: Str, is_moved: [Bool]) -> (Text, Text, Text) {
+  var rest = "", options = "--home P0", rows = "home P0\n"
+  for at, row in file.lines()[1..] {
+    if row.strip_prefix("walk ") is some(walk) and is_moved[at] {
+      options.add(" --walk '{walk}'")
+      rows.add("{row}\n")
+    } else {
+      rest.add("{row}\n")
+    }
+  }
+
+  (rest, options, rows)
+}
+
+test "the times are the model's, from the chosen home and by all the walks" (
+  generated: Town,
+  is_moved: [Bool; 3],
+  former_home: Spot?,
+) with scenarios {
+  (rest, options, _) = split_listing(generated.full_file(), is_moved)
+  file = if former_home is some(spot) { "home P{spot}\n{rest}" } else { rest }
+  with_tool(() => {
+    listed = run_command("- --list {options}", input: file).stdout
+    expect listed.lines().filter(row => row.starts_with("P")).join("\n")
+      == generated.least_costs().map((spot, cost) => "P{spot}: {cost.0} min").join("\n")
+  })
+}
+
+test "a listing is drawn as a copy of the file with its own rows would be" (
+  generated: Town,
+  is_moved: [Bool; 3],
+  rim: Rim,
+) with scenarios {
+  (rest, options, rows) = split_listing(generated.full_file(), is_moved)
+  with_tool(() => {
+    expected = run_command("- --close-up {rim}", input: rest + rows)
+    expect expected.exit_code == 0
+    expect run_command("- --close-up {rim} {options}", input: rest) == expected
   })
 }

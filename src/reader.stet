@@ -4,13 +4,13 @@ import unicode
 import ./network { Color, Line, Link, Network, PlaceId, Places, name_key }
 
 // What the command line adds to the file for one run, as it was typed.
-pub data Listing { home: Text? = none }
+pub data Listing { home: Text? = none, walks: List<Text> = [] }
 
 // `row` counts from 1. It's none if the mistake is in an `option`, or is something that the file
 // leaves out.
 pub data Mistake { row: Int?, option: Text? = none, message: Text }
 
-// Each name that should have been declared, at the first row that uses it, in the file's order.
+// Each name that should have been declared, where it's first used, in that order.
 pub data Undeclared { mistakes: List<Mistake> }
 
 pub fn read(text: Str, listing: Listing = Listing {}) -> Network {
@@ -149,6 +149,13 @@ fn Reader.read_listing(edit self, listing: Listing) {
   if listing.home is some(name) {
     @source = :option("--home")
     @home = @read_place(@option_words(name))
+  }
+
+  count = listing.walks.size
+  for at, walk in listing.walks {
+    @source = :option(if count == 1 { "--walk" } else { "--walk {at + 1} of {count}" })
+    links = @read_links(@option_words(walk))
+    @walks.append(links)
   }
 }
 

@@ -325,3 +325,17 @@ test "the example is accepted, and a slip in any of its walks' or stops' names i
     }
   }
 }
+
+test "a name is spelled as in the file, then --home, then each --walk, and never as declared" {
+  text = "{each("", "place LOCK\nplace TOWPATH\nplace DOOR")}\ndestination King's Café"
+  walks: List<Text> = ["door -1- Towpath -1- KING’S CAFE\u{301}", "towpath -1- Lock -1- DOOR"]
+  expect read(text, Listing { home: " Door ", walks }).places.names
+    == ["King's Café", "Door", "Towpath", "Lock"]
+}
+
+test "a name in a --walk can look like a chain or an arrow just where one in a row can" {
+  walks: List<Text> = ["4-12-10 Jingumae -1- Level -1 -2> Z"]
+  listing = Listing { home: "4-12-10 Jingumae", walks }
+  expect read("destination Z\nplace Level -1", listing).walks.map(walk => walk.minutes) == [1, 2]
+  expect read("destination Z", listing) fails Mistake { option: some("--walk"), .. }
+}
