@@ -273,6 +273,15 @@ pub fn Stroke.part_way(self, fraction: F64) -> (Point, Point) {
   (from.mix(to, position - F64(at)), (to - from).normalize_or_zero())
 }
 
+// This goes by the distance from home. `part_way` counts points, most of which are in any bend.
+pub fn Stroke.part_way_out(self, fraction: F64) -> Point {
+  (start, end) = (@points[0].length(), @points[@points.size - 1].length())
+  radius = start + (end - start) * fraction
+  at = @points[1..@points.size - 1].partition_point(point => point.length() < radius)
+  (from, to) = (@points[at], @points[at + 1])
+  from.mix(to, (radius - from.length()) / (to.length() - from.length()))
+}
+
 fn end_of(paths: [List<Point>], step: Size?) -> Point {
   path = paths[step else return geometry.home]
   path[path.size - 1]

@@ -27,6 +27,7 @@ const max_row_width = 140.0
 const max_stop_width = 80.0
 const max_sign_width = 260.0
 const sign_padding: Point = vec2(16.0, 8.0)  // A sign's words are in a frame.
+const tag_padding: Point = vec2(12.0, 4.0)
 const directions = 24
 
 // A label without a leader is about this far from its dot, and `doubt` farther from any other.
@@ -82,8 +83,16 @@ pub fn place(network: Network, diagram: Diagram) -> List<Label> {
     }
   }
 
+  sheet.tag_waits(network, diagram)
   sheet.add_columns(diagram.radius())
   sheet.labels
+}
+
+// What a diagram and its labels cover.
+pub fn bounds(drawing: Diagram, labels: [Label]) -> Rect {
+  var whole = Rect.around(geometry.home, vec2(2.0, 2.0) * drawing.radius())
+  for label in labels { whole = whole.union(label.rect) }
+  whole
 }
 
 type Sheet {
@@ -197,7 +206,7 @@ fn Sheet.is_nearest(self, stop: Capsule, rect: Rect) -> Bool {
 // Tries both sides of the ride, at its middle and then nearer its ends.
 fn Sheet.tag_for(self, name: Str, line: LineId, ride: Stroke) -> Label? {
   row = Row.of(name, :line)
-  size = vec2(row.width + 12.0, row.height() + 4.0)
+  size = size_of([row])
   for fraction in [0.5, 0.25, 0.75] {
     (point, direction) = ride.part_way(fraction)
     across = vec2(direction.y, -direction.x)
@@ -205,6 +214,43 @@ fn Sheet.tag_for(self, name: Str, line: LineId, ride: Stroke) -> Label? {
     for side in [1.0, -1.0] {
       tag = Label { rows: [row], rect: Rect.around(point + across * (side * reach), size), line }
       if @fits(tag) { return tag }
+    }
+  }
+
+  none
+}
+
+// A close-up's rim can cut a line off before its ride. Its tag then goes beside a wait, and stays
+// within what the diagram already covers, so that nothing has to move for it.
+fn Sheet.tag_waits(edit self, network: Network, drawing: Diagram) {
+  var done = Set<LineId>()
+  for stroke in drawing.strokes {
+    if stroke.way is :ride(line) { _ = done.add(line) }
+  }
+
+  room = bounds(drawing, @labels)
+  for stroke in drawing.strokes.sorted_by(stroke => -stroke.span()) {
+    :wait(line) = stroke.way else continue
+    if done.has(line) { continue }
+    if @spot_by_wait([Row.of(network.lines[line].name, :line)], stroke, room) is some(spot) {
+      @add(Label { ..spot, align: :middle, line })
+      _ = done.add(line)
+    }
+  }
+}
+
+// Tries from the middle toward the ends. A wait that's cut can be shorter than its tag, which then
+// has to stand back to clear the stop and the sign.
+fn Sheet.spot_by_wait(self, rows: [Row], wait: Stroke, room: Rect) -> Label? {
+  for gap in [5.0, 12.0] {
+    for fraction in [0.5, 0.65, 0.35, 0.8, 0.2, 1.0] {
+      for label in labels_around(
+        rows,
+        wait.part_way_out(fraction),
+        diagram.line_width / 2.0 + gap,
+      ) {
+        if room.union(label.rect) == room and @fits(label) { return label }
+      }
     }
   }
 
@@ -305,6 +351,7 @@ fn Sheet.misses_dots(self, dot: Point, rect: Rect) -> Bool {
 
 fn size_of(rows: [Row]) -> Point {
   size = lettering.block_size(rows)
+  if rows.any(row => row.style is :line) { return size + tag_padding }
   if rows.any(row => row.style is :sign) { size + sign_padding } else { size }
 }
 

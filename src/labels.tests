@@ -376,3 +376,72 @@ test "a stop at a near destination is named in the overview" {
   _ = label_with(labels, :stop, "B")
   _ = label_with(labels, :ring, "15 min")
 }
+
+// Checks a close-up's tags against its strokes, and returns their words.
+fn checked_tags(file: Str, rim: close_up.Minutes) -> List<Text> {
+  network = reader.read(file)
+  planned = journeys.plan(network)
+  split = CloseUp.of(planned, rim) else return []
+  drawing = Diagram.close_up(network, planned, split)
+  labels = checked_labels_of(network, drawing)
+  var words = List<Text>(), others = List<Label>()
+  for label in labels {
+    line = label.line else {
+      others.push(label)
+      continue
+    }
+
+    expect label.words() == network.lines[line].name and not words.has(label.words())
+    words.push(label.words())
+    if drawing.strokes.any(stroke => stroke.way == :ride(line)) {
+      others.push(label)
+      continue
+    }
+
+    waits = drawing.strokes.filter(stroke => stroke.way == :wait(line))
+    points = waits.flat_map(wait => drawn.samples_along(wait.points))
+    expect points.any(point => distance(label.rect, point) < 18.0)
+  }
+
+  // The waits' tags take no more of the page.
+  expect bounds(drawing, labels) == bounds(drawing, others)
+  words
+}
+
+test "a line has at most one tag in a close-up, beside its wait if it has no ride there" (
+  town: Town,
+  rim: Rim,
+) {
+  _ = checked_tags(town.full_file(), rim)
+}
+
+test "that holds for tags among many forks" (seed: u32, rim: Rim) {
+  _ = checked_tags(towns.seeded_bush_file(seed, 20, longest: 4), rim)
+}
+
+test "a line is tagged once any of its wait is in the close-up" {
+  rim = each(2..=18)
+  tags = checked_tags(towns.wren_road, rim)
+  expect tags.has("12") == (rim > 3) and tags.has("12A") == (rim > 3)
+}
+
+test "a line that's waited for at two stops has one tag" {
+  file = """
+    home A
+    walk B -2- A -2- C
+    line Red
+      wait 9
+      stops D -9- B -30- C -9- E
+    destination A
+    destination D
+    destination E
+    """
+  expect checked_tags(file, 5) == ["Red"]
+}
+
+test "a tag finds room beside a wait that's shorter than it, and is left out if there's none" {
+  (name, is_tagged) = each(("Coast Line Express", true), ("Long Line ".repeat(40).trim(), false))
+  var file = "home A\nwalk A -17- B\nline {name}\nwait 5\nstops B -9- C\ndestination C\n"
+  file.add("walk A -3- D\ndestination D")
+  expect checked_tags(file, 18).has(name) == is_tagged
+}

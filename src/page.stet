@@ -21,8 +21,7 @@ pub data Panel { diagram: Diagram, labels: List<Label>, bounds: Rect }
 
 pub fn Panel.of(network: Network, take diagram: Diagram) -> Panel {
   placed = labels.place(network, diagram)
-  var bounds = Rect.around(geometry.home, vec2(2.0, 2.0) * diagram.radius())
-  for label in placed { bounds = bounds.union(label.rect) }
+  bounds = labels.bounds(diagram, placed)
   Panel { diagram, labels: placed, bounds }
 }
 

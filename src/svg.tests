@@ -496,6 +496,17 @@ test "Wren Road has eight dots in each diagram, its bus stop's name, and two sig
   expect upper.shapes(["sign-text"]).all(row => row.get("font-weight") == "normal")
 }
 
+test "Wren Road's 12A has a tag in its color beside its wait" {
+  (upper, _) = Picture.pair_of(towns.wren_road, 10) else panic("there's a close-up")
+  expect upper.words("line-text") == ["12", "12A"]
+
+  (tag, color) = (upper.shapes(["tag"])[1], upper.key_sample("12A").get("stroke"))
+  [wait] = upper.shapes(["wait"]).filter(stroke => stroke.get("stroke") == color)
+    else panic("expected one wait for the 12A")
+  expect tag.get("fill") == color
+  expect drawn.samples_along(wait.points()).any(point => drawn.distance(tag.frame(), point) < 12.0)
+}
+
 test "the outline is under the branches, unless the home's mark would hide it" {
   (rim, order) = each((1, "walk home outline"), (2, "outline walk home"))
   (_, lower) = Picture.pair_of("home A\nwalk A -60- B\ndestination A\ndestination B", rim)
