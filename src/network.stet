@@ -29,6 +29,7 @@ pub data Line { name: Text, wait: u32, color: Color?, hops: List<Link> }
 pub type Color = Int where 0 <= it <= 0xffffff
 
 pub type Places { pub readonly names: List<Text> = [], ids: Map<Text, PlaceId> = Map() }
+  claim every key, place in @ids { Int(place) < @names.size and name_key(@names[place]) == key }
 
 pub fn Places.new() -> Places { Places {} }
 
@@ -36,8 +37,14 @@ pub fn Places.has(self, place: PlaceId) -> Bool { Int(place) < @names.size }
 
 pub fn Places.name(self, place: PlaceId) -> Str { @names[place] }
 
+pub spec fn Places.is_called(self, place: PlaceId, name: Str) -> Bool {
+  @names.get(Int(place)) is some(spelling) and name_key(spelling) == name_key(name)
+}
+
 // A place keeps the spelling that it was first given.
 pub fn Places.find_or_add(edit self, name: Str) -> PlaceId {
+  claim @is_called(result, name) and @names.starts_with(old @names)
+
   key = name_key(name)
   if @ids.get(key) is some(known) { return known }
 

@@ -19,6 +19,11 @@ pub fn read(text: Str, listing: Listing = Listing {}) -> Network {
     has_only(result, keys_in_rows(text, "place").union(former_home_keys(text, listing)))
   }
 
+  // The home is the one that was chosen, whatever the file says.
+  claim if succeeds and listing.home is some(name) {
+    result.places.is_called(result.home, single_spaced(name))
+  }
+
   declared = keys_in_rows(text, "place")
   var reader = Reader { declared }
   for index, row in rows_of(text) {
@@ -50,6 +55,8 @@ spec fn has_only(network: Network, declared: Set<Text>) -> Bool {
 spec fn is_on_the_way(network: Network, place: PlaceId) -> Bool {
   network.places.has(place) and place != network.home and not network.destinations.has(place)
 }
+
+fn single_spaced(name: Str) -> Text { unicode.words(name).join(" ") }
 
 fn rows_of(text: Str) -> List<Str> { text.trim_prefix("\u{feff}").lines() }
 
@@ -146,6 +153,18 @@ fn has_note(words: [Str]) -> Bool { words.any(word => word.has('#') and name_key
 
 // This comes after the file's rows, since a place keeps the spelling that it's first given.
 fn Reader.read_listing(edit self, listing: Listing) {
+  claim if succeeds {
+    match listing.home {
+      some(name) => @home is some(home) and @places.is_called(home, single_spaced(name))
+      none => @home == old @home
+    }
+  }
+
+  // Nothing of the file's is lost or respelled, and each --walk adds at least one link.
+  claim @walks.starts_with(old @walks) and @places.names.starts_with(old @places.names)
+  claim identical(@lines, old @lines) and identical(@destinations, old @destinations)
+  claim if succeeds { @walks.size >= (old @walks).size + listing.walks.size }
+
   if listing.home is some(name) {
     @source = :option("--home")
     @home = @read_place(@option_words(name))
