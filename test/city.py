@@ -33,8 +33,8 @@ def add_chain(keyword, places, longest, wait):
     rows.append(f"{keyword} {name(places[0])}{links}")
 
 
-def least_times():
-    times, queue = {}, [(0, HOME)]
+def least_times(home):
+    times, queue = {}, [(0, home)]
     while queue:
         time, place = heapq.heappop(queue)
         if place not in times:
@@ -126,7 +126,7 @@ def check_text_is_clear(diagram, labels):
                     assert not (left < x < right and top < y < bottom), words
 
 
-times = least_times()
+times = least_times(HOME)
 expected = {name(goal): times[goal] for goal in goals}
 diagram, _, labels = ElementTree.fromstring(output).findall("{*}g")
 assert len(expected) == DESTINATIONS
@@ -161,3 +161,15 @@ for rim in [30, 120]:
     listed = run(rows, "--close-up", str(rim), "--list").stdout.decode().strip().split("\n\n")
     headings = [f"== {heading} ==" for heading in [f"Within {rim} min", *signs]]
     assert sorted(listed) == sorted(journeys + headings)
+
+# The same file serves another listing, whose door is joined to the city by many one-way walks.
+DOOR = (-1, -1)
+options = ["--home", name(DOOR)]
+for place in rng.sample(places, 3000):
+    minutes = rng.randint(20, 90)
+    trips[DOOR].append((place, minutes))
+    options += ["--walk", f"{name(DOOR)} -{minutes}> {name(place)}"]
+times = least_times(DOOR)
+diagram, _, labels = ElementTree.fromstring(run(rows, *options).stdout).findall("{*}g")
+check_destinations(diagram, labels, {name(goal): times[goal] for goal in goals})
+assert [title.text for title in of_class(labels, "title-text")] == [f"Journeys from {name(DOOR)}"]

@@ -31,7 +31,7 @@ ln -s in link
 ln in twin
 for out in in ./in link twin; do
   for run in '"$0" in' '"$0" link' '"$0" /dev/stdin < in' '"$0" - < in' 'cat in | "$0" -'; do
-    for format in '' --list; do
+    for format in '' --list '--home C --walk "C -1- B"'; do
       expect_exit 2 sh -c "$run $format -o $out" "$PROGRAM"
       cmp original "$out"
     done
