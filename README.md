@@ -14,6 +14,22 @@ color, and a large white circle marks a transfer.
 The file can be `-`, for standard input. The command exits with 1 for a mistake in the file or a
 destination that can't be reached, and with 2 for a wrong option or a file that it can't use.
 
+## One file for many listings
+    tmp/main examples/alder-street.txt --home "5 Elm Row" --walk "5 Elm Row -2- Mill Lane"
+
+- `--home NAME` starts the journeys at NAME, which may be new to the file, and the title names it.
+  The file then needs no `home` row. If it has one, that place is just somewhere on the way.
+- `--walk "5 Elm Row -2- Towpath -3> Bridge"` adds walks for this run, as a `walk` row would. Give
+  it as often as you like, with or without `--home`. It replaces none of the file's walks.
+- A `--walk` can pass through places that the file doesn't use. **If the file declares its places,
+  declare those too,** as in `place Towpath`. The place in `--home` and the one in the `home` row
+  both count as declared.
+- A name is shown as the file spells it, or else `--home`, or else the first `--walk` that has it.
+- An empty name, or a `--walk` that can't be read or has an undeclared name, exits with 2, and the
+  message names the option.
+
+Both work with `--list`, `--close-up` and `--out`, and neither changes the file.
+
 ## The close-up
 `--close-up N` takes a whole number of minutes from 1 to 120. A destination is near if its time is N
 or less, and otherwise far. If none is near, or none is far, the option changes nothing. Otherwise
@@ -21,7 +37,8 @@ the page has two diagrams, each with its own scale:
 
 - **Within N min** has the near journeys whole, and the far ones cut at its rim. Far journeys that
   use the same legs on the same lines for all N minutes leave together, by an arrowhead with a sign
-  such as `To School and 2 more`. Every stop where someone gets on or off is named.
+  such as `To School and 2 more`. Every stop where someone gets on or off is named. A line
+  that's only waited for there is tagged beside its wait, if there's room.
 - **Farther away** has the far journeys whole, and outlines the close-up's circle.
 
 With `--list`, the near journeys come first, and then each group under its sign.
@@ -70,14 +87,17 @@ Here the school is 16 minutes away: a walk of 3, a wait of 4, a ride of 7 and a 
   riders must get off at the terminus, write two lines. Write a line that forks as two lines too.
 
 ## What's proved and what's tested
-Apart from the first, the proofs start from the walks and lines that were read from the file, and
-end at the diagram's strokes, dots and marks, before they're labeled and written as SVG.
-src/travel.stet has the rules of travel that the journeys are held to.
+Apart from the first two, the proofs start from the home, walks and lines that were read from the
+file and the options, and end at the diagram's strokes, dots and marks, before they're labeled and
+written as SVG. src/travel.stet has the rules of travel that the journeys are held to.
 
 Proved:
 - A file that declares places has its names checked on every run, and they pass just when each place
-  that was read is declared, or is the home or a destination. Finding the `place` rows, and which
-  spellings are one name, is only tested.
+  that was read, from the file or a `--walk`, is declared, or is the home, the place in the `home`
+  row or a destination. Finding those rows, and which spellings are one name, is only tested.
+- With `--home`, the home is the place of that name. Reading the options loses or changes none of
+  the file's walks, lines, destinations or spellings. That the added walks are just the ones that
+  were typed is only tested.
 - Each destination gets a journey that starts at home and ends there. It uses only the given walks
   and hops, in a direction that they allow and at their own minutes.
 - A journey's time is the exact sum of its walks, waits and rides.
@@ -109,8 +129,10 @@ Checked on every run, since those proofs rely on it. A failure would stop the pr
 Only tested:
 - Reading the file, including that a mistyped arrow, an invisible character, a curly apostrophe or
   a `# note` doesn't lose a link.
-- That each undeclared name is reported at its first row, and that declaring changes nothing else.
-- The words of `--list` and the tooltips, the exit codes, and that `--out` spares the input.
+- That each undeclared name is reported at its first row or `--walk`, and that declaring changes
+  nothing else.
+- The words of `--list` and the tooltips, the exit codes, and that `--out` spares the input. The
+  limits in package.stet let a run write no other file.
 - That a remaining tie goes to the least walking. Generated towns are compared with a plain model.
 - The layout: that each stroke starts where the one before it ends, and that branches keep to their
   wedges, don't cross, and keep away from each other's dots and stops. The marks for other stops,
@@ -119,8 +141,9 @@ Only tested:
   marks and each other, that a leader takes a clear way if there is one, and that neither a leader
   nor a stop's name points to the wrong mark.
 - The close-up's signs, their words and their order, its arrowheads and rings, that it names every
-  stop, the overview's outline, and that the two diagrams are apart and have the same colors.
+  stop, the tags beside its waits, the overview's outline, and that the two diagrams are apart and
+  have the same colors.
 - The SVG. Tests read it back and follow each journey from its dot or its sign to home, checking
   the dotted walks, each line's color against the key, the rings, the marks and the leaders.
   test/city.py also checks the finished SVG of a city with 2,000 destinations, with and without a
-  close-up.
+  close-up, and from another home with 3,000 added walks.
