@@ -87,39 +87,49 @@ Here the school is 16 minutes away: a walk of 3, a wait of 4, a ride of 7 and a 
   riders must get off at the terminus, write two lines. Write a line that forks as two lines too.
 
 ## What's proved and what's tested
-Apart from the first two, the proofs start from the home, walks and lines that were read from the
-file and the options, and end at the diagram's strokes, dots and marks, before they're labeled and
-written as SVG. src/travel.stet has the rules of travel that the journeys are held to.
+Most proofs start from the home, walks and lines as they were read. They end at the diagram's
+strokes, dots and marks, before those are labeled and written as SVG. So reading the input, handing
+it from one stage to the next, and writing the result are only tested, except as said here.
+REVIEWS.md lists the known bugs, all in parts that are only tested.
 
-Proved:
-- A file that declares places has its names checked on every run, and they pass just when each place
-  that was read, from the file or a `--walk`, is declared, or is the home, the place in the `home`
-  row or a destination. Finding those rows, and which spellings are one name, is only tested.
-- With `--home`, the home is the place of that name. Reading the options loses or changes none of
-  the file's walks, lines, destinations or spellings. That the added walks are just the ones that
-  were typed is only tested.
+Proved of the names and options:
+- If a file declares places, no run gets through with an undeclared place, from the file or a
+  `--walk`. The home, the place in the `home` row and the destinations count as declared. Finding
+  the `place` rows, and telling which spellings are one name, is only tested.
+- With `--home`, the home is the place of that name.
+- Adding the options loses or changes none of the file's walks, lines, destinations or spellings.
+  That the added walks are just the ones that were typed is only tested.
+
+Proved of the journeys, by the rules of travel in src/travel.stet:
 - Each destination gets a journey that starts at home and ends there. It uses only the given walks
-  and hops, in a direction that they allow and at their own minutes.
+  and lines, in a direction that they allow and at their own minutes.
 - A journey's time is the exact sum of its walks, waits and rides.
 - Each boarding has one wait, of that line's length, and each wait leads to a ride. Staying aboard
-  never adds one: no wait could be left out of a journey, not even one of 0 minutes.
-- No way of getting there is quicker, or as quick with fewer boardings. Planning is refused just
-  when there's no way to some destination, and it reports just those.
-- A journey's branch of the merged tree has just its legs. Two journeys are at the same step of that
-  tree if, and only if, they've taken the same legs on the same lines so far, and there's no step
-  that nobody takes. That different steps are drawn apart is only tested.
-- Each step that takes any time has one stroke, as that walk, wait or ride on that line, and there
-  are no other strokes. Each journey has one dot, with its place and its time, at the end of its
-  branch. Transfer marks are just where someone who has had a ride starts to wait for another.
-- Each end of a stroke, and each dot, is put at a radius of its minutes times the one scale. Turning
-  a radius and an angle into a point is only tested.
-- There's a close-up just when some journey is near and some is far. Each near journey is counted
-  once as near, and each far one is in just one group. Two far journeys are in the same group just
-  when they begin the same legs on the same lines before minute N.
-- A close-up has the strokes and transfer marks of the whole journeys, as far as its rim. Each near
-  journey has its one dot there, and each far one has its dot in the overview, with its own time.
-  Each group has one exit, on the rim, where its first journey's branch gets to. That the rest of
-  the group gets to the same point is only tested.
+  never adds a wait, not even one of 0 minutes.
+- No way of getting there is quicker, or as quick with fewer boardings.
+- A destination is called unreachable just when there's no way to it.
+
+Proved of the diagram, where a leg is one wait, or a walk or a ride from one place to the next:
+- Two journeys share a branch for just as long as they take the same legs on the same lines. There's
+  no branch that nobody takes. That different branches are drawn apart is only tested.
+- Each leg of a branch that takes any time is drawn once, as that walk, wait or ride on that line.
+  There are no other strokes.
+- Each journey has one dot, with its place and its time, at the end of its branch.
+- Transfer marks are just where someone who has had a ride starts to wait for another.
+- Each dot, and each end of a stroke, is given a distance from the center in proportion to its
+  minutes. Turning that distance into a point, and drawing the rings to the same scale, is only
+  tested.
+
+Proved of `--close-up N`:
+- There's a close-up just when some journey is near and some is far.
+- Each near journey has one dot in the close-up, and each far one has one in the overview, with its
+  own time.
+- The close-up has the strokes and transfer marks of the whole journeys, as far as its rim. The
+  overview's strokes and marks are only tested.
+- Each far journey is in just one of the groups that leave the close-up. Two are in the same group
+  just when they begin the same legs on the same lines before minute N.
+- Each group leaves at one point on the rim, where its first journey gets to. That the rest of the
+  group gets to the same point is only tested.
 
 Checked on every run, since those proofs rely on it. A failure would stop the program:
 - The route that the graph library picks has no gaps, and meets the time and the number of boardings
