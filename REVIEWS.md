@@ -89,3 +89,59 @@ In the file, such a break can lose a row, even if the places are declared:
 - **`--out` can replace the file if a filter has changed it on the way in,** as in
   `grep -v '^#' FILE | tmp/main - -o FILE`. The program can't tell that it's the same file.
 - **A line with `color #ffffff` is drawn white on the near-white page,** as NOTES.md allows.
+
+## 2027-01-08, second review, at 643a477
+
+### What was tried
+- 3,000 random towns, 2,129 of them with a close-up. Without the new options, each picture matched
+  that of the program before the ticket (1f6db53), but for the added tags. `--home` and `--walk`
+  gave the same bytes as the same rows in the file, and `place` rows changed nothing. The key, the
+  colors, the tooltips and the number of signs agreed with the list, and no text was off the page.
+  No wait's tag was plainly nearer to another line.
+- Pages seen in Chromium, one of them with Hebrew, Arabic, Cyrillic, emoji and markup in its names.
+- 20,000 damaged copies of the example, and about 40 ways to mistype an arrow. Nothing panicked, and
+  every SVG from those copies was well formed.
+- `--out` to a link, a dangling link, a named pipe, an open descriptor of the input, and a file that
+  can't be written in full. The input was never changed, and a failed save left the old picture.
+- 2,000 destinations crowded by a distant one, 2,000 lines from one stop, and a journey on 5,000
+  lines. The slowest run took 2 s.
+
+### Bugs, worst first
+**1. A mistyped arrow with `mins`, `minutes` or `m` in it gives a wrong time, with no warning.** It
+takes a file with no `place` row, such as `town.txt` above, and a good arrow in the same walk.
+
+    tmp/main town.txt --list --walk "Door -5- Bakery - 4 mins - Mill -1- School"
+
+- Right: a refusal. NOTES.md says that a name that "seems to have an arrow in it, such as `A-4-B` or
+  `A - 4 - B`, is a mistake", and with `- 4 min -` it is. README.md only warns of a misspelt name
+  and of minutes with no dashes. The walk that was meant takes 10 minutes.
+- Seen: exit 0 and `School: 6 min`. A `walk` row does the same, and so do
+  `Bakery - 4 minutes - Mill`, `Bakery-4m-Mill` and `Bakery ー4ー Mill`, with the Japanese long mark.
+
+**2. A line with a short ride to a transfer has no tag, even on an empty page.** This one is slight,
+since the key still names the line. Call this file `change.txt`:
+
+    home Door
+    walk Door -3- Bakery
+    line Tram
+      wait 5
+      stops Bakery -1- Market
+    line Bus
+      wait 5
+      stops Market -10- Work
+    destination Work
+
+- Right: a `Tram` tag. NOTES.md leaves a tag out "if there's no room beside it", and here the page
+  is clear on both sides of the ride.
+- Seen: only `Bus` is tagged. With `destination Bakery` added, `--close-up 8` tags the tram, which is
+  only waited for there, but `--close-up 20`, which shows its ride too, doesn't.
+
+### For the owner to decide
+- **A stock color can be all but the same as another line's own.** In `change.txt`, give Bus
+  `color #1a73c8`. Tram then gets `#1b74c4`, though nine other stock colors are free, and with
+  bug 2 nothing tells the two apart. NOTES.md allows this, but here the program chose the clash.
+- **A 1-minute walk at a transfer can be wholly hidden on an ordinary page.** Wait 5, ride 10, walk
+  1, wait 5 and ride 20: the transfer's mark covers the walk and half of the stop before it.
+  NOTES.md lets marks overlap if a destination is "very distant", but this one is at 41 minutes.
+- **A long tag by a slanting ride can be nearer to another line than to its own.** It was in about
+  30 of the 3,000 towns, at worst 23 pixels from its own and 5 from the other. Its color is right.
