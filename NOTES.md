@@ -1,10 +1,7 @@
 # Notes
 
 ## Open questions
-- **May a `--walk` pass through an undeclared place, in a file that declares its places?** It can't,
-  since rule 8 comes first: a slip in a `--walk` would lose a link just as one in a row does. The
-  run exits with 2, and names the option and the place. One row, `place Towpath`, serves every
-  listing, and changes none that doesn't use it. A file with no `place` row takes any new place.
+None.
 
 ## Rules that must always hold
 1. The time beside a destination is the exact sum of its walks, waits and rides.
@@ -48,7 +45,8 @@
   ring, up to a tenth.
 - A stop's name, a line's tag or a ring's label is left out if there's no room beside it, except
   that a close-up names all its stops. A stop's name is nearest to its own mark, or has a leader to
-  it. The key names every line that's drawn, and no others.
+  it, though outside a close-up the home's mark may be nearer. The key names every line that's
+  drawn, and no others.
 - A destination's label that doesn't fit beside its dot gets a thin leader line. That crosses a
   branch only if no clear way is found. It crosses a label or another dot only if it has to go out
   to the margin, or if that dot lies on top of its own. In a close-up, the same goes for a sign and
@@ -76,6 +74,7 @@
 ## Other rules of `--home` and `--walk`
 - Each is held to the rules of a `home` or a `walk` row, so a `#` that stands alone is refused. So
   is a line break inside one, which could join two walks into a wrong one.
+- In a file with `place` rows, a `--walk` can't pass through an undeclared place.
 - With `--home`, a second `home` row is still a mistake. If `--home` is given twice, the last wins.
 - The file's rows are read before the options. If both have undeclared names, all are reported, and
   the run exits with 1.

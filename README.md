@@ -25,6 +25,7 @@ destination that can't be reached, and with 2 for a wrong option or a file that 
   declare those too,** as in `place Towpath`. The place in `--home` and the one in the `home` row
   both count as declared.
 - A name is shown as the file spells it, or else `--home`, or else the first `--walk` that has it.
+  A `place` row's spelling is never shown, even against an option's.
 - An empty name, or a `--walk` that can't be read or has an undeclared name, exits with 2, and the
   message names the option.
 
@@ -68,7 +69,8 @@ Here the school is 16 minutes away: a walk of 3, a wait of 4, a ride of 7 and a 
 - `A -3- B` takes 3 minutes in either direction, and `A -3> B` only goes from A to B. Minutes are
   whole numbers, and only a wait can be 0. An arrow has a space on each side and none inside.
 - Case, extra spaces and invisible characters in a name don't matter, and `'`, `‘` and `’` are the
-  same. A name is shown as it was first spelled, not counting `place` rows.
+  same. Turkish `ı` and `I` are different letters. A name is shown as it was first spelled, not
+  counting `place` rows.
 - **Declare your places,** each by a row `place NAME`. Then every name in a `walk` or `stops` row
   has to be declared, or be the home or a destination. If not, the run is refused, and each such
   name is given with the first row that uses it. A slip that spells another of your places isn't

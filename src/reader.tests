@@ -42,6 +42,10 @@ test "a name is the same whatever its case, its spacing and how its accents were
   expect network.places.names == ["Café Row", "Pool"]
 }
 
+test "Turkish ı and I are different letters" {
+  expect read("home Işık\ndestination IŞIK").places.names == ["Işık", "IŞIK"]
+}
+
 test "a mistake is reported with its row" {
   (rows, message) = each(
     ("bus 4", "expected home, place, walk, line, wait, color, stops or destination, but found bus"),
