@@ -851,3 +851,52 @@ test "a listing is drawn as a copy of the file with its own rows would be" (
     expect run_command("- --close-up {rim} {options}", input: rest) == expected
   })
 }
+
+const by_the_bakery = "home Door\nwalk Door -5- Bakery -20- School\ndestination School\n"
+
+test "a lone carriage return ends a comment" with scenarios {
+  with_tool(() => {
+    expect list_with("{by_the_bakery}place Bakery\n# New path\rwalk Door -9- School\n", [])
+      == CommandResult { stdout: "School: 9 min\n   9  walk to School\n" }
+  })
+}
+
+test "a file can mix every kind of line break" with scenarios {
+  file = "home Door\r\nwalk Door -1- Bakery\rwalk Door -2- Bridge\u{2028}walk Bridge -9- Bakery\n"
+    + "# The tram\u{85}line Tram\u{b}  wait 4\u{c}  stops Bridge -6- School\u{2029}"
+    + "destination Bakery\ndestination School\r"
+  listed = """
+    Bakery: 1 min
+       1  walk to Bakery
+
+    School: 12 min
+       2  walk to Bridge
+       4  wait for Tram
+       6  ride Tram to School
+
+    """
+  with_tool(() => {
+    expect list_with(file, []) == CommandResult { stdout: listed }
+  })
+}
+
+test "each line break counts once in a row's number" with scenarios {
+  file = "home Door\r\ndestination School\r\n# Checked in May\r"
+    + "walk Door -5- School\u{2028}walk School -0- Park\n"
+  with_tool(() => {
+    expect list_with(file, []) == refusal(1, "row 5: a walk or a ride takes at least 1 minute")
+  })
+}
+
+test "a pasted line break in an option is refused" with scenarios {
+  with_tool(() => {
+    expect list_with(by_the_bakery, ["--walk", "Door -1- Bakery\rPark -1- School"])
+      == refusal(2, "--walk: there's a line break in it")
+    expect list_with(by_the_bakery, [
+      "--home",
+      "5 Elm\u{2028}Row",
+      "--walk",
+      "5 Elm Row -2- Bakery",
+    ]) == refusal(2, "--home: there's a line break in it")
+  })
+}
