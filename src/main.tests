@@ -900,3 +900,57 @@ test "a pasted line break in an option is refused" with scenarios {
     ]) == refusal(2, "--home: there's a line break in it")
   })
 }
+
+table LineBreak       | text: Str {
+  crlf                | "\r\n"
+  carriage_return     | "\r"
+  vertical_tab        | "\u{b}"
+  form_feed           | "\u{c}"
+  next_line           | "\u{85}"
+  line_separator      | "\u{2028}"
+  paragraph_separator | "\u{2029}"
+  line_feed           | "\n"
+}
+
+test "whichever line break ends each row, the answer is the same" (
+  generated: Town,
+  breaks: [LineBreak; 8],
+  has_mistake: Bool,
+) with scenarios {
+  rows = "# A note\n \n{generated.full_file()}{if has_mistake { "walk P0" } else { "" }}".lines()
+  var file = ""
+  for at, row in rows { file.add("{row}{breaks[at % breaks.size].text}") }
+  with_tool(() => {
+    for command in ["-", "- --list"] {
+      expect run_command(command, input: file) == run_command(command, input: rows.join("\n"))
+    }
+  })
+}
+
+test "each line break acts as a line feed, anywhere in a file or an option" with scenarios {
+  inputs = ["place A\n# B\nwalk A -2- C\ndestination C", " D E ", " D E -1- A "]
+  (changed, line_break) = (each(0..inputs.size), each(LineBreak.all))
+  with_tool(() => {
+    for at in 0..=inputs[changed].size {
+      [actual, expected] = [line_break.text, "\n"].map(added => {
+        var texts = inputs.map(input => copy input)
+        texts[changed].insert(at, "{added} ")  // The space keeps a CR from joining an LF.
+        list_with(texts[0], ["--home", texts[1], "--walk", texts[2]])
+      }) else panic("there are two runs")
+
+      expect actual == expected
+    }
+  })
+}
+
+test "line breaks at either end of an option are ignored" with scenarios {
+  end = each(LineBreak.all).text
+  with_tool(() => {
+    expect list_with(by_the_bakery, [
+      "--home",
+      "{end}Gate{end}",
+      "--walk",
+      "{end}Gate -9- School{end}",
+    ]) == CommandResult { stdout: "School: 9 min\n   9  walk to School\n" }
+  })
+}
