@@ -25,6 +25,7 @@ None.
 13. Every journey starts at the chosen home, and is the quickest by the file's walks and lines
     together with the added walks.
 14. A run never changes the file, so nothing from one listing gets into the next.
+15. Whichever kind of line break I use, I get the same answer.
 
 ## Other rules
 - If a destination can't be reached, the command names it and draws nothing, so that a listing never
@@ -73,7 +74,7 @@ None.
 
 ## Other rules of `--home` and `--walk`
 - Each is held to the rules of a `home` or a `walk` row, so a `#` that stands alone is refused. So
-  is a line break inside one, which could join two walks into a wrong one.
+  is a line break inside one, which could join two walks into a wrong one. At either end it's ignored.
 - In a file with `place` rows, a `--walk` can't pass through an undeclared place.
 - With `--home`, a second `home` row is still a mistake. If `--home` is given twice, the last wins.
 - The file's rows are read before the options. If both have undeclared names, all are reported, and

@@ -68,6 +68,8 @@ Here the school is 16 minutes away: a walk of 3, a wait of 4, a ride of 7 and a 
 
 - `A -3- B` takes 3 minutes in either direction, and `A -3> B` only goes from A to B. Minutes are
   whole numbers, and only a wait can be 0. An arrow has a space on each side and none inside.
+- A row ends at a line feed, a carriage return, a vertical tab, a form feed, U+0085, U+2028 or
+  U+2029. CRLF counts once.
 - Case, extra spaces and invisible characters in a name don't matter, and `'`, `‘` and `’` are the
   same. Turkish `ı` and `I` are different letters. A name is shown as it was first spelled, not
   counting `place` rows.

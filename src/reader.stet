@@ -58,7 +58,18 @@ spec fn is_on_the_way(network: Network, place: PlaceId) -> Bool {
 
 fn single_spaced(name: Str) -> Text { unicode.words(name).join(" ") }
 
-fn rows_of(text: Str) -> List<Str> { text.trim_prefix("\u{feff}").lines() }
+fn rows_of(text: Str) -> List<Text> {
+  with_line_feeds(text.trim_prefix("\u{feff}")).lines().map(row => copy row)
+}
+
+// Pasted text can have any of Unicode's line breaks.
+fn with_line_feeds(text: Str) -> Text {
+  unicode
+    .split_where(text.replace("\r\n", "\n"), char => {
+      char is '\r' | '\u{b}' | '\u{c}' | '\u{85}' | '\u{2028}' | '\u{2029}'
+    })
+    .join("\n")
+}
 
 // The keys of the names in one kind of row. Those of `place` rows are kept out of Places, whose
 // order settles ties and whose spellings are shown.
@@ -183,7 +194,7 @@ fn Reader.option_words(self, value: Str) -> List<Str> {
   from value
 
   if system.raw_name_bytes(value).utf8() is none { fail @mistake("it isn't UTF-8 text") }
-  if value.trim().has('\n') { fail @mistake("there's a line break in it") }
+  if with_line_feeds(value).trim().has('\n') { fail @mistake("there's a line break in it") }
   words = unicode.words(value)
   if has_note(words) { fail @mistake("a # can't stand alone in it") }
   words
