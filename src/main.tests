@@ -954,3 +954,34 @@ test "line breaks at either end of an option are ignored" with scenarios {
     ]) == CommandResult { stdout: "School: 9 min\n   9  walk to School\n" }
   })
 }
+
+test "a mistyped arrow with a unit is refused, in a row or a --walk" with scenarios {
+  name = each("Bakery - 4 mins - Mill", "Bakery-4m-Mill", "Bakery-4M-Mill")
+  walk = "Door -5- {name} -1- School"
+  message = "{name} seems to have an arrow in it, so write that as in A -4- B"
+  with_tool(() => {
+    expect list_with("{by_the_bakery}walk {walk}\n", []) == refusal(1, "row 4: {message}")
+    expect list_with(by_the_bakery, ["--walk", walk]) == refusal(2, "--walk: {message}")
+  })
+}
+
+test "a destination's name can have a number and a unit between dashes" with scenarios {
+  file = """
+    home Door
+    line Bus
+      wait 3
+      stops Route 5 - 42nd St - East -7- Pool - 25 m - Indoor
+    destination Pool - 25 m - Indoor
+    """
+  listed = """
+    Pool - 25 m - Indoor: 12 min
+       2  walk to Route 5 - 42nd St - East
+       3  wait for Bus
+       7  ride Bus to Pool - 25 m - Indoor
+
+    """
+  with_tool(() => {
+    expect list_with(file, ["--walk", "Door -2- Route 5 - 42nd St - East\r"])
+      == CommandResult { stdout: listed }
+  })
+}
