@@ -131,6 +131,27 @@ test "however an arrow is typed, its minutes are counted or its row is refused" 
   }
 }
 
+fn is_taken_for_a_place(name: Str) -> Bool {
+  minutes_read("home A\nwalk A -1- {name} -2- Z\ndestination Z", 2) is not none
+}
+
+test "a number with a unit seems to be an arrow just where a bare number does" {
+  unit = each("m", "min", "mins", "minute", "minutes", "M", "Mins", "MINUTES", "ｍｉｎ")
+  minutes = "4{each("", " ")}{unit}{each("", ".")}"
+  for before in ["", "B ", "B", "B-", "B - ", "B –", "B <", "Pier 1 — ", "B - 2.", "B 9 m - "] {
+    for after in ["", " C", "-C", "- C", " - C", " –C", "> C", " > C", "→ C", "-", "-2 Elm Row"] {
+      expect is_taken_for_a_place("{before}{minutes}{after}")
+        == is_taken_for_a_place("{before}4{after}")
+    }
+  }
+}
+
+test "a name with a number and a unit is meant if it counts as declared" {
+  name = each("Pool - 25 m - Indoor", "Pool-25m-Indoor", "Pool 25 mins> Indoor")
+  rows = each("home {name}", "home A\ndestination {name}", "home A\nplace {name}")
+  expect minutes_read("walk A -1- {name} -2- Z\n{rows}\ndestination Z", 1) == [1, 2]
+}
+
 test "an arrow with a part missing is refused" {
   arrow = each("--", "->", "<->", "→", "-l-", "-?>", "–4", "4–", "<4")
   expect minutes_read("home A\nwalk A -1- B {arrow} C -2- Z\ndestination Z", 2) is none
@@ -146,6 +167,10 @@ test "a name can have dashes and numbers" {
     "I-5 Exit 2",
     "Oshiage <Skytree>",
     "Calle 10 #5-51",
+    "Shop - 4 Mill - East",
+    "Shop - 4 M Street - East",
+    "Studio - 40m2 - East",
+    "Gate - M - East",
   )
   expect minutes_read("home A\nwalk A -1- {name} -2- Z\ndestination Z", 2) == [1, 2]
 }
