@@ -61,7 +61,9 @@ None.
 - The home can be a destination, at 0 minutes. Naming a destination or a line twice is a mistake.
 - A place whose name seems to have an arrow in it, such as `A-4-B` or `A - 4 - B`, is a mistake,
   unless it's declared or counts as declared. So `4-12-10 Jingumae` can be a home or a destination.
-  A name with a word like a mistyped arrow, such as `Level -1`, can be in a walk or a line only if
+  The number may be followed by `m`, `min`, `mins`, `minute` or `minutes`, in any case, with or
+  without a space before or a period after.
+- A name with a word like a mistyped arrow, such as `Level -1`, can be in a walk or a line only if
   it has a `place` row.
 - A real arrow always joins two places, whatever is declared, even after `place B -9- C`.
 - Undeclared names are reported once every row can be read and there's a home and a destination.

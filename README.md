@@ -78,7 +78,9 @@ Here the school is 16 minutes away: a walk of 3, a wait of 4, a ride of 7 and a 
   name is given with the first row that uses it. A slip that spells another of your places isn't
   caught.
 - **A file with no `place` row isn't checked in this way.** There a misspelt name, or `B 9 C` with
-  no dashes, makes a new place with no warning, and a time can be wrong.
+  no dashes, makes a new place with no warning, and a time can be wrong. A name that seems to hold
+  an arrow, such as `B-4-C`, `B-4m-C` or `B - 4 mins - C`, is refused, but only `place` rows are
+  sure to catch other wordings.
 - A `place` row can come anywhere, but it ends the line above it, as a `walk` row does. It's fine to
   declare a place twice, or one that's never used. A declared name is meant, even if it seems to
   hold an arrow, as `Ginza-1-chome` and `Level -1` do, but a real arrow always joins two places.

@@ -295,7 +295,7 @@ fn is_like_arrow(word: Str) -> Bool {
 // Whether a name may really be two, with an arrow between them, as in `A-4-B`, `A - 4 - B` or
 // `A –4– B`. Taking that for one place would lose the minutes without a word.
 fn may_hide_arrow(name: Str) -> Bool {
-  plain = with_plain_dashes(name_key(name))
+  plain = without_units(with_plain_dashes(name_key(name)))
   pieces = plain.replace(">", "-").split('-').list()
   has_minutes = pieces.size > 2 and pieces[1..pieces.size - 1].any(piece => is_like_minutes(piece))
   has_minutes or plain.words().any(word => {
@@ -319,10 +319,32 @@ fn with_plain_dashes(name: Str) -> Text {
   plain
 }
 
-fn is_like_minutes(text: Str) -> Bool {
-  number = text.trim().trim_suffix("min").trim()
-  not number.is_empty() and number.bytes.all(byte => byte.is_digit() or byte == '.')
+// Turns each `4m` or `4 mins.` into a bare `4`. The name is in lower case.
+fn without_units(name: Str) -> Text {
+  var bare = "", rest = name
+  while not rest.is_empty() {
+    (words, from_number) = unicode.split_prefix_where(rest, char => not is_in_number(char))
+    (number, after_number) = unicode.split_prefix_where(from_number, is_in_number)
+    bare.add("{words}{number}")
+    rest = strip_unit(after_number) else after_number
+  }
+
+  bare
 }
+
+fn strip_unit(text: Str) -> Str? {
+  (unit, rest) = unicode.split_prefix_where(text.trim_start(), unicode.is_letter)
+  if unit is not "m" | "min" | "mins" | "minute" | "minutes" { return none }
+  if rest.get(0) is some(next) and next.is_digit() { return none }  // The word goes on, as in m2.
+  rest.trim_prefix(".")
+}
+
+fn is_like_minutes(text: Str) -> Bool {
+  number = text.trim()
+  not number.is_empty() and number.char_list().all(char => is_in_number(char))
+}
+
+fn is_in_number(char: Char) -> Bool { char is '0'..='9' | '.' }
 
 fn inside_arrow(arrow: Str) -> Str? {
   rest = try arrow.strip_prefix("-")
