@@ -190,3 +190,22 @@ test "that holds for a close-up with many forks" (seed: u32, rim: Rim) {
 test "that holds for a close-up of a large tree" {
   expect_sound_close_up(towns.seeded_bush_file(each(0..3), 80), each(9, 20))
 }
+
+fn with_far_shops(file: Str, count: Int) -> Text {
+  var text = "{file}\nwalk P0 -30- Center\n"
+  for n in 1..=count { text.add("walk Center -5- Shop {n}\ndestination Shop {n}\n") }
+  text
+}
+
+test "the walk to School keeps a tenth of the ring from Bakery, however many shops are far out" {
+  near = "home P0\nwalk P0 -1- Corner -1- Bakery\nwalk Corner -8- School"
+  file = with_far_shops("{near}\ndestination Bakery\ndestination School", each(1, 24, 60))
+  network = reader.read(file)
+  drawing = Diagram.of(network, journeys.plan(network))
+  (bakery, school) = (drawing.destinations[0].at, drawing.destinations[1].at)
+  walk = drawing.strokes.first_where(stroke => stroke.points.last() == school)
+    else panic("a walk leads to School")
+  radius = bakery.length()
+  apart = (angle_of(point_at_radius(walk.points, radius)) - angle_of(bakery)).abs() * radius
+  expect apart > min(30.0, radius * tau / 10.0) - 0.2
+}
