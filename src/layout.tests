@@ -42,7 +42,7 @@ fn expect_sound_layout(file: Str) {
   expect_sound_diagram(tree.merge(planned), Diagram.of(network, planned))
 }
 
-fn expect_sound_close_up(file: Str, rim: Rim) {
+fn expect_sound_close_up(file: Str, rim: close_up.Minutes) {
   network = reader.read(file)
   planned = journeys.plan(network)
   split = CloseUp.of(planned, rim) else return
@@ -84,7 +84,7 @@ fn expect_sound_diagram(merged: tree.Merged, drawing: Diagram) {
     expect angle_of(ends[tips[i]]) - angle_of(ends[tips[i - 1]]) > 1e-6
   }
 
-  expect_room_at_marks(drawing, tips.size)
+  expect_room_at_marks(drawing)
 
   for at, step in steps {
     if step.leg.minutes == 0 or step.start() >= rim { continue }
@@ -96,19 +96,19 @@ fn expect_sound_diagram(merged: tree.Merged, drawing: Diagram) {
 }
 
 // At each dot, each arrowhead, and each stop where someone gets on or off, every other branch is at
-// least 30 pixels around the ring. If the ring has no room for that, it gets an equal share, of at
-// most a tenth.
-fn expect_room_at_marks(drawing: Diagram, tip_count: Size) {
+// least 30 pixels around the ring. If the ring has no room for that, each branch that reaches it
+// gets an equal share, of at most a tenth.
+fn expect_room_at_marks(drawing: Diagram) {
   dots = drawing.destinations.map(destination => destination.at)
   stops = drawing.stops.filter(stop => stop.kind is not :passed).map(stop => stop.at)
   for mark in dots + stops + drawing.exits.map(exit => exit.at) {
     radius = mark.length()
-    room = min(30.0, radius * min(tau / 10.0, tau * 11.0 / 12.0 / F64(tip_count)))
     others = drawing.strokes.filter(stroke => {
       (start, end) = (stroke.points[0], stroke.points[stroke.points.size - 1])
       end != mark and start.length() < radius - 1e-6 < end.length()
     })
 
+    room = min(30.0, radius * min(tau / 10.0, tau * 11.0 / 12.0 / F64(others.size + 1)))
     for other in others {
       apart = (angle_of(point_at_radius(other.points, radius)) - angle_of(mark)).abs()
       expect apart * radius > room - 0.2  // A bend is drawn as straight pieces.
@@ -208,4 +208,15 @@ test "the walk to School keeps a tenth of the ring from Bakery, however many sho
   radius = bakery.length()
   apart = (angle_of(point_at_radius(walk.points, radius)) - angle_of(bakery)).abs() * radius
   expect apart > min(30.0, radius * tau / 10.0) - 0.2
+}
+
+type ShopCount = Int where 0 <= it <= 60
+
+test "any neighborhood keeps its spacing, however many shops are far out" (
+  seed: u32,
+  count: ShopCount,
+) {
+  file = with_far_shops(towns.seeded_bush_file(seed, 12, longest: 3), count)
+  expect_sound_layout(file)
+  expect_sound_close_up(file, 33)
 }
