@@ -42,8 +42,13 @@ None.
 - A branch's direction on the page says nothing about geography, and only its progress outward
   shows time.
 - At each destination's dot, and each stop where someone gets on or off, every other branch is at
-  least 30 pixels around the ring. On a ring with no room for that, each gets an equal share of the
-  ring, up to a tenth.
+  least 30 pixels around the ring. On a ring with no room for that, each branch that reaches it gets
+  an equal share, up to a tenth of the ring, however many destinations lie farther out. The twelfth
+  at the top is kept for the rings' labels.
+- A branch keeps its wedge beyond its tip (rule 6), so crowded rings compete for the circle. The
+  diagram then grows until all have that spacing, to at most eight times its usual radius. If even
+  that's too little, it keeps its usual size, and the rings nearest home come first. The others get
+  30 pixels, or at least half of an equal share among all the diagram's branches.
 - A stop's name, a line's tag or a ring's label is left out if there's no room beside it, except
   that a close-up names all its stops. A stop's name is nearest to its own mark, or has a leader to
   it, though outside a close-up the home's mark may be nearer. The key names every line that's

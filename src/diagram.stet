@@ -63,7 +63,8 @@ pub fn Diagram.of(network: Network, journeys: [Journey]) -> Diagram {
   )
 
   merged = tree.merge(journeys)
-  dial = Dial.new(journeys.map(journey => journey.minutes).max() else 0, journeys.size)
+  usual = Dial.new(journeys.map(journey => journey.minutes).max() else 0, journeys.size)
+  dial = layout.dial_with_room(merged.tree, marked_steps(merged), usual)
   paths = layout.paths(merged.tree, marked_steps(merged), dial)
   (strokes, stops) = strokes_and_stops(merged.tree, paths, dial)
 
@@ -111,7 +112,8 @@ pub fn Diagram.close_up(network: Network, journeys: [Journey], split: CloseUp) -
   }
 
   merged = tree.merge(journeys)
-  dial = Dial.with_rim(split.rim, split.near.size + split.groups.size)
+  usual = Dial.with_rim(split.rim, split.near.size + split.groups.size)
+  dial = layout.dial_with_room(merged.tree, marked_steps(merged), usual)
   paths = layout.paths(merged.tree, marked_steps(merged), dial)
   (strokes, stops) = strokes_and_stops(merged.tree, paths, dial)
   destinations =

@@ -37,6 +37,12 @@ fn Dial.with_rings(take rings: List<Int>, rim: Minutes?, end_count: Size) -> Dia
   Dial { rings, rim, pixels_per_minute: radius / horizon }
 }
 
+pub fn Dial.enlarged(self, factor: F64) -> Dial {
+  claim result.rim == @rim
+
+  Dial { ..self, pixels_per_minute: @pixels_per_minute * factor }
+}
+
 // The minute as it's drawn. All that happens beyond the rim is drawn on it, and so has no length.
 pub fn Dial.cut(self, minute: Int) -> Int {
   claim result == @up_to_rim(minute)

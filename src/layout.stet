@@ -2,16 +2,33 @@
 //
 // The tree is split into limbs. At a fork, the child with the most tips carries its limb straight
 // on, and each of the others starts a new limb, which bends aside into a wedge of its own. A limb's
-// wedge holds the wedges of all its offshoots.
+// wedge holds the wedges of all its offshoots. Last, the spacing module makes room at the marks.
 import math { tau }
 import ./dial { Dial }
 import ./geometry { Point, polar }
+import ./spacing { Spacing, Spoke }
 import ./tree { Step, Tree }
 
 // No branch enters this wedge at the top of the page, so there's room for the rings' labels.
 const top_gap = tau / 12.0
 
 const max_bend_pixels = 130.0
+
+// A branch keeps its wedge beyond its tip, so crowded rings compete for the circle. A larger dial
+// settles that, unless a very distant destination keeps them crowded at any size that's of use.
+pub fn dial_with_room(branches: Tree, marked: Set<Size>, usual: Dial) -> Dial {
+  claim result.rim == usual.rim
+
+  for factor in [1.0, 1.25, 1.5, 2.0, 3.0, 4.0, 6.0, 8.0] {
+    dial = usual.enlarged(factor)
+    var forest = Forest.of(branches, marked, dial)
+    forest.size_wedges()
+    forest.aim_limbs()
+    if forest.spacing().has_room_on_every_ring() { return dial }
+  }
+
+  usual
+}
 
 // Returns the points of each step, from its start to its end. Other branches keep away from the end
 // of each `marked` step, which the tips have to be among. A step is cut at the dial's rim, and one
@@ -24,6 +41,7 @@ pub fn paths(branches: Tree, marked: Set<Size>, dial: Dial) -> List<List<Point>>
   var forest = Forest.of(branches, marked, dial)
   forest.size_wedges()
   forest.aim_limbs()
+  forest.turn_limbs(forest.spacing().angles())
 
   var result = List<List<Point>>()
   for at, step in steps {
@@ -223,6 +241,19 @@ fn Forest.aim_limbs(edit self) {
       @limbs[id].start_angle = parent.angle
       @limbs[id].angle = parent.angle + far_side * @limbs[id].offset
     }
+  }
+}
+
+fn Forest.spacing(self) -> Spacing {
+  spokes = @limbs.map(limb => Spoke { angle: limb.angle, start: limb.start, marks: limb.marks })
+  Spacing.of(spokes, tau - top_gap)
+}
+
+fn Forest.turn_limbs(edit self, angles: [F64]) {
+  for id in copy @roots { @limbs[id].start_angle = angles[id] }
+  for at, angle in angles {
+    @limbs[at].angle = angle
+    for id in copy @limbs[at].offshoots { @limbs[id].start_angle = angle }
   }
 }
 

@@ -103,17 +103,24 @@ fn expect_room_at_marks(drawing: Diagram) {
   stops = drawing.stops.filter(stop => stop.kind is not :passed).map(stop => stop.at)
   for mark in dots + stops + drawing.exits.map(exit => exit.at) {
     radius = mark.length()
-    others = drawing.strokes.filter(stroke => {
-      (start, end) = (stroke.points[0], stroke.points[stroke.points.size - 1])
-      end != mark and start.length() < radius - 1e-6 < end.length()
-    })
-
-    room = min(30.0, radius * min(tau / 10.0, tau * 11.0 / 12.0 / F64(others.size + 1)))
-    for other in others {
-      apart = (angle_of(point_at_radius(other.points, radius)) - angle_of(mark)).abs()
-      expect apart * radius > room - 0.2  // A bend is drawn as straight pieces.
-    }
+    gaps = gaps_around(drawing, mark)
+    room = min(30.0, radius * min(tau / 10.0, tau * 11.0 / 12.0 / F64(gaps.size + 1)))
+    expect gaps.all(gap => gap > room - 0.2)  // A bend is drawn as straight pieces.
   }
+}
+
+// The pixels from a mark to each other branch on its ring, by the shorter way around.
+fn gaps_around(drawing: Diagram, mark: Point) -> List<F64> {
+  radius = mark.length()
+  others = drawing.strokes.filter(stroke => {
+    (start, end) = (stroke.points[0], stroke.points[stroke.points.size - 1])
+    end != mark and start.length() < radius - 1e-6 < end.length()
+  })
+
+  others.map(other => {
+    apart = (angle_of(point_at_radius(other.points, radius)) - angle_of(mark)).abs()
+    min(apart, tau - apart) * radius
+  })
 }
 
 fn is_beyond(steps: [Step], step: Size, ancestor: Size) -> Bool {
@@ -200,8 +207,7 @@ fn with_far_shops(file: Str, count: Int) -> Text {
 test "the walk to School keeps a tenth of the ring from Bakery, however many shops are far out" {
   near = "home P0\nwalk P0 -1- Corner -1- Bakery\nwalk Corner -8- School"
   file = with_far_shops("{near}\ndestination Bakery\ndestination School", each(1, 24, 60))
-  network = reader.read(file)
-  drawing = Diagram.of(network, journeys.plan(network))
+  drawing = diagram_of(file)
   (bakery, school) = (drawing.destinations[0].at, drawing.destinations[1].at)
   walk = drawing.strokes.first_where(stroke => stroke.points.last() == school)
     else panic("a walk leads to School")
@@ -219,4 +225,43 @@ test "any neighborhood keeps its spacing, however many shops are far out" (
   file = with_far_shops(towns.seeded_bush_file(seed, 12, longest: 3), count)
   expect_sound_layout(file)
   expect_sound_close_up(file, 33)
+}
+
+// This many destinations, each a minute from `place`.
+fn errands(place: Str, count: Size) -> Text {
+  List.filled_by(count, n => "walk {place} -1- {place}.{n}\ndestination {place}.{n}\n").join("")
+}
+
+fn diagram_of(file: Str) -> Diagram {
+  network = reader.read(file)
+  Diagram.of(network, journeys.plan(network))
+}
+
+test "the page grows only if the near wedges leave the far ones too little of the circle" {
+  (count, does_grow) = each((5, false), (12, true), (30, true))
+  file = with_far_shops("home P0\n{errands("P0", count)}", 24)
+  expect_sound_layout(file)
+  usual = Dial.new(35, count + 24)
+  expect (diagram_of(file).dial.outer_radius() > usual.outer_radius()) == does_grow
+}
+
+test "where no page has room on every ring, the one nearest home comes first" {
+  near = "home P0\n{errands("P0", 3)}walk P0 -2- Mall\n{errands("Mall", 40)}"
+  drawing = diagram_of("{near}walk P0 -9000- Far\n{errands("Far", 5)}")
+  expect drawing.dial.outer_radius() == Dial.new(9001, 48).outer_radius()
+
+  (minutes, room) = each(
+    (1, tau / 10.0),
+    (3, tau * 11.0 / 12.0 / 48.0 / 2.0),
+    (9001, 30.0 / drawing.dial.radius(9001)),
+  )
+  for dot in drawing.destinations.filter(dot => dot.minutes == minutes) {
+    expect gaps_around(drawing, dot.at).all(gap => gap / dot.at.length() > room - 1e-6)
+  }
+}
+
+test "branches keep their spacing across the top of the page" {
+  var file = "home P0\nwalk P0 -1- Bakery\ndestination Bakery"
+  file = with_far_shops(file, 100) + "walk P0 -1- Kiosk\ndestination Kiosk"
+  expect_room_at_marks(diagram_of(file))
 }
