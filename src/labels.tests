@@ -149,6 +149,15 @@ test "a leader doesn't come out of the next destination's dot" {
   }
 }
 
+test "School's label doesn't sit beside Library's dot" {
+  file = "home Door\nwalk Door -30- Bakery -2- School -3- Library\nwalk School -3- Market"
+  names = ["Bakery", "School", "Library", "Market"]
+  network = reader.read(file + names.map(name => "\ndestination {name}").join(""))
+  drawing = Diagram.of(network, journeys.plan(network))
+  school = label_with(place(network, drawing), :destination, "School 32 min")
+  expect distance(school.rect, drawing.destinations[2].at) >= 25.0
+}
+
 test "the name of the stop after a transfer isn't put on the transfer" {
   network = reader.read("""
     home A
