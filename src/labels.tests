@@ -72,7 +72,14 @@ fn checked_labels_of(network: Network, drawing: Diagram) -> List<Label> {
     words = "{network.places.name(destination.place)} {destination.minutes} min"
     [label] =
       labels.filter(label => label.words() == words) else panic("expected one label for {words}")
-    if label.leader == destination.at { continue }
+    if label.leader == destination.at {
+      // A leader is easy to miss, so the label keeps away from the other dots.
+      for other in drawing.destinations {
+        expect other.place == destination.place or distance(label.rect, other.at) >= 25.0
+      }
+
+      continue
+    }
 
     // With no leader, it's beside its own dot, and no other dot is nearly as close.
     gap = distance(label.rect, destination.at)
