@@ -26,6 +26,8 @@ None.
     together with the added walks.
 14. A run never changes the file, so nothing from one listing gets into the next.
 15. Whichever kind of line break I use, I get the same answer.
+16. A destination's label never sits right beside another destination's dot. With a leader, it's at
+    least 25 pixels from that dot's center, and without one it's plainly nearer its own.
 
 ## Other rules
 - If a destination can't be reached, the command names it and draws nothing, so that a listing never

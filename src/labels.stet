@@ -35,6 +35,10 @@ const beside = 13.0
 const doubt = 7.0
 const leader_lengths = [30.0, 45.0, 65.0, 90.0, 120.0, 160.0, 210.0, 270.0]
 
+// A leader is easy to overlook, so a destination's label that has one stays 25 pixels from every
+// dot, even once the SVG has rounded them.
+const led_gap = 25.2
+
 // A leader misses another dot by this much, and a stop's name is this much farther from any other
 // mark than from its own.
 const miss = 2.0
@@ -298,7 +302,8 @@ fn Sheet.spot_with_leader(self, rows: [Row], dot: Point, hidden: F64) -> Label? 
       for label in labels_around(rows, dot, length) {
         if @fits(label)
             and @can_lead(dot, hidden, label.rect, crossing)
-            and @misses_dots(dot, label.rect) {
+            and @misses_dots(dot, label.rect)
+            and not @seems_to_name_a_dot(label) {
           return Label { ..label, leader: dot }
         }
       }
@@ -306,6 +311,11 @@ fn Sheet.spot_with_leader(self, rows: [Row], dot: Point, hidden: F64) -> Label? 
   }
 
   none
+}
+
+fn Sheet.seems_to_name_a_dot(self, label: Label) -> Bool {
+  label.rows.any(row => row.style is :destination)
+    and @dots.any(dot => label.rect.distance_to(dot) < led_gap)
 }
 
 // The page grows to hold its labels, so there's always room in a column on each side of it.
