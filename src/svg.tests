@@ -513,3 +513,23 @@ test "the outline is under the branches, unless the home's mark would hide it" {
     else panic("there's a close-up")
   expect lower.shapes(["outline", "walk", "home"]).map(shape => shape.class()).join(" ") == order
 }
+
+test "a short ride to a transfer is tagged, in every diagram" {
+  file = """
+    home Door
+    walk Door -3- Bakery
+    line Tram
+      wait 5
+      stops Bakery -1- Market
+    line Bus
+      wait 5
+      stops Market -10- Work
+    destination Work
+    """
+  rows = Picture.of(file).elements.filter(row => row.class() == "line-text")
+  expect rows.map(row => copy row.text) == ["Bus", "Tram"]
+
+  (upper, lower) =
+    Picture.pair_of("{file}\ndestination Bakery", 20) else panic("there's a close-up")
+  expect upper.words("line-text") == ["Bus", "Tram"] and lower.words("line-text") == ["Bus", "Tram"]
+}
