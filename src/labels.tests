@@ -87,7 +87,43 @@ fn checked_labels_of(network: Network, drawing: Diagram) -> List<Label> {
     expect drawing.destinations.count(other => distance(label.rect, other.at) < gap + 5.0) == 1
   }
 
+  expect_tags_where_there_is_room(network, drawing, labels)
   labels
+}
+
+// A line has one tag, beside its ride or else beside its wait, unless neither has room.
+fn expect_tags_where_there_is_room(network: Network, drawing: Diagram, labels: [Label]) {
+  var ink = ink_of(drawing)
+  for label in labels {
+    start = label.leader else continue
+    ink += drawn.samples_along([start, label.rect.nearest(start)]).map(point => (point, 1.0))
+  }
+
+  page = bounds(drawing, [])
+  for stroke in drawing.strokes {
+    :ride(line) | :wait(line) = stroke.way else continue
+    tags = labels.filter(label => label.line == line)
+    expect tags.size <= 1
+    if tags is [tag] and (stroke.way is :wait(_) or is_by_ride(tag, drawing, line)) { continue }
+
+    // No place above, below or to one side of the stroke is free, with a few pixels to spare.
+    size = size_of([Row.of(network.lines[line].name, :line)])
+    for point in drawn.samples_along(stroke.points) {
+      for side in [vec2(1.0, 0.0), vec2(-1.0, 0.0), vec2(0.0, 1.0), vec2(0.0, -1.0)] {
+        rect = Rect.around(point + side * 15.0 + side * size / 2.0, size)
+        expect page.union(rect.grown(4.0)) != page
+          or labels.any(label => not are_apart(label.rect, rect.grown(13.0)))
+          or ink.any(((center, radius)) => distance(rect, center) < radius + 7.0)
+      }
+    }
+  }
+}
+
+// Only a corner of a long tag is close to a slanting ride, and it may be past the ride's end.
+fn is_by_ride(tag: Label, drawing: Diagram, line: LineId) -> Bool {
+  rides = drawing.strokes.filter(stroke => stroke.way == :ride(line))
+  reach = max(18.0, tag.rect.size().x / 2.0)
+  rides.any(ride => drawn.samples_along(ride.points).any(at => distance(tag.rect, at) < reach))
 }
 
 test "every destination has a label, and labels are clear of everything" (twigs: List<Twig>) {
@@ -460,4 +496,14 @@ test "a tag finds room beside a wait that's shorter than it, and is left out if 
   var file = "home A\nwalk A -17- B\nline {name}\nwait 5\nstops B -9- C\ndestination C\n"
   file.add("walk A -3- D\ndestination D")
   expect checked_tags(file, 18).has(name) == is_tagged
+}
+
+test "both lines at a transfer are tagged, however short the first ride" (
+  walk: towns.Minutes,
+  waits: [towns.Wait; 2],
+  ride: towns.Minutes,
+) {
+  file = "home A\nwalk A -{walk}- B\nline Red\nwait {waits[0]}\nstops B -{ride}- C\n"
+    + "line Blue\nwait {waits[1]}\nstops C -20- D\ndestination D"
+  expect checked_labels(file).count(label => label.line is not none) == 2
 }
