@@ -51,7 +51,10 @@ None.
   diagram then grows until all have that spacing, to at most eight times its usual radius. If even
   that's too little, it keeps its usual size, and the rings nearest home come first. The others get
   30 pixels, or at least half of an equal share among all the diagram's branches.
-- A stop's name, a line's tag or a ring's label is left out if there's no room beside it, except
+- In every diagram, a line has one tag, beside its ride or else beside its wait. It's left out only
+  if neither has room. A tag by a wait only takes room that's left over, so it never moves another
+  label or makes the page larger.
+- A stop's name or a ring's label is left out if there's no room beside it, except
   that a close-up names all its stops. A stop's name is nearest to its own mark, or has a leader to
   it, though outside a close-up the home's mark may be nearer. The key names every line that's
   drawn, and no others.
@@ -96,8 +99,6 @@ None.
   different places.
 - If someone boards at the home, the close-up names the home as a stop.
 - The close-up's inner rings are at round numbers, but not within half a step of the rim.
-- A line that's waited for in the close-up, but not ridden there, has one tag beside a wait. It only
-  takes room that's left over, so it never moves another label or makes the page larger.
 - The overview's marks are for the far journeys alone. It names a near destination as a stop, in a
   stop's small type and with no dot or time, if a far journey gets on or off there. That isn't a
   second label under rule 10.

@@ -275,13 +275,21 @@ pub fn Stroke.part_way(self, fraction: F64) -> (Point, Point) {
   (from.mix(to, position - F64(at)), (to - from).normalize_or_zero())
 }
 
-// This goes by the distance from home. `part_way` counts points, most of which are in any bend.
-pub fn Stroke.part_way_out(self, fraction: F64) -> Point {
-  (start, end) = (@points[0].length(), @points[@points.size - 1].length())
-  radius = start + (end - start) * fraction
-  at = @points[1..@points.size - 1].partition_point(point => point.length() < radius)
-  (from, to) = (@points[at], @points[at + 1])
-  from.mix(to, (radius - from.length()) / (to.length() - from.length()))
+// Evenly spaced points, from its middle out to both ends. They're at most 6 pixels apart, unless
+// that would take more than 65.
+pub fn Stroke.points_from_middle(self) -> List<Point> {
+  var lengths: List<F64> = [0.0]  // From its start to each of its points.
+  for at in 1..@points.size {
+    lengths.push(lengths[at - 1] + (@points[at] - @points[at - 1]).length())
+  }
+
+  half = lengths[lengths.size - 1] / 2.0
+  count = (half / 6.0).ceil().to_int_clamped(1, 32)
+  List.filled_by(count * 2 + 1, at => at - count).sorted_by(step => step.abs()).map(step => {
+    along = half + half * F64(step) / F64(count)
+    at = lengths[1..lengths.size - 1].partition_point(length => length < along)
+    @points[at] + (@points[at + 1] - @points[at]).normalize_or_zero() * (along - lengths[at])
+  })
 }
 
 fn end_of(paths: [List<Point>], step: Size?) -> Point {

@@ -77,17 +77,7 @@ pub fn place(network: Network, diagram: Diagram) -> List<Label> {
     )
   }
 
-  var tagged = Set<LineId>()
-  for stroke in diagram.strokes.sorted_by(stroke => -stroke.span()) {
-    :ride(line) = stroke.way else continue
-    if tagged.has(line) { continue }
-    if sheet.tag_for(network.lines[line].name, line, stroke) is some(tag) {
-      sheet.add(tag)
-      _ = tagged.add(line)
-    }
-  }
-
-  sheet.tag_waits(network, diagram)
+  sheet.tag_lines(network, diagram)
   sheet.add_columns(diagram.radius())
   sheet.labels
 }
@@ -106,6 +96,7 @@ type Sheet {
   led_marks: List<Capsule> = [],  // What else a leader could seem to start from.
   outline: F64? = none,  // Its radius. Labels keep off it, but a leader may cross it.
   labels: List<Label> = [],
+  tagged: Set<LineId> = Set(),
   crowded_out: List<(List<Row>, Point)> = [],
 }
 
@@ -207,55 +198,69 @@ fn Sheet.is_nearest(self, stop: Capsule, rect: Rect) -> Bool {
   })
 }
 
-// Tries both sides of the ride, at its middle and then nearer its ends.
-fn Sheet.tag_for(self, name: Str, line: LineId, ride: Stroke) -> Label? {
-  row = Row.of(name, :line)
-  size = size_of([row])
+// A line's tag goes beside its ride, or else beside its wait.
+fn Sheet.tag_lines(edit self, network: Network, drawing: Diagram) {
+  strokes = drawing.strokes.sorted_by(stroke => -stroke.span())
+  rides = strokes.filter(stroke => stroke.way is :ride(_))
+  @add_tags(network, rides, :alongside)
+  @add_tags(network, rides, :nearby(none))
+
+  // These stay within what the diagram already covers, so that nothing has to move for them.
+  waits = strokes.filter(stroke => stroke.way is :wait(_))
+  @add_tags(network, waits, :nearby(bounds(drawing, @labels)))
+}
+
+type TagSpot = alongside | nearby(room: Rect?)
+
+// Tags each line that has no tag yet, by the first of its strokes that has such a spot.
+fn Sheet.add_tags(edit self, network: Network, strokes: [Stroke], wanted: TagSpot) {
+  for stroke in strokes {
+    :ride(line) | :wait(line) = stroke.way else continue
+    if @tagged.has(line) { continue }
+    rows = [Row.of(network.lines[line].name, :line)]
+    spot = match wanted {
+      :alongside => @spot_alongside(rows, stroke)
+      :nearby(room) => @spot_nearby(rows, stroke, room)
+    }
+
+    if spot is some(label) {
+      @add(Label { ..label, align: :middle, line })
+      _ = @tagged.add(line)
+    }
+  }
+}
+
+// Tries both sides of the stroke, at its middle and then nearer its ends.
+fn Sheet.spot_alongside(self, rows: [Row], stroke: Stroke) -> Label? {
+  size = size_of(rows)
   for fraction in [0.5, 0.25, 0.75] {
-    (point, direction) = ride.part_way(fraction)
+    (point, direction) = stroke.part_way(fraction)
     across = vec2(direction.y, -direction.x)
     reach = across.abs().dot(size) / 2.0 + diagram.line_width / 2.0 + clearance * 2.0
     for side in [1.0, -1.0] {
-      tag = Label { rows: [row], rect: Rect.around(point + across * (side * reach), size), line }
-      if @fits(tag) { return tag }
+      label = Label { rows, rect: Rect.around(point + across * (side * reach), size) }
+      if @fits(label) { return label }
     }
   }
 
   none
 }
 
-// A close-up's rim can cut a line off before its ride. Its tag then goes beside a wait, and stays
-// within what the diagram already covers, so that nothing has to move for it.
-fn Sheet.tag_waits(edit self, network: Network, drawing: Diagram) {
-  var done = Set<LineId>()
-  for stroke in drawing.strokes {
-    if stroke.way is :ride(line) { _ = done.add(line) }
-  }
+// Tries all around the stroke, from its middle to its ends. It can be shorter than its tag, which
+// then has to stand back to clear the marks.
+fn Sheet.spot_nearby(self, rows: [Row], stroke: Stroke, room: Rect?) -> Label? {
+  for point in stroke.points_from_middle() {
+    around = [5.0, 12.0].flat_map(gap => labels_around(rows, point, diagram.line_width / 2.0 + gap))
+    free = around.filter(label => {
+      not (room is some(whole) and whole.union(label.rect) != whole) and @fits(label)
+    })
 
-  room = bounds(drawing, @labels)
-  for stroke in drawing.strokes.sorted_by(stroke => -stroke.span()) {
-    :wait(line) = stroke.way else continue
-    if done.has(line) { continue }
-    if @spot_by_wait([Row.of(network.lines[line].name, :line)], stroke, room) is some(spot) {
-      @add(Label { ..spot, align: :middle, line })
-      _ = done.add(line)
-    }
-  }
-}
+    // The best is close, and level with the point. Ahead or behind, it could be for another line.
+    best = free.min_by(label => {
+      label.rect.distance_to(point) + (label.rect.center().length() - point.length()).abs()
+    })
 
-// Tries from the middle toward the ends. A wait that's cut can be shorter than its tag, which then
-// has to stand back to clear the stop and the sign.
-fn Sheet.spot_by_wait(self, rows: [Row], wait: Stroke, room: Rect) -> Label? {
-  for gap in [5.0, 12.0] {
-    for fraction in [0.5, 0.65, 0.35, 0.8, 0.2, 1.0] {
-      for label in labels_around(
-        rows,
-        wait.part_way_out(fraction),
-        diagram.line_width / 2.0 + gap,
-      ) {
-        if room.union(label.rect) == room and @fits(label) { return label }
-      }
-    }
+    if best is some(label) { return label }
   }
 
   none
