@@ -3,7 +3,8 @@
 Draws the everyday destinations of one home as a branching travel diagram, in SVG. It finds the
 quickest journey to each, merges their common beginnings, and gives each branch a wedge of the page.
 Distance from the center shows minutes. Walks are dotted, waits are pale, rides are in their line's
-color, and a large white circle marks a transfer.
+color, and a large white circle marks a transfer. A line's name is on a tag beside its ride, or else
+its wait, if either has room.
 
 ## Running it
     stet build                                              # writes tmp/main
@@ -38,8 +39,7 @@ the page has two diagrams, each with its own scale:
 
 - **Within N min** has the near journeys whole, and the far ones cut at its rim. Far journeys that
   use the same legs on the same lines for all N minutes leave together, by an arrowhead with a sign
-  such as `To School and 2 more`. Every stop where someone gets on or off is named. A line
-  that's only waited for there is tagged beside its wait, if there's room.
+  such as `To School and 2 more`. Every stop where someone gets on or off is named.
 - **Farther away** has the far journeys whole, and outlines the close-up's circle.
 
 With `--list`, the near journeys come first, and then each group under its sign.
@@ -96,7 +96,6 @@ Here the school is 16 minutes away: a walk of 3, a wait of 4, a ride of 7 and a 
 Most proofs start from the home, walks and lines as they were read. They end at the diagram's
 strokes, dots and marks, before those are labeled and written as SVG. So reading the input, handing
 it from one stage to the next, and writing the result are only tested, except as said here.
-REVIEWS.md lists the known bugs, all in parts that are only tested.
 
 Proved of the names and options:
 - If a file declares places, no run gets through with an undeclared place, from the file or a
@@ -144,21 +143,21 @@ Checked on every run, since those proofs rely on it. A failure would stop the pr
 
 Only tested:
 - Reading the file, including that a mistyped arrow, an invisible character, a curly apostrophe or
-  a `# note` doesn't lose a link.
+  a `# note` doesn't lose a link, and that every kind of line break gives the same answer.
 - That each undeclared name is reported at its first row or `--walk`, and that declaring changes
   nothing else.
 - The words of `--list` and the tooltips, the exit codes, and that `--out` spares the input. The
   limits in package.stet let a run write no other file.
 - That a remaining tie goes to the least walking. Generated towns are compared with a plain model.
 - The layout: that each stroke starts where the one before it ends, and that branches keep to their
-  wedges, don't cross, and keep away from each other's dots and stops. The marks for other stops,
-  too.
+  wedges, don't cross, and keep away from each other's dots and stops, by the spacing in NOTES.md.
+  The marks for other stops, too.
 - The labels: that each destination has one with the right time, that they're clear of branches,
   marks and each other, that a leader takes a clear way if there is one, and that neither a leader
-  nor a stop's name points to the wrong mark.
+  nor a stop's name points to the wrong mark. That a destination's label keeps away from other
+  dots, and that a line is tagged wherever there's room.
 - The close-up's signs, their words and their order, its arrowheads and rings, that it names every
-  stop, the tags beside its waits, the overview's outline, and that the two diagrams are apart and
-  have the same colors.
+  stop, the overview's outline, and that the two diagrams are apart and have the same colors.
 - The SVG. Tests read it back and follow each journey from its dot or its sign to home, checking
   the dotted walks, each line's color against the key, the rings, the marks and the leaders.
   test/city.py also checks the finished SVG of a city with 2,000 destinations, with and without a
