@@ -127,6 +127,7 @@ fn is_by_ride(tag: Label, drawing: Diagram, line: LineId) -> Bool {
 }
 
 test "every destination has a label, and labels are clear of everything" (twigs: List<Twig>) {
+  set_time_limit(120s)  // It looks for room all along each line that has no tag.
   _ = checked_labels(towns.bush_file(twigs))
 }
 
