@@ -93,7 +93,7 @@ fn checked_labels_of(network: Network, drawing: Diagram) -> List<Label> {
 
 // A line has one tag, beside its ride or else beside its wait, unless neither has room.
 fn expect_tags_where_there_is_room(network: Network, drawing: Diagram, labels: [Label]) {
-  var ink = ink_of(drawing)
+  var ink = ink_of(drawing) + outline_of(drawing).map(point => (point, 1.0))
   for label in labels {
     start = label.leader else continue
     ink += drawn.samples_along([start, label.rect.nearest(start)]).map(point => (point, 1.0))
@@ -384,6 +384,11 @@ test "the home is named if someone boards there, even with no wait" {
   _ = label_with(checked_close_up(file, 5), :stop, "A")
 }
 
+fn outline_of(drawing: Diagram) -> List<Point> {
+  radius = drawing.dial.radius(drawing.outline else return [])
+  drawn.samples_along(List.filled_by(361, degrees => polar(F64(degrees).to_radians(), radius)))
+}
+
 // Returns the outline's name.
 fn checked_overview(file: Str, rim: close_up.Minutes) -> Label? {
   network = reader.read(file)
@@ -392,8 +397,7 @@ fn checked_overview(file: Str, rim: close_up.Minutes) -> Label? {
   drawing = Diagram.overview(network, planned, rim)
   labels = checked_labels_of(network, drawing)
   radius = drawing.dial.radius(rim)
-  circle =
-    drawn.samples_along(List.filled_by(361, degrees => polar(F64(degrees).to_radians(), radius)))
+  circle = outline_of(drawing)
   expect labels.all(label => circle.all(point => distance(label.rect, point) > 1.0))
 
   name = label_with(labels, :outline, "Close-up")
@@ -419,6 +423,10 @@ test "that holds for an outline that's tiny, or has branches all around it" {
   (count, minutes) = (each(1, 40), each(30, 9000))
   for n in 0..count { file.add("walk A -{minutes}- B{n}\ndestination B{n}\n") }
   expect checked_overview(file, each(1, 10)) is not none
+}
+
+test "that holds where the outline takes the room for a tag" {
+  expect checked_overview(towns.seeded_bush_file(10, 20), 13) is not none
 }
 
 test "a stop at a near destination is named in the overview" {
