@@ -13,7 +13,11 @@ its wait, if either has room.
     tmp/main examples/alder-street.txt --close-up 14        # with a close-up of the first minutes
 
 The file can be `-`, for standard input. The command exits with 1 for a mistake in the file or a
-destination that can't be reached, and with 2 for a wrong option or a file that it can't use.
+destination that can't be reached, and with 2 for a wrong option or a file that it can't use. It
+names each destination that can't be reached, and a refused run draws and writes nothing.
+
+Of equally quick journeys, the one with the fewest boardings wins, and then the one with the least
+walking.
 
 ## One file for many listings
     tmp/main examples/alder-street.txt --home "5 Elm Row" --walk "5 Elm Row -2- Mill Lane"
@@ -67,7 +71,8 @@ With `--list`, the near journeys come first, and then each group under its sign.
 Here the school is 16 minutes away: a walk of 3, a wait of 4, a ride of 7 and a walk of 2.
 
 - `A -3- B` takes 3 minutes in either direction, and `A -3> B` only goes from A to B. Minutes are
-  whole numbers, and only a wait can be 0. An arrow has a space on each side and none inside.
+  whole numbers, and only a wait can be 0, so two places that are no distance apart share one name.
+  An arrow has a space on each side and none inside.
 - A row ends at a line feed, a carriage return, a vertical tab, a form feed, U+0085, U+2028 or
   U+2029. CRLF counts once.
 - Case, extra spaces and invisible characters in a name don't matter, and `'`, `‘` and `’` are the
@@ -89,8 +94,20 @@ Here the school is 16 minutes away: a walk of 3, a wait of 4, a ride of 7 and a 
   One that's joined to a word, as in `Apt #4`, is part of the name.
 - A line needs a `wait`, which is paid at each boarding, and `stops`. More `stops` rows go on from
   the last stop. `color` is optional.
-- A line that ends at its first stop is a loop, and riders can stay aboard all the way around. Where
-  riders must get off at the terminus, write two lines. Write a line that forks as two lines too.
+- A line that ends at its first stop is a loop, even if it goes out and back, and riders can stay
+  aboard all the way around. Where riders must get off at the terminus, write two lines. Write a line
+  that forks as two lines too.
+
+## Limits
+- A branch's direction on the page says nothing about geography. Only its progress outward shows time.
+- The scale is always linear, so one very distant destination crowds the near ones, and their marks
+  may overlap. Past about five hours, a dot that's a minute from home is hidden under the home's mark,
+  though its label stays. `--close-up` gives the first minutes a scale of their own. Even on an
+  ordinary page, a transfer's mark can hide a walk of one minute.
+- There are ten stock colors for lines that have none of their own, and after that they repeat. A
+  line's own color is drawn as given, even if it's white or looks like another line's.
+- `--out` never replaces the input, or a file with just the same contents, even if the input comes
+  through a pipe. But it can't recognize a file that a filter has changed on the way in.
 
 ## What's proved and what's tested
 Most proofs start from the home, walks and lines as they were read. They end at the diagram's
