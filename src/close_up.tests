@@ -1,5 +1,4 @@
-import ./journeys
-import ./reader
+import ./plans { Plan }
 import ./towns { Rim, Town }
 
 // What a journey is doing in each of its first minutes, as the number of the leg and the leg.
@@ -10,7 +9,7 @@ fn diary(journey: Journey, rim: Int) -> List<(Int, Leg)> {
 }
 
 fn expect_same_as_model(file: Str, rim: Rim) {
-  planned = journeys.plan(reader.read(file))
+  planned = Plan.of(file).journeys
   var near = List<Int>(), groups = List<List<Int>>()
   for at, journey in planned {
     if journey.minutes <= rim {

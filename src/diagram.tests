@@ -1,15 +1,12 @@
-import ./journeys
-import ./reader
+import ./plans { Plan }
 import ./towns
 
-fn stops_in(file: Str) -> List<Text> {
-  network = reader.read(file)
-  diagram = Diagram.of(network, journeys.plan(network))
-  diagram.stops.map(stop => "{network.places.name(stop.place)} {stop.kind}")
+fn stops_in(plan: Plan, drawing: Diagram) -> List<Text> {
+  drawing.stops.map(stop => "{plan.network.places.name(stop.place)} {stop.kind}")
 }
 
 test "only boarding after an earlier ride is a transfer, with or without a walk between" {
-  expect stops_in("""
+  plan = Plan.of("""
     home A
     walk A -1- B
     walk D -1- Park
@@ -28,15 +25,8 @@ test "only boarding after an earlier ride is a transfer, with or without a walk 
     destination Park
     destination Pool
     """)
+  expect stops_in(plan, plan.diagram())
     == ["B used", "C passed", "D used", "E used", "F transfer", "G transfer", "H passed"]
-}
-
-fn close_up_of(file: Str, rim: close_up.Minutes) -> (Network, Diagram) {
-  network = reader.read(file)
-  planned = journeys.plan(network)
-  split = CloseUp.of(planned, rim) else panic("some are near and some are far")
-  drawing = Diagram.close_up(network, planned, split)
-  (network, drawing)
 }
 
 test "a stop on the rim is marked for what happens next, and one beyond it isn't" {
@@ -62,13 +52,13 @@ test "a stop on the rim is marked for what happens next, and one beyond it isn't
     (5, "B used, C passed, D transfer"),
     (6, "B used, C passed, D transfer, E used"),
   )
-  (network, drawing) = close_up_of(file, rim)
-  expect drawing.stops.map(stop => "{network.places.name(stop.place)} {stop.kind}").join(", ")
-    == expected
+  plan = Plan.of(file)
+  drawing = plan.close_up(rim) else panic("there's a close-up")
+  expect stops_in(plan, drawing).join(", ") == expected
 }
 
 test "journeys that part on the rim have one exit, and no strokes beyond it" {
-  (_, drawing) = close_up_of(towns.square, 5)
+  drawing = Plan.of(towns.square).close_up(5) else panic("there's a close-up")
   [_, to_square] = drawing.strokes else panic("expected two walks")
   [exit] = drawing.exits else panic("expected one exit")
   expect exit.sign == "To Work and 3 more" and to_square.points.last() == exit.at

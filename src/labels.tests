@@ -1,7 +1,6 @@
-import ./close_up { CloseUp }
+import ./close_up
 import ./drawn { are_apart, distance }
-import ./journeys
-import ./reader
+import ./plans { Plan }
 import ./towns { Rim, Town, Twig }
 
 // Discs that cover all the branches and marks, each a center and a radius.
@@ -26,8 +25,8 @@ fn Label.words(self) -> Text { @rows.map(row => row.text[..]).join(" ") }
 fn gap_to(label: Label, stop: Stop) -> F64 { distance(label.rect, stop.at) - stop.kind.radius }
 
 fn checked_labels(file: Str) -> List<Label> {
-  network = reader.read(file)
-  checked_labels_of(network, Diagram.of(network, journeys.plan(network)))
+  plan = Plan.of(file)
+  checked_labels_of(plan.network, plan.diagram())
 }
 
 fn checked_labels_of(network: Network, drawing: Diagram) -> List<Label> {
@@ -181,9 +180,9 @@ test "a line is named once, and so is a stop where someone boards or gets off" {
 test "a leader doesn't come out of the next destination's dot" {
   file = "home A\nwalk A -40- B -3- C -1- E\nwalk B -1- D\nwalk B -1- F"
   destinations = ["B", "C", "D", "E", "F"].map(name => "\ndestination {name}").join("")
-  network = reader.read(file + destinations)
-  drawing = Diagram.of(network, journeys.plan(network))
-  for label in place(network, drawing) {
+  plan = Plan.of(file + destinations)
+  drawing = plan.diagram()
+  for label in place(plan.network, drawing) {
     dot = label.leader else continue
     others = drawing.destinations.map(other => other.at).filter(other => other != dot)
     leader = drawn.samples_along([dot, label.rect.nearest(dot)])
@@ -196,14 +195,14 @@ test "a leader doesn't come out of the next destination's dot" {
 test "School's label doesn't sit beside Library's dot" {
   file = "home Door\nwalk Door -30- Bakery -2- School -3- Library\nwalk School -3- Market"
   names = ["Bakery", "School", "Library", "Market"]
-  network = reader.read(file + names.map(name => "\ndestination {name}").join(""))
-  drawing = Diagram.of(network, journeys.plan(network))
-  school = label_with(place(network, drawing), :destination, "School 32 min")
+  plan = Plan.of(file + names.map(name => "\ndestination {name}").join(""))
+  drawing = plan.diagram()
+  school = label_with(place(plan.network, drawing), :destination, "School 32 min")
   expect distance(school.rect, drawing.destinations[2].at) >= 25.0
 }
 
 test "the name of the stop after a transfer isn't put on the transfer" {
-  network = reader.read("""
+  plan = Plan.of("""
     home A
     walk A -5- Board
     line Red
@@ -217,9 +216,9 @@ test "the name of the stop after a transfer isn't put on the transfer" {
     destination Work
     destination Far
     """)
-  drawing = Diagram.of(network, journeys.plan(network))
+  drawing = plan.diagram()
   [_, change, leave] = drawing.stops else panic("expected three stops")
-  expect not place(network, drawing)
+  expect not place(plan.network, drawing)
     .any(label => label.words() == "Leave" and gap_to(label, change) <= gap_to(label, leave))
 }
 
@@ -282,10 +281,10 @@ fn label_with(labels: [Label], style: lettering.Style, words: Str) -> Label {
 }
 
 // The places where someone gets on or off by this minute, going by the journeys alone.
-fn stops_used(network: Network, planned: [journeys.Journey], rim: Int) -> Set<network.PlaceId> {
+fn stops_used(plan: Plan, rim: Int) -> Set<network.PlaceId> {
   var used = Set<network.PlaceId>()
-  for journey in planned {
-    var minute = 0, here = network.home, is_aboard = false
+  for journey in plan.journeys {
+    var minute = 0, here = plan.network.home, is_aboard = false
     for leg in journey.legs {
       if minute > rim { break }
       if leg.way is :wait(_) or (is_aboard and leg.way is :walk) { _ = used.add(here) }
@@ -299,10 +298,8 @@ fn stops_used(network: Network, planned: [journeys.Journey], rim: Int) -> Set<ne
 }
 
 fn checked_close_up(file: Str, rim: close_up.Minutes) -> List<Label> {
-  network = reader.read(file)
-  planned = journeys.plan(network)
-  split = CloseUp.of(planned, rim) else return []
-  drawing = Diagram.close_up(network, planned, split)
+  plan = Plan.of(file)
+  (network, drawing) = (plan.network, plan.close_up(rim) else return [])
   labels = checked_labels_of(network, drawing)
   marks = marks_of(drawing)
   _ = label_with(labels, :ring, "{rim} min")
@@ -316,7 +313,7 @@ fn checked_close_up(file: Str, rim: close_up.Minutes) -> List<Label> {
   }
 
   var name_count = 0
-  for place in stops_used(network, planned, rim) {
+  for place in stops_used(plan, rim) {
     at = if place == network.home {
       geometry.home
     } else {
@@ -391,11 +388,9 @@ fn outline_of(drawing: Diagram) -> List<Point> {
 
 // Returns the outline's name.
 fn checked_overview(file: Str, rim: close_up.Minutes) -> Label? {
-  network = reader.read(file)
-  planned = journeys.plan(network)
-  _ = try CloseUp.of(planned, rim)
-  drawing = Diagram.overview(network, planned, rim)
-  labels = checked_labels_of(network, drawing)
+  plan = Plan.of(file)
+  drawing = try plan.overview(rim)
+  labels = checked_labels_of(plan.network, drawing)
   radius = drawing.dial.radius(rim)
   circle = outline_of(drawing)
   expect labels.all(label => circle.all(point => distance(label.rect, point) > 1.0))
@@ -430,20 +425,18 @@ test "that holds where the outline takes the room for a tag" {
 }
 
 test "a stop at a near destination is named in the overview" {
-  network = reader.read(
-    "home A\nwalk A -9- B\nline Red\nwait 2\nstops B -9- C\ndestination B\ndestination C"
-  )
-  labels = checked_labels_of(network, Diagram.overview(network, journeys.plan(network), 15))
+  plan =
+    Plan.of("home A\nwalk A -9- B\nline Red\nwait 2\nstops B -9- C\ndestination B\ndestination C")
+  drawing = plan.overview(15) else panic("B is near and C is far")
+  labels = checked_labels_of(plan.network, drawing)
   _ = label_with(labels, :stop, "B")
   _ = label_with(labels, :ring, "15 min")
 }
 
 // Checks a close-up's tags against its strokes, and returns their words.
 fn checked_tags(file: Str, rim: close_up.Minutes) -> List<Text> {
-  network = reader.read(file)
-  planned = journeys.plan(network)
-  split = CloseUp.of(planned, rim) else return []
-  drawing = Diagram.close_up(network, planned, split)
+  plan = Plan.of(file)
+  (network, drawing) = (plan.network, plan.close_up(rim) else return [])
   labels = checked_labels_of(network, drawing)
   var words = List<Text>(), others = List<Label>()
   for label in labels {

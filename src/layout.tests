@@ -1,8 +1,7 @@
-import ./close_up { CloseUp }
+import ./close_up
 import ./diagram { Diagram }
 import ./drawn { samples_along }
-import ./journeys
-import ./reader
+import ./plans { Plan }
 import ./towns { Rim, Town, Twig }
 import ./tree
 
@@ -36,17 +35,11 @@ fn paths_of(merged: tree.Merged, dial: Dial) -> List<List<Point>> {
   paths(merged.tree, diagram.marked_steps(merged), dial)
 }
 
-fn expect_sound_layout(file: Str) {
-  network = reader.read(file)
-  planned = journeys.plan(network)
-  expect_sound_diagram(tree.merge(planned), Diagram.of(network, planned))
-}
-
-fn expect_sound_close_up(file: Str, rim: close_up.Minutes) {
-  network = reader.read(file)
-  planned = journeys.plan(network)
-  split = CloseUp.of(planned, rim) else return
-  expect_sound_diagram(tree.merge(planned), Diagram.close_up(network, planned, split))
+// It checks the close-up if there's a `rim`, and otherwise the plain diagram.
+fn expect_sound_layout(file: Str, rim: close_up.Minutes? = none) {
+  plan = Plan.of(file)
+  drawing = if rim is some(minutes) { plan.close_up(minutes) else return } else { plan.diagram() }
+  expect_sound_diagram(tree.merge(plan.journeys), drawing)
 }
 
 fn expect_sound_diagram(merged: tree.Merged, drawing: Diagram) {
@@ -157,7 +150,7 @@ test "branches that leave one fork soon have clear paper between them" {
     file.add("line L{n}\nwait 0\nstops B -{minutes}- C{n}\ndestination C{n}\n")
   }
 
-  planned = journeys.plan(reader.read(file))
+  planned = Plan.of(file).journeys
   dial = Dial.new(20 + minutes, count)
   rides = paths_of(tree.merge(planned), dial)[1..]
     .filter(path => path[path.size - 1].length() > dial.radius(21))
@@ -174,8 +167,8 @@ test "branches that leave one fork soon have clear paper between them" {
 
 test "a short walk near home doesn't wind around it" {
   file = "home A\nwalk A -1- B -40- Far\nwalk B -1- C\ndestination Far\ndestination C"
-  [_, far, near] = paths_of(tree.merge(journeys.plan(reader.read(file))), Dial.new(41, 2))
-    else panic("expected three steps")
+  [_, far, near] =
+    paths_of(tree.merge(Plan.of(file).journeys), Dial.new(41, 2)) else panic("expected three steps")
   expect (angle_of(near[near.size - 1]) - angle_of(far[0])).abs() < tau / 8.0
 }
 
@@ -187,15 +180,15 @@ test "a long branch has left a short one by the time that ends" {
 }
 
 test "a close-up's branches are cut at its rim, and keep to their wedges" (town: Town, rim: Rim) {
-  expect_sound_close_up(town.full_file(), rim)
+  expect_sound_layout(town.full_file(), rim)
 }
 
 test "that holds for a close-up with many forks" (seed: u32, rim: Rim) {
-  expect_sound_close_up(towns.seeded_bush_file(seed, 16, longest: 5), rim)
+  expect_sound_layout(towns.seeded_bush_file(seed, 16, longest: 5), rim)
 }
 
 test "that holds for a close-up of a large tree" {
-  expect_sound_close_up(towns.seeded_bush_file(each(0..3), 80), each(9, 20))
+  expect_sound_layout(towns.seeded_bush_file(each(0..3), 80), rim: each(9, 20))
 }
 
 fn with_far_shops(file: Str, count: Int) -> Text {
@@ -207,7 +200,7 @@ fn with_far_shops(file: Str, count: Int) -> Text {
 test "the walk to School keeps a tenth of the ring from Bakery, however many shops are far out" {
   near = "home P0\nwalk P0 -1- Corner -1- Bakery\nwalk Corner -8- School"
   file = with_far_shops("{near}\ndestination Bakery\ndestination School", each(1, 24, 60))
-  drawing = diagram_of(file)
+  drawing = Plan.of(file).diagram()
   (bakery, school) = (drawing.destinations[0].at, drawing.destinations[1].at)
   walk = drawing.strokes.first_where(stroke => stroke.points.last() == school)
     else panic("a walk leads to School")
@@ -224,7 +217,7 @@ test "any neighborhood keeps its spacing, however many shops are far out" (
 ) {
   file = with_far_shops(towns.seeded_bush_file(seed, 12, longest: 3), count)
   expect_sound_layout(file)
-  expect_sound_close_up(file, 33)
+  expect_sound_layout(file, rim: 33)
 }
 
 // This many destinations, each a minute from `place`.
@@ -232,22 +225,17 @@ fn errands(place: Str, count: Size) -> Text {
   List.filled_by(count, n => "walk {place} -1- {place}.{n}\ndestination {place}.{n}\n").join("")
 }
 
-fn diagram_of(file: Str) -> Diagram {
-  network = reader.read(file)
-  Diagram.of(network, journeys.plan(network))
-}
-
 test "the page grows only if the near wedges leave the far ones too little of the circle" {
   (count, does_grow) = each((5, false), (12, true), (30, true))
   file = with_far_shops("home P0\n{errands("P0", count)}", 24)
   expect_sound_layout(file)
   usual = Dial.new(35, count + 24)
-  expect (diagram_of(file).dial.outer_radius() > usual.outer_radius()) == does_grow
+  expect (Plan.of(file).diagram().dial.outer_radius() > usual.outer_radius()) == does_grow
 }
 
 test "where no page has room on every ring, the one nearest home comes first" {
   near = "home P0\n{errands("P0", 3)}walk P0 -2- Mall\n{errands("Mall", 40)}"
-  drawing = diagram_of("{near}walk P0 -9000- Far\n{errands("Far", 5)}")
+  drawing = Plan.of("{near}walk P0 -9000- Far\n{errands("Far", 5)}").diagram()
   expect drawing.dial.outer_radius() == Dial.new(9001, 48).outer_radius()
 
   (minutes, room) = each(
@@ -263,5 +251,5 @@ test "where no page has room on every ring, the one nearest home comes first" {
 test "branches keep their spacing across the top of the page" {
   var file = "home P0\nwalk P0 -1- Bakery\ndestination Bakery"
   file = with_far_shops(file, 100) + "walk P0 -1- Kiosk\ndestination Kiosk"
-  expect_room_at_marks(diagram_of(file))
+  expect_room_at_marks(Plan.of(file).diagram())
 }

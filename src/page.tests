@@ -1,11 +1,10 @@
-import ./journeys
 import ./palette { Palette }
-import ./reader
+import ./plans { Plan }
 import ./towns
 
 fn checked_page(file: Str) -> Page {
-  network = reader.read(file)
-  drawing = Diagram.of(network, journeys.plan(network))
+  plan = Plan.of(file)
+  (network, drawing) = (plan.network, plan.diagram())
   lines = Palette.of(network, drawing.strokes).colors.keys()
   panel = Panel.of(network, drawing)
   page = Page.around(network, panel.bounds, lines)

@@ -1,9 +1,7 @@
-import ./diagram { Diagram }
-import ./journeys
-import ./reader
+import ./plans { Plan }
 
 test "a line keeps its own color, which no other is given, and an unused line takes none" {
-  network = reader.read("""
+  plan = Plan.of("""
     home A
     line Unused
       wait 1
@@ -17,6 +15,6 @@ test "a line keeps its own color, which no other is given, and an unused line ta
       stops B -1- C
     destination C
     """)
-  palette = Palette.of(network, Diagram.of(network, journeys.plan(network)).strokes)
+  palette = Palette.of(plan.network, plan.diagram().strokes)
   expect palette.colors.values() == [0x1f9d55, 0x1b74c4]
 }

@@ -1,7 +1,7 @@
 // These tests follow each journey through the finished SVG, as a reader would.
 import ./drawn { Element, is_same_point }
 import ./network { Leg, PlaceId }
-import ./reader
+import ./plans { Plan }
 import ./towns { Rim, Town, Twig }
 
 // One diagram of a page, whose shapes are in `group`. In a close-up, `signs` has the words that
@@ -16,13 +16,9 @@ data Picture {
 }
 
 fn Picture.of(file: Str) -> Picture {
-  network = reader.read(file)
-  planned = journeys.plan(network)
-  Picture {
-    network,
-    journeys: planned,
-    elements: drawn.elements_of(draw(network, Diagram.of(network, planned))),
-  }
+  plan = Plan.of(file)
+  elements = drawn.elements_of(draw(plan.network, plan.diagram()))
+  Picture { network: plan.network, journeys: plan.journeys, elements }
 }
 
 fn Picture.shapes(self, classes: [Str]) -> List<Element> {
@@ -360,9 +356,9 @@ test "that holds when the labels have to move away, some as far as the margin" {
 
 // The close-up and the overview, or none if the page would have just one diagram.
 fn Picture.pair_of(file: Str, rim: close_up.Minutes) -> (Picture, Picture)? {
-  network = reader.read(file)
-  planned = journeys.plan(network)
-  split = try CloseUp.of(planned, rim)
+  plan = Plan.of(file)
+  split = try plan.split(rim)
+  Plan { network, journeys: planned } = take plan
   elements = drawn.elements_of(draw_with_close_up(network, planned, split))
 
   var signs = Map<PlaceId, Text>()

@@ -1,10 +1,9 @@
-import ./journeys
-import ./reader
+import ./plans { Plan }
 import ./towns { Town }
 
 // The minutes at which each step starts and ends.
 fn outline(file: Str) -> List<Text> {
-  steps = merge(journeys.plan(reader.read(file))).tree.steps
+  steps = merge(Plan.of(file).journeys).tree.steps
   steps.map(step => "{step.start()}-{step.end}")
 }
 
@@ -39,7 +38,7 @@ test "two lines along the same street aren't merged" {
 }
 
 test "the tree has one step for each different beginning of a journey" (town: Town) {
-  planned = journeys.plan(reader.read(town.full_file()))
+  planned = Plan.of(town.full_file()).journeys
   var beginnings = Set<List<Leg>>()
   for journey in planned {
     for count in 1..=journey.legs.size { _ = beginnings.add(copy journey.legs[..count]) }
