@@ -36,6 +36,6 @@ test "far journeys leave together if they do the same in every minute" (town: To
   expect_same_as_model(town.full_file(), rim)
 }
 
-test "that holds for trees with many forks" (seed: u32, rim: Rim) {
+test "far journeys leave together in trees with many forks" (seed: u32, rim: Rim) {
   expect_same_as_model(towns.seeded_bush_file(seed, 30, longest: 4), rim)
 }

@@ -130,17 +130,21 @@ test "every destination has a label, and labels are clear of everything" (twigs:
   _ = checked_labels(towns.bush_file(twigs))
 }
 
-test "that holds where lines meet" (town: Town) { _ = checked_labels(town.full_file()) }
+test "labels are clear of everything where lines meet" (town: Town) {
+  _ = checked_labels(town.full_file())
+}
 
-test "that holds for large trees" { _ = checked_labels(towns.seeded_bush_file(each(0..6), 80)) }
+test "labels are clear of everything in large trees" {
+  _ = checked_labels(towns.seeded_bush_file(each(0..6), 80))
+}
 
-test "that holds where stops and destinations are a minute or two apart" (seed: u32) {
+test "labels are clear where stops and destinations are a minute or two apart" (seed: u32) {
   _ = checked_labels(
     towns.seeded_bush_file(seed, 20, longest: 2) + "walk P0 -40- Far\ndestination Far"
   )
 }
 
-test "that holds when one far destination crowds all the others around home" {
+test "labels are clear when one far destination crowds all the others around home" {
   _ = checked_labels(towns.crowded_file(150))
 }
 
@@ -349,16 +353,16 @@ test "a close-up has every sign and names every stop, clear of everything" (town
   _ = checked_close_up(town.full_file(), rim)
 }
 
-test "that holds for a close-up with many forks" (seed: u32, rim: Rim) {
+test "a close-up with many forks has every sign and names every stop" (seed: u32, rim: Rim) {
   _ = checked_close_up(towns.seeded_bush_file(seed, 20, longest: 4), rim)
 }
 
-test "that holds where a close-up's stops and dots are only 10 pixels apart" {
+test "a close-up names every stop, even if its stops and dots are only 10 pixels apart" {
   file = towns.seeded_bush_file(each(0..3), 60, longest: 2) + "walk P0 -200- Far\ndestination Far"
   _ = checked_close_up(file, 45)
 }
 
-test "that holds when the stops' names have to move away, some as far as the margin" {
+test "a close-up's crowded stops are named by leaders, some from as far as the margin" {
   (count, reach) = each((12, 30.0), (90, 1200.0))
   var file = "home A\ndestination A\n"
   for n in 0..count {
@@ -370,7 +374,7 @@ test "that holds when the stops' names have to move away, some as far as the mar
   expect names.any(name => name.leader is not none and name.rect.center().length() > reach)
 }
 
-test "that holds for a sign with a very long name" {
+test "a sign with a very long name is clear of everything" {
   name = each("W".repeat(300), "Long Road ".repeat(60))
   _ = checked_close_up("home A\nwalk A -9- {name}\ndestination A\ndestination {name}", 5)
 }
@@ -409,18 +413,18 @@ test "an overview's outline is named, and its labels are clear of it" (town: Tow
   _ = checked_overview(town.full_file(), rim)
 }
 
-test "that holds for an overview with many forks" (seed: u32, rim: Rim) {
+test "an overview with many forks has its labels clear of the outline" (seed: u32, rim: Rim) {
   _ = checked_overview(towns.seeded_bush_file(seed, 20), rim)
 }
 
-test "that holds for an outline that's tiny, or has branches all around it" {
+test "an outline is named even if it's tiny, or has branches all around it" {
   var file = "home A\ndestination A\n"
   (count, minutes) = (each(1, 40), each(30, 9000))
   for n in 0..count { file.add("walk A -{minutes}- B{n}\ndestination B{n}\n") }
   expect checked_overview(file, each(1, 10)) is not none
 }
 
-test "that holds where the outline takes the room for a tag" {
+test "a tag is left out where the outline takes its room" {
   expect checked_overview(towns.seeded_bush_file(10, 20), 13) is not none
 }
 
@@ -469,7 +473,7 @@ test "a line has at most one tag in a close-up, beside its wait if it has no rid
   _ = checked_tags(town.full_file(), rim)
 }
 
-test "that holds for tags among many forks" (seed: u32, rim: Rim) {
+test "a line has at most one tag in a close-up with many forks" (seed: u32, rim: Rim) {
   _ = checked_tags(towns.seeded_bush_file(seed, 20, longest: 4), rim)
 }
 

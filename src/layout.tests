@@ -126,18 +126,22 @@ test "distance shows minutes, and branches keep to their own wedges" (twigs: Lis
   expect_sound_layout(towns.bush_file(twigs))
 }
 
-test "that holds where lines run both ways, with or without a wait" (town: Town) {
+test "branches keep to their wedges where lines run both ways, with or without a wait" (
+  town: Town,
+) {
   expect_sound_layout(town.full_file())
 }
 
 // Generated twigs mostly start at home, and these fork more.
-test "that holds for trees with many forks" (seed: u32) {
+test "branches keep to their wedges in trees with many forks" (seed: u32) {
   expect_sound_layout(towns.seeded_bush_file(seed, 16))
 }
 
-test "that holds for large trees" { expect_sound_layout(towns.seeded_bush_file(each(0..12), 80)) }
+test "branches keep to their wedges in large trees" {
+  expect_sound_layout(towns.seeded_bush_file(each(0..12), 80))
+}
 
-test "that holds when many branches leave one fork, and each is short" {
+test "many short branches from one fork keep to their wedges" {
   var file = "home A\nwalk A -40- B\n"
   for n in 0..40 { file.add("walk B -1- C{n}\ndestination C{n}\n") }
   expect_sound_layout(file)
@@ -183,11 +187,11 @@ test "a close-up's branches are cut at its rim, and keep to their wedges" (town:
   expect_sound_layout(town.full_file(), rim)
 }
 
-test "that holds for a close-up with many forks" (seed: u32, rim: Rim) {
+test "branches keep to their wedges in a close-up with many forks" (seed: u32, rim: Rim) {
   expect_sound_layout(towns.seeded_bush_file(seed, 16, longest: 5), rim)
 }
 
-test "that holds for a close-up of a large tree" {
+test "branches keep to their wedges in a close-up of a large tree" {
   expect_sound_layout(towns.seeded_bush_file(each(0..3), 80), rim: each(9, 20))
 }
 

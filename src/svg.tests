@@ -161,11 +161,11 @@ test "each journey can be followed from its dot to home, in the key's styles" (t
   Picture.of(town.full_file()).expect_journeys_can_be_followed()
 }
 
-test "that holds for any tree" (twigs: List<Twig>) {
+test "each journey can be followed in any tree" (twigs: List<Twig>) {
   Picture.of(towns.bush_file(twigs)).expect_journeys_can_be_followed()
 }
 
-test "that holds for large trees" {
+test "each journey can be followed in large trees" {
   Picture.of(towns.seeded_bush_file(each(0..3), 60)).expect_journeys_can_be_followed()
 }
 
@@ -349,7 +349,7 @@ test "a destination's words are nearest to its own dot, or a leader joins them" 
   _ = Picture.of(towns.bush_file(twigs)).expect_labels_belong_to_dots()
 }
 
-test "that holds when the labels have to move away, some as far as the margin" {
+test "a leader joins each crowded label to its dot, even from the margin" {
   count = each(12, 150)
   expect Picture.of(towns.crowded_file(count)).expect_labels_belong_to_dots() == count
 }
@@ -457,15 +457,15 @@ test "each journey can be followed in the close-up, and each far one in the over
   expect_sound_pair(town.full_file(), rim)
 }
 
-test "that holds for a pair of diagrams with many forks" (seed: u32, rim: Rim) {
+test "each journey can be followed in a pair of diagrams with many forks" (seed: u32, rim: Rim) {
   expect_sound_pair(towns.seeded_bush_file(seed, 12, longest: 4), rim)
 }
 
-test "that holds wherever the rim cuts a walk, a wait or a ride" {
+test "each journey can be followed wherever the rim cuts a walk, a wait or a ride" {
   expect_sound_pair(towns.square, each(2..15))
 }
 
-test "that holds when both diagrams have labels out in the margin" {
+test "the two diagrams are apart even when both have labels out in the margin" {
   var file = towns.crowded_file(150)
   for n in 0..150 { file.add("walk A -121- Pool {n}\ndestination Pool {n}\n") }
   (upper, _) = Picture.pair_of(file, 120) else panic("there's a close-up")
