@@ -29,30 +29,57 @@ fn checked_labels(file: Str) -> List<Label> {
   checked_labels_of(plan.network, plan.diagram())
 }
 
+// The marks that a leader could seem to start from, each a center and a radius. Only in a close-up
+// can any but a dot have one.
+fn marks_of(drawing: Diagram) -> List<(Point, F64)> {
+  dots = drawing.destinations.map(destination => (destination.at, diagram.destination_radius))
+  if drawing.dial.rim is none { return dots }
+  drawing.stops.filter(stop => stop.kind is not :passed).map(stop => (stop.at, stop.kind.radius))
+    + dots
+    + drawing.exits.map(exit => (exit.head, diagram.arrowhead_radius))
+    + [(geometry.home, diagram.home_radius)]
+}
+
 fn checked_labels_of(network: Network, drawing: Diagram) -> List<Label> {
   labels = place(network, drawing)
   ink = ink_of(drawing)
   for at, label in labels {
     expect ink.all(((center, radius)) => distance(label.rect, center) > radius)
     expect labels[..at].all(other => are_apart(label.rect, other.rect))
+  }
 
-    // Only a leader that goes out to the margin may cross a label.
-    dot = label.leader else continue
-    end = label.rect.nearest(dot)
-    if end.x.abs() > drawing.dial.outer_radius() + 25.0 { continue }
-    leader = drawn.samples_along([dot, end])
+  expect_clear_leaders(drawing, labels)
+  expect_names_by_their_stops(network, drawing, labels)
+  expect_labels_by_their_dots(network, drawing, labels)
+  expect_sound_tags(network, drawing, labels)
+  labels
+}
+
+fn is_in_margin(label: Label, drawing: Diagram) -> Bool {
+  label.leader is some(start) and label.rect.nearest(start).x.abs() > drawing.radius() + 25.0
+}
+
+// Unless it goes out to the margin, a leader crosses no label, and no mark but one that it can't
+// help starting in.
+fn expect_clear_leaders(drawing: Diagram, labels: [Label]) {
+  marks = marks_of(drawing)
+  for at, label in labels {
+    start = label.leader else continue
+    if is_in_margin(label, drawing) { continue }
+    leader = drawn.samples_along([start, label.rect.nearest(start)])
     for other_at, other in labels {
       expect other_at == at or leader.all(point => distance(other.rect, point) > 0.0)
     }
 
-    // Nor may it run through another dot, unless it can't help starting in that.
-    for other in drawing.destinations {
-      if (other.at - dot).length() <= diagram.destination_radius + 2.0 { continue }
-      expect leader.all(point => (point - other.at).length() > diagram.destination_radius)
+    for (center, radius) in marks {
+      expect (center - start).length() <= radius + 2.0
+        or leader.all(point => (point - center).length() > radius)
     }
   }
+}
 
-  // A stop's name is nearer to its own mark than to any other that it could be taken for.
+// A stop's name is nearer to its own mark than to any other that it could be taken for.
+fn expect_names_by_their_stops(network: Network, drawing: Diagram, labels: [Label]) {
   stops = drawing.stops.filter(stop => stop.kind is not :passed)
   for label in labels.filter(label => label.rows[0].style is :stop) {
     if drawing.dial.rim is not none
@@ -66,7 +93,9 @@ fn checked_labels_of(network: Network, drawing: Diagram) -> List<Label> {
       other => distance(label.rect, other.at) - diagram.destination_radius > gap_to(label, nearest)
     )
   }
+}
 
+fn expect_labels_by_their_dots(network: Network, drawing: Diagram, labels: [Label]) {
   for destination in drawing.destinations {
     words = "{network.places.name(destination.place)} {destination.minutes} min"
     [label] =
@@ -85,13 +114,31 @@ fn checked_labels_of(network: Network, drawing: Diagram) -> List<Label> {
     expect gap < 19.0
     expect drawing.destinations.count(other => distance(label.rect, other.at) < gap + 5.0) == 1
   }
-
-  expect_tags_where_there_is_room(network, drawing, labels)
-  labels
 }
 
 // A line has one tag, beside its ride or else beside its wait, unless neither has room.
-fn expect_tags_where_there_is_room(network: Network, drawing: Diagram, labels: [Label]) {
+fn expect_sound_tags(network: Network, drawing: Diagram, labels: [Label]) {
+  var others = List<Label>()  // All but the tags that are by a wait.
+  for label in labels {
+    if label.line is some(line) {
+      expect label.words() == network.lines[line].name
+      expect labels.count(other => other.line == line) == 1
+      if not is_by_ride(label, drawing, line) {
+        expect is_within(18.0, label, drawing, :wait(line))
+        continue
+      }
+    }
+
+    others.push(label)
+  }
+
+  // The waits' tags take no more of the page.
+  expect bounds(drawing, labels) == bounds(drawing, others)
+  expect_no_room_for_better_tags(network, drawing, labels)
+}
+
+// There's no room by a line that has no tag, or by the ride of one that's tagged by its wait.
+fn expect_no_room_for_better_tags(network: Network, drawing: Diagram, labels: [Label]) {
   var ink = ink_of(drawing) + outline_of(drawing).map(point => (point, 1.0))
   for label in labels {
     start = label.leader else continue
@@ -102,7 +149,6 @@ fn expect_tags_where_there_is_room(network: Network, drawing: Diagram, labels: [
   for stroke in drawing.strokes {
     :ride(line) | :wait(line) = stroke.way else continue
     tags = labels.filter(label => label.line == line)
-    expect tags.size <= 1
     if tags is [tag] and (stroke.way is :wait(_) or is_by_ride(tag, drawing, line)) { continue }
 
     // No place above, below or to one side of the stroke is free, with a few pixels to spare.
@@ -120,9 +166,14 @@ fn expect_tags_where_there_is_room(network: Network, drawing: Diagram, labels: [
 
 // Only a corner of a long tag is close to a slanting ride, and it may be past the ride's end.
 fn is_by_ride(tag: Label, drawing: Diagram, line: LineId) -> Bool {
-  rides = drawing.strokes.filter(stroke => stroke.way == :ride(line))
-  reach = max(18.0, tag.rect.size().x / 2.0)
-  rides.any(ride => drawn.samples_along(ride.points).any(at => distance(tag.rect, at) < reach))
+  is_within(max(18.0, tag.rect.size().x / 2.0), tag, drawing, :ride(line))
+}
+
+fn is_within(reach: F64, tag: Label, drawing: Diagram, way: network.Way) -> Bool {
+  drawing.strokes.any(stroke => {
+    stroke.way == way
+      and drawn.samples_along(stroke.points).any(at => distance(tag.rect, at) < reach)
+  })
 }
 
 test "every destination has a label, and labels are clear of everything" (twigs: List<Twig>) {
@@ -186,14 +237,12 @@ test "a leader doesn't come out of the next destination's dot" {
   destinations = ["B", "C", "D", "E", "F"].map(name => "\ndestination {name}").join("")
   plan = Plan.of(file + destinations)
   drawing = plan.diagram()
-  for label in place(plan.network, drawing) {
-    dot = label.leader else continue
-    others = drawing.destinations.map(other => other.at).filter(other => other != dot)
-    leader = drawn.samples_along([dot, label.rect.nearest(dot)])
-    expect leader.all(
-      point => others.all(other => (point - other).length() > diagram.destination_radius)
-    )
-  }
+  labels = checked_labels_of(plan.network, drawing)
+
+  // Neither of that check's exceptions excuses a leader here.
+  dots = drawing.destinations.map(destination => destination.at)
+  expect dots.all(dot => dots.count(other => (other - dot).length() <= 8.0) == 1)
+  expect not labels.any(label => is_in_margin(label, drawing))
 }
 
 test "School's label doesn't sit beside Library's dot" {
@@ -270,14 +319,6 @@ test "with no clear way, a leader crosses a branch but not a label" {
   expect leader_past([], fence(none)) is none
 }
 
-// The marks that have words of their own in a close-up, each a center and a radius.
-fn marks_of(drawing: Diagram) -> List<(Point, F64)> {
-  drawing.stops.filter(stop => stop.kind is not :passed).map(stop => (stop.at, stop.kind.radius))
-    + drawing.destinations.map(destination => (destination.at, diagram.destination_radius))
-    + drawing.exits.map(exit => (exit.head, diagram.arrowhead_radius))
-    + [(geometry.home, diagram.home_radius)]
-}
-
 fn label_with(labels: [Label], style: lettering.Style, words: Str) -> Label {
   [label] = labels.filter(label => label.rows[0].style == style and label.words() == words)
     else panic("expected one label for {words}")
@@ -333,27 +374,14 @@ fn checked_close_up(file: Str, rim: close_up.Minutes) -> List<Label> {
   }
 
   expect labels.count(label => label.rows[0].style is :stop) == name_count
-
-  // Unless it goes to the margin, a leader only runs through a mark that it can't help starting in.
-  for label in labels {
-    start = label.leader else continue
-    end = label.rect.nearest(start)
-    if end.x.abs() > drawing.radius() + 25.0 { continue }
-    leader = drawn.samples_along([start, end])
-    for (center, radius) in marks {
-      expect (center - start).length() <= radius + 2.0
-        or leader.all(point => (point - center).length() > radius)
-    }
-  }
-
   labels
 }
 
-test "a close-up has every sign and names every stop, clear of everything" (town: Town, rim: Rim) {
+test "a close-up has its signs, stops' names and tags, clear of everything" (town: Town, rim: Rim) {
   _ = checked_close_up(town.full_file(), rim)
 }
 
-test "a close-up with many forks has every sign and names every stop" (seed: u32, rim: Rim) {
+test "a close-up with many forks has its signs, stops' names and tags" (seed: u32, rim: Rim) {
   _ = checked_close_up(towns.seeded_bush_file(seed, 20, longest: 4), rim)
 }
 
@@ -437,49 +465,14 @@ test "a stop at a near destination is named in the overview" {
   _ = label_with(labels, :ring, "15 min")
 }
 
-// Checks a close-up's tags against its strokes, and returns their words.
-fn checked_tags(file: Str, rim: close_up.Minutes) -> List<Text> {
-  plan = Plan.of(file)
-  (network, drawing) = (plan.network, plan.close_up(rim) else return [])
-  labels = checked_labels_of(network, drawing)
-  var words = List<Text>(), others = List<Label>()
-  for label in labels {
-    line = label.line else {
-      others.push(label)
-      continue
-    }
-
-    expect label.words() == network.lines[line].name and not words.has(label.words())
-    words.push(label.words())
-    if drawing.strokes.any(stroke => stroke.way == :ride(line)) {
-      others.push(label)
-      continue
-    }
-
-    waits = drawing.strokes.filter(stroke => stroke.way == :wait(line))
-    points = waits.flat_map(wait => drawn.samples_along(wait.points))
-    expect points.any(point => distance(label.rect, point) < 18.0)
-  }
-
-  // The waits' tags take no more of the page.
-  expect bounds(drawing, labels) == bounds(drawing, others)
-  words
-}
-
-test "a line has at most one tag in a close-up, beside its wait if it has no ride there" (
-  town: Town,
-  rim: Rim,
-) {
-  _ = checked_tags(town.full_file(), rim)
-}
-
-test "a line has at most one tag in a close-up with many forks" (seed: u32, rim: Rim) {
-  _ = checked_tags(towns.seeded_bush_file(seed, 20, longest: 4), rim)
+// The words on a close-up's tags.
+fn tags_in_close_up(file: Str, rim: close_up.Minutes) -> List<Text> {
+  checked_close_up(file, rim).filter(label => label.line is not none).map(label => label.words())
 }
 
 test "a line is tagged once any of its wait is in the close-up" {
   rim = each(2..=18)
-  tags = checked_tags(towns.wren_road, rim)
+  tags = tags_in_close_up(towns.wren_road, rim)
   expect tags.has("12") == (rim > 3) and tags.has("12A") == (rim > 3)
 }
 
@@ -494,14 +487,14 @@ test "a line that's waited for at two stops has one tag" {
     destination D
     destination E
     """
-  expect checked_tags(file, 5) == ["Red"]
+  expect tags_in_close_up(file, 5) == ["Red"]
 }
 
 test "a tag finds room beside a wait that's shorter than it, and is left out if there's none" {
   (name, is_tagged) = each(("Coast Line Express", true), ("Long Line ".repeat(40).trim(), false))
   var file = "home A\nwalk A -17- B\nline {name}\nwait 5\nstops B -9- C\ndestination C\n"
   file.add("walk A -3- D\ndestination D")
-  expect checked_tags(file, 18).has(name) == is_tagged
+  expect tags_in_close_up(file, 18).has(name) == is_tagged
 }
 
 test "both lines at a transfer are tagged, however short the first ride" (
