@@ -1,34 +1,17 @@
 // Finds a clear place for each label.
-import math { pi, tau }
 import vectors { vec2 }
 import ./diagram { Destination, Diagram, Stop, Stroke }
 import ./geometry { Capsule, Point, Rect, polar }
+import ./label { Align, Label, Spot, Wording }
 import ./lettering { Row }
 import ./network { LineId, Network }
 import ./space { Space }
-
-// A label that had to move away from its dot has a `leader`, a thin line to it from that point.
-// A line's name is on a tag in the color of that `line`.
-pub data Label {
-  rows: List<Row>,
-  rect: Rect,
-  align: Align = :middle,
-  leader: Point? = none,
-  line: LineId? = none,
-}
-
-pub fn Label.is_sign(self) -> Bool { @rows.any(row => row.style is :sign) }
-
-pub type Align = start | middle | end
 
 const clearance = 2.5  // The least space around a label.
 const word_gap = 9.0   // Labels that are side by side need more, or they read as one.
 const max_row_width = 140.0
 const max_stop_width = 80.0
 const max_sign_width = 260.0
-const sign_padding: Point = vec2(16.0, 8.0)  // A sign's words are in a frame.
-const tag_padding: Point = vec2(12.0, 4.0)
-const directions = 24
 
 // A label without a leader is about this far from its dot, and `doubt` farther from any other.
 const beside = 13.0
@@ -54,7 +37,8 @@ pub fn place(network: Network, diagram: Diagram) -> List<Label> {
   if sheet.outline is some(radius) { sheet.label_outline(radius) }
 
   for exit in diagram.exits {
-    sheet.label_point(lettering.wrap(exit.sign, :sign, max_sign_width), exit.head)
+    rows = lettering.wrap(exit.sign, :sign, max_sign_width)
+    sheet.label_point(Wording { kind: :sign, rows }, exit.head)
   }
 
   // There's least room near home, so those destinations choose first.
@@ -97,7 +81,7 @@ type Sheet {
   outline: F64? = none,  // Its radius. Labels keep off it, but a leader may cross it.
   labels: List<Label> = [],
   tagged: Set<LineId> = Set(),
-  crowded_out: List<(List<Row>, Point)> = [],
+  crowded_out: List<(Wording, Point)> = [],
 }
 
 fn Sheet.with_ink(drawing: Diagram) -> Sheet {
@@ -143,8 +127,7 @@ fn Sheet.with_ink(drawing: Diagram) -> Sheet {
   }
 }
 
-fn Sheet.fits(self, label: Label) -> Bool {
-  rect = label.rect
+fn Sheet.fits(self, rect: Rect) -> Bool {
   not @space.has_text(Rect.around(rect.center(), rect.size() + vec2(word_gap, clearance) * 2.0))
     and not @space.has_ink(rect.grown(clearance))
     and not (@outline is some(radius) and rect.grown(clearance).is_on_circle(radius))
@@ -164,31 +147,31 @@ fn Sheet.label_ring(edit self, minutes: Int, radius: F64) {
   row = Row.of("{minutes} min", :ring)
   gap = if @outline == radius { clearance + 1.0 } else { 1.0 }
   center = vec2(0.0, -radius - row.height() / 2.0 - gap)
-  label = Label { rect: Rect.around(center, vec2(row.width, row.height())), rows: [row] }
-  if @fits(label) { @add(label) }
+  rect = Rect.around(center, vec2(row.width, row.height()))
+  if @fits(rect) { @add(Label { rows: [row], rect }) }
 }
 
 // Tries all the way around the outside, from the top down.
 fn Sheet.label_outline(edit self, radius: F64) {
-  rows = [Row.of("Close-up", :outline)]
-  around = labels_around(rows, geometry.home, max(radius, diagram.home_radius) + clearance * 2.0)
-  match around.sorted_by(label => label.rect.center().y).first_where(label => @fits(label)) {
-    some(label) => @add(label)
-    none => @label_point(rows, polar(0.0, radius))
+  wording = Wording { rows: [Row.of("Close-up", :outline)] }
+  around = wording.spots_around(geometry.home, max(radius, diagram.home_radius) + clearance * 2.0)
+  match around.sorted_by(spot => spot.rect.center().y).first_where(spot => @fits(spot.rect)) {
+    some(spot) => @add(wording.at(spot))
+    none => @label_point(wording, polar(0.0, radius))
   }
 }
 
 fn Sheet.label_stop(edit self, name: Str, stop: Capsule, is_required: Bool) {
-  rows = lettering.wrap(name, :stop, max_stop_width)
+  wording = Wording { rows: lettering.wrap(name, :stop, max_stop_width) }
   for gap in [4.5, 8.0] {
-    for label in labels_around(rows, stop.from, stop.radius + gap) {
-      if @fits(label) and @is_nearest(stop, label.rect) { return @add(label) }
+    for spot in wording.spots_around(stop.from, stop.radius + gap) {
+      if @fits(spot.rect) and @is_nearest(stop, spot.rect) { return @add(wording.at(spot)) }
     }
   }
 
   if not is_required { return }
-  spot = @spot_with_leader(rows, stop.from, max(beside, stop.radius + 3.0))
-  @add_or_crowd_out(spot, rows, stop.from)
+  spot = @spot_with_leader(wording, stop.from, max(beside, stop.radius + 3.0))
+  @add_or_crowd_out(wording, spot, stop.from)
 }
 
 fn Sheet.is_nearest(self, stop: Capsule, rect: Rect) -> Bool {
@@ -217,29 +200,29 @@ fn Sheet.add_tags(edit self, network: Network, strokes: [Stroke], wanted: TagSpo
   for stroke in strokes {
     :ride(line) | :wait(line) = stroke.way else continue
     if @tagged.has(line) { continue }
-    rows = [Row.of(network.lines[line].name, :line)]
-    spot = match wanted {
-      :alongside => @spot_alongside(rows, stroke)
-      :nearby(room) => @spot_nearby(rows, stroke, room)
+    tag = Wording { kind: :tag(line), rows: [Row.of(network.lines[line].name, :line)] }
+    found = match wanted {
+      :alongside => @spot_alongside(tag, stroke)
+      :nearby(room) => @spot_nearby(tag, stroke, room)
     }
 
-    if spot is some(label) {
-      @add(Label { ..label, align: :middle, line })
+    if found is some(spot) {
+      @add(tag.at(spot))
       _ = @tagged.add(line)
     }
   }
 }
 
 // Tries both sides of the stroke, at its middle and then nearer its ends.
-fn Sheet.spot_alongside(self, rows: [Row], stroke: Stroke) -> Label? {
-  size = size_of(rows)
+fn Sheet.spot_alongside(self, tag: Wording, stroke: Stroke) -> Spot? {
+  size = tag.size()
   for fraction in [0.5, 0.25, 0.75] {
     (point, direction) = stroke.part_way(fraction)
     across = vec2(direction.y, -direction.x)
     reach = across.abs().dot(size) / 2.0 + diagram.line_width / 2.0 + clearance * 2.0
     for side in [1.0, -1.0] {
-      label = Label { rows, rect: Rect.around(point + across * (side * reach), size) }
-      if @fits(label) { return label }
+      rect = Rect.around(point + across * (side * reach), size)
+      if @fits(rect) { return Spot { rect } }
     }
   }
 
@@ -248,19 +231,19 @@ fn Sheet.spot_alongside(self, rows: [Row], stroke: Stroke) -> Label? {
 
 // Tries all around the stroke, from its middle to its ends. It can be shorter than its tag, which
 // then has to stand back to clear the marks.
-fn Sheet.spot_nearby(self, rows: [Row], stroke: Stroke, room: Rect?) -> Label? {
+fn Sheet.spot_nearby(self, tag: Wording, stroke: Stroke, room: Rect?) -> Spot? {
   for point in stroke.points_from_middle() {
-    around = [5.0, 12.0].flat_map(gap => labels_around(rows, point, diagram.line_width / 2.0 + gap))
-    free = around.filter(label => {
-      not (room is some(whole) and whole.union(label.rect) != whole) and @fits(label)
+    around = [5.0, 12.0].flat_map(gap => tag.spots_around(point, diagram.line_width / 2.0 + gap))
+    free = around.filter(spot => {
+      not (room is some(whole) and whole.union(spot.rect) != whole) and @fits(spot.rect)
     })
 
     // The best is close, and level with the point. Ahead or behind, it could be for another line.
-    best = free.min_by(label => {
-      label.rect.distance_to(point) + (label.rect.center().length() - point.length()).abs()
+    best = free.min_by(spot => {
+      spot.rect.distance_to(point) + (spot.rect.center().length() - point.length()).abs()
     })
 
-    if best is some(label) { return label }
+    if best is some(spot) { return spot }
   }
 
   none
@@ -272,44 +255,44 @@ type Crossing = nothing | only_branches
 fn Sheet.label_destination(edit self, name: Str, destination: Destination) {
   var rows = lettering.wrap(name, :destination, max_row_width)
   rows.push(Row.of("{destination.minutes} min", :minutes))
-  @label_point(rows, destination.at)
+  @label_point(Wording { kind: :destination, rows }, destination.at)
 }
 
-fn Sheet.label_point(edit self, rows: [Row], point: Point) {
-  @add_or_crowd_out(@spot_for(rows, point), rows, point)
+fn Sheet.label_point(edit self, wording: Wording, point: Point) {
+  @add_or_crowd_out(wording, @spot_for(wording, point), point)
 }
 
-fn Sheet.add_or_crowd_out(edit self, take spot: Label?, rows: [Row], point: Point) {
-  match take spot {
-    some(label) => @add(label)
-    none => @crowded_out.push((rows, point))
+fn Sheet.add_or_crowd_out(edit self, wording: Wording, found: Spot?, point: Point) {
+  match found {
+    some(spot) => @add(wording.at(spot))
+    none => @crowded_out.push((wording, point))
   }
 }
 
-fn Sheet.spot_for(self, rows: [Row], dot: Point) -> Label? {
-  reach = size_of(rows).length() + beside * 4.0
+fn Sheet.spot_for(self, wording: Wording, dot: Point) -> Spot? {
+  reach = wording.size().length() + beside * 4.0
   rivals = @dots.filter(other => other != dot and (other - dot).length() < reach)
   for distance in [beside, beside + 5.0] {
-    for label in labels_around(rows, dot, distance) {
+    for spot in wording.spots_around(dot, distance) {
       is_plain =
-        rivals.all(other => label.rect.distance_to(other) >= label.rect.distance_to(dot) + doubt)
-      if is_plain and @fits(label) { return label }
+        rivals.all(other => spot.rect.distance_to(other) >= spot.rect.distance_to(dot) + doubt)
+      if is_plain and @fits(spot.rect) { return spot }
     }
   }
 
-  @spot_with_leader(rows, dot, beside)
+  @spot_with_leader(wording, dot, beside)
 }
 
 // The leader's first `hidden` pixels are in or right beside its own mark.
-fn Sheet.spot_with_leader(self, rows: [Row], dot: Point, hidden: F64) -> Label? {
+fn Sheet.spot_with_leader(self, wording: Wording, dot: Point, hidden: F64) -> Spot? {
   for crossing in Crossing.all {
     for length in leader_lengths {
-      for label in labels_around(rows, dot, length) {
-        if @fits(label)
-            and @can_lead(dot, hidden, label.rect, crossing)
-            and @misses_dots(dot, label.rect)
-            and not @seems_to_name_a_dot(label) {
-          return Label { ..label, leader: dot }
+      for spot in wording.spots_around(dot, length) {
+        if @fits(spot.rect)
+            and @can_lead(dot, hidden, spot.rect, crossing)
+            and @misses_dots(dot, spot.rect)
+            and not (wording.kind is :destination and @is_beside_a_dot(spot.rect)) {
+          return Spot { ..spot, leader: dot }
         }
       }
     }
@@ -318,9 +301,8 @@ fn Sheet.spot_with_leader(self, rows: [Row], dot: Point, hidden: F64) -> Label? 
   none
 }
 
-fn Sheet.seems_to_name_a_dot(self, label: Label) -> Bool {
-  label.rows.any(row => row.style is :destination)
-    and @dots.any(dot => label.rect.distance_to(dot) < led_gap)
+fn Sheet.is_beside_a_dot(self, rect: Rect) -> Bool {
+  @dots.any(dot => rect.distance_to(dot) < led_gap)
 }
 
 // The page grows to hold its labels, so there's always room in a column on each side of it.
@@ -332,12 +314,12 @@ fn Sheet.add_columns(edit self, outer_radius: F64) {
   for (side, align) in [(1.0, Align.start), (-1.0, Align.end)] {
     column = waiting.filter(((_, dot)) => (dot.x >= 0.0) == (side > 0.0))
     var top = 0.0
-    for (rows, _) in column { top -= (size_of(rows).y + word_gap) / 2.0 }
+    for (wording, _) in column { top -= (wording.size().y + word_gap) / 2.0 }
 
-    for (rows, dot) in column {
-      size = size_of(rows)
+    for (wording, dot) in column {
+      size = wording.size()
       center = vec2(side * (edge + beside * 2.0 + size.x / 2.0), top + size.y / 2.0)
-      @labels.push(Label { rows, rect: Rect.around(center, size), align, leader: dot })
+      @labels.push(wording.at(Spot { rect: Rect.around(center, size), align, leader: dot }))
       top += size.y + word_gap
     }
   }
@@ -362,27 +344,4 @@ fn Sheet.misses_dots(self, dot: Point, rect: Rect) -> Bool {
       (mark.from - dot).length() <= mark.radius + miss
         or leader.distance_to(mark.from) > mark.radius + miss
     })
-}
-
-fn size_of(rows: [Row]) -> Point {
-  size = lettering.block_size(rows)
-  if rows.any(row => row.style is :line) { return size + tag_padding }
-  if rows.any(row => row.style is :sign) { size + sign_padding } else { size }
-}
-
-// The places at this distance from a point, starting with the one that's away from home.
-fn labels_around(rows: [Row], point: Point, distance: F64) -> List<Label> {
-  outward = point.x.atan2(-point.y)
-  angles = List.filled_by(directions, at => tau * F64(at) / F64(directions))
-  size = size_of(rows)
-  angles.sorted_by(angle => ((angle - outward + pi).floor_mod(tau) - pi).abs()).map(angle => {
-    // The label touches the circle around the point with the side or corner that faces it.
-    side = polar(angle, 2.0).map(part => part.clamp(-1.0, 1.0))
-    align: Align = if side.x > 0.5 { :start } else if side.x < -0.5 { :end } else { :middle }
-    Label {
-      rows,
-      rect: Rect.around(point + polar(angle, distance) + side * size / 2.0, size),
-      align,
-    }
-  })
 }

@@ -1,3 +1,4 @@
+import math { tau }
 import ./close_up
 import ./drawn { are_apart, distance }
 import ./plans { Plan }
@@ -120,9 +121,9 @@ fn expect_labels_by_their_dots(network: Network, drawing: Diagram, labels: [Labe
 fn expect_sound_tags(network: Network, drawing: Diagram, labels: [Label]) {
   var others = List<Label>()  // All but the tags that are by a wait.
   for label in labels {
-    if label.line is some(line) {
+    if label.kind is :tag(line) {
       expect label.words() == network.lines[line].name
-      expect labels.count(other => other.line == line) == 1
+      expect labels.count(other => other.kind == :tag(line)) == 1
       if not is_by_ride(label, drawing, line) {
         expect is_within(18.0, label, drawing, :wait(line))
         continue
@@ -148,11 +149,11 @@ fn expect_no_room_for_better_tags(network: Network, drawing: Diagram, labels: [L
   page = bounds(drawing, [])
   for stroke in drawing.strokes {
     :ride(line) | :wait(line) = stroke.way else continue
-    tags = labels.filter(label => label.line == line)
+    tags = labels.filter(label => label.kind == :tag(line))
     if tags is [tag] and (stroke.way is :wait(_) or is_by_ride(tag, drawing, line)) { continue }
 
     // No place above, below or to one side of the stroke is free, with a few pixels to spare.
-    size = size_of([Row.of(network.lines[line].name, :line)])
+    size = Wording { kind: :tag(line), rows: [Row.of(network.lines[line].name, :line)] }.size()
     for point in drawn.samples_along(stroke.points) {
       for side in [vec2(1.0, 0.0), vec2(-1.0, 0.0), vec2(0.0, 1.0), vec2(0.0, -1.0)] {
         rect = Rect.around(point + side * 15.0 + side * size / 2.0, size)
@@ -297,10 +298,10 @@ fn leader_past(branches: [Point], words: [Point]) -> List<Point>? {
     sheet.space.add_text(Rect.around(post, vec2(post_radius, post_radius)))
   }
 
-  label =
-    try sheet.spot_for([Row.of("School", :destination), Row.of("5 min", :minutes)], fenced_dot)
-  expect label.leader == fenced_dot
-  drawn.samples_along([fenced_dot, label.rect.nearest(fenced_dot)])
+  rows: List<Row> = [Row.of("School", :destination), Row.of("5 min", :minutes)]
+  spot = try sheet.spot_for(Wording { kind: :destination, rows }, fenced_dot)
+  expect spot.leader == fenced_dot
+  drawn.samples_along([fenced_dot, spot.rect.nearest(fenced_dot)])
 }
 
 fn does_cross(leader: [Point], posts: [Point]) -> Bool {
@@ -467,7 +468,7 @@ test "a stop at a near destination is named in the overview" {
 
 // The words on a close-up's tags.
 fn tags_in_close_up(file: Str, rim: close_up.Minutes) -> List<Text> {
-  checked_close_up(file, rim).filter(label => label.line is not none).map(label => label.words())
+  checked_close_up(file, rim).filter(label => label.kind is :tag(_)).map(label => label.words())
 }
 
 test "a line is tagged once any of its wait is in the close-up" {
@@ -504,5 +505,5 @@ test "both lines at a transfer are tagged, however short the first ride" (
 ) {
   file = "home A\nwalk A -{walk}- B\nline Red\nwait {waits[0]}\nstops B -{ride}- C\n"
     + "line Blue\nwait {waits[1]}\nstops C -20- D\ndestination D"
-  expect checked_labels(file).count(label => label.line is not none) == 2
+  expect checked_labels(file).count(label => label.kind is :tag(_)) == 2
 }

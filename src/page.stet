@@ -2,7 +2,8 @@
 import vectors { vec2 }
 import ./diagram { Diagram }
 import ./geometry { Point, Rect }
-import ./labels { Label }
+import ./label { Label }
+import ./labels
 import ./lettering { Row }
 import ./network { LineId, Network }
 

@@ -5,7 +5,7 @@ import ./close_up { CloseUp }
 import ./diagram { Diagram, Exit, StopKind, Stroke }
 import ./geometry { Point, Rect }
 import ./journeys { Journey }
-import ./labels { Align, Label }
+import ./label { Label }
 import ./lettering { Row, Style }
 import ./network { Color, Network }
 import ./page { Page, Panel, Sample }
@@ -212,13 +212,12 @@ fn draw_labels(labels: [Label], palette: Palette) -> List<Html> {
 }
 
 fn draw_label(label: Label, palette: Palette) -> List<Html> {
-  tag_color = label.line.map(line => palette.color(line))
+  tag_color = if label.kind is :tag(line) { palette.color(line) } else { none }
   var texts = List<Html>(), top = label.rect.center().y - lettering.block_size(label.rows).y / 2.0
   if tag_color is some(color) { texts.push(draw_tag(label.rect, color)) }
-  if label.is_sign() { texts.push(draw_frame(label.rect)) }
-  align: Align = if label.is_sign() { :middle } else { label.align }
+  if label.kind is :sign { texts.push(draw_frame(label.rect)) }
   for row in label.rows {
-    left = match align {
+    left = match label.align {
       :start => label.rect.low.x
       :middle => label.rect.center().x - row.width / 2.0
       :end => label.rect.high.x - row.width
