@@ -16,7 +16,8 @@ pub data Diagram {
   stops: List<Stop>,
   destinations: List<Destination>,
   exits: List<Exit> = [],
-  outline: Int? = none,  // In an overview, the minutes that the close-up shows.
+  names_every_stop: Bool = false,  // Otherwise a stop is named only if there's room beside it.
+  outline: Int? = none,            // In an overview, the minutes that the close-up shows.
 }
 
 pub data Stroke { way: Way, points: List<Point> }
@@ -127,7 +128,7 @@ pub fn Diagram.close_up(network: Network, journeys: [Journey], split: CloseUp) -
     }
   })
 
-  Diagram { dial, strokes, stops, destinations, exits }
+  Diagram { dial, strokes, stops, destinations, exits, names_every_stop: true }
 }
 
 // The far journeys, whole.

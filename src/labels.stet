@@ -1,9 +1,10 @@
 // Finds a clear place for each label.
 import vectors { vec2 }
-import ./diagram { Destination, Diagram, Stop, Stroke }
+import ./diagram { Destination, Diagram, Stroke }
 import ./geometry { Capsule, Point, Rect, polar }
 import ./label { Align, Label, Spot, Wording }
 import ./lettering { Row }
+import ./marks { Mark, Marks }
 import ./network { LineId, Network }
 import ./space { Space }
 
@@ -13,26 +14,24 @@ const max_row_width = 140.0
 const max_stop_width = 80.0
 const max_sign_width = 260.0
 
-// A label without a leader is about this far from its dot, and `doubt` farther from any other.
+// A label without a leader is about this far from its dot.
 const beside = 13.0
-const doubt = 7.0
+
+// The paper this far around a dot is kept for its own label. With their `clearance`, other labels
+// can then come no nearer than half a clearance inside `beside`. That half lets its own still fit,
+// since at a slant the edge of a label is a little nearer than `beside`.
+const dot_halo = beside - clearance * 1.5
+
 const leader_lengths = [30.0, 45.0, 65.0, 90.0, 120.0, 160.0, 210.0, 270.0]
 
 // A leader is easy to overlook, so a destination's label that has one stays 25 pixels from every
 // dot, even once the SVG has rounded them.
 const led_gap = 25.2
 
-// A leader misses another dot by this much, and a stop's name is this much farther from any other
-// mark than from its own.
-const miss = 2.0
-
-const home_mark = Capsule.disc(geometry.home, diagram.home_radius)
-
 // Every destination gets a label. A ring, a stop or a line only gets one if there's room beside it,
 // but a close-up has all its signs and names all its stops.
 pub fn place(network: Network, diagram: Diagram) -> List<Label> {
-  var sheet = Sheet.with_ink(diagram)
-  sheet.outline = diagram.outline.map(minutes => diagram.dial.radius(minutes))
+  var sheet = Sheet.of(diagram)
   for minutes in diagram.dial.rings { sheet.label_ring(minutes, diagram.dial.radius(minutes)) }
   if sheet.outline is some(radius) { sheet.label_outline(radius) }
 
@@ -47,18 +46,16 @@ pub fn place(network: Network, diagram: Diagram) -> List<Label> {
   }
 
   named = Set.of(diagram.destinations.map(destination => destination.place))
-  is_close_up = diagram.dial.rim is not none
-  if is_close_up and diagram.has_boarding_at_home() and not named.has(network.home) {
-    sheet.label_stop(network.places.name(network.home), home_mark, is_required: true)
+  if Mark.of_home(diagram) is some(home)
+      and diagram.has_boarding_at_home()
+      and not named.has(network.home) {
+    sheet.label_stop(network.places.name(network.home), home)
   }
 
   for stop in diagram.stops.sorted_by(stop => stop.kind != :transfer) {
-    if stop.kind is :passed or named.has(stop.place) { continue }
-    sheet.label_stop(
-      network.places.name(stop.place),
-      Capsule.disc(stop.at, stop.kind.radius),
-      is_close_up,
-    )
+    if Mark.of_stop(diagram, stop) is some(mark) and not named.has(stop.place) {
+      sheet.label_stop(network.places.name(stop.place), mark)
+    }
   }
 
   sheet.tag_lines(network, diagram)
@@ -75,16 +72,19 @@ pub fn bounds(drawing: Diagram, labels: [Label]) -> Rect {
 
 type Sheet {
   space: Space,
-  dots: List<Point>,  // An arrowhead counts as a dot, and its sign is placed like a dot's label.
-  marks: Space = Space.new(),  // The dots and stops that a name could be taken for.
-  led_marks: List<Capsule> = [],  // What else a leader could seem to start from.
+  marks: Marks,
   outline: F64? = none,  // Its radius. Labels keep off it, but a leader may cross it.
   labels: List<Label> = [],
   tagged: Set<LineId> = Set(),
   crowded_out: List<(Wording, Point)> = [],
 }
 
-fn Sheet.with_ink(drawing: Diagram) -> Sheet {
+fn Sheet.of(drawing: Diagram) -> Sheet {
+  outline = drawing.outline.map(minutes => drawing.dial.radius(minutes))
+  Sheet { space: space_under(drawing), marks: Marks.of(drawing), outline }
+}
+
+fn space_under(drawing: Diagram) -> Space {
   var space = Space.new()
   for stroke in drawing.strokes {
     width = if stroke.way is :walk { diagram.walk_width } else { diagram.line_width }
@@ -97,34 +97,14 @@ fn Sheet.with_ink(drawing: Diagram) -> Sheet {
     }
   }
 
-  space.add_ink(home_mark)
+  space.add_ink(Capsule.disc(geometry.home, diagram.home_radius))
   for stop in drawing.stops { space.add_ink(Capsule.disc(stop.at, stop.kind.radius)) }
-  for destination in drawing.destinations {
-    space.add_ink(Capsule.disc(destination.at, beside - clearance * 1.5))
+  for dot in drawing.destinations { space.add_ink(Capsule.disc(dot.at, dot_halo)) }
+  for exit in drawing.exits {
+    space.add_ink(Capsule.disc(exit.head, diagram.arrowhead_radius))
   }
 
-  var marks = Space.new()
-  dots = drawing.destinations.map(destination => destination.at)
-  for dot in dots { marks.add_ink(Capsule.disc(dot, diagram.destination_radius)) }
-  stops = drawing.stops
-    .filter(stop => stop.kind is not :passed)
-    .map(stop => Capsule.disc(stop.at, stop.kind.radius))
-  for stop in stops { marks.add_ink(stop) }
-  if drawing.dial.rim is none { return Sheet { space, dots, marks } }
-
-  heads = drawing.exits.map(exit => Capsule.disc(exit.head, diagram.arrowhead_radius))
-  for head in heads {
-    space.add_ink(head)
-    marks.add_ink(head)
-  }
-
-  marks.add_ink(home_mark)
-  Sheet {
-    space,
-    dots: dots + heads.map(head => head.from),
-    marks,
-    led_marks: stops + heads + [home_mark],
-  }
+  space
 }
 
 fn Sheet.fits(self, rect: Rect) -> Bool {
@@ -161,24 +141,19 @@ fn Sheet.label_outline(edit self, radius: F64) {
   }
 }
 
-fn Sheet.label_stop(edit self, name: Str, stop: Capsule, is_required: Bool) {
+fn Sheet.label_stop(edit self, name: Str, stop: Mark) {
   wording = Wording { rows: lettering.wrap(name, :stop, max_stop_width) }
   for gap in [4.5, 8.0] {
-    for spot in wording.spots_around(stop.from, stop.radius + gap) {
-      if @fits(spot.rect) and @is_nearest(stop, spot.rect) { return @add(wording.at(spot)) }
+    for spot in wording.spots_around(stop.at, stop.radius + gap) {
+      if @fits(spot.rect) and @marks.is_nearest_mark(stop, spot.rect) {
+        return @add(wording.at(spot))
+      }
     }
   }
 
-  if not is_required { return }
-  spot = @spot_with_leader(wording, stop.from, max(beside, stop.radius + 3.0))
-  @add_or_crowd_out(wording, spot, stop.from)
-}
-
-fn Sheet.is_nearest(self, stop: Capsule, rect: Rect) -> Bool {
-  reach = rect.distance_to(stop.from) - stop.radius + miss
-  not @marks.any_ink_near(rect.grown(reach), mark => {
-    mark.from != stop.from and rect.distance_to(mark.from) - mark.radius <= reach
-  })
+  if not stop.kind.is_always_labeled { return }
+  spot = @spot_with_leader(wording, stop.at, max(beside, stop.radius + 3.0))
+  @add_or_crowd_out(wording, spot, stop.at)
 }
 
 // A line's tag goes beside its ride, or else beside its wait.
@@ -270,13 +245,9 @@ fn Sheet.add_or_crowd_out(edit self, wording: Wording, found: Spot?, point: Poin
 }
 
 fn Sheet.spot_for(self, wording: Wording, dot: Point) -> Spot? {
-  reach = wording.size().length() + beside * 4.0
-  rivals = @dots.filter(other => other != dot and (other - dot).length() < reach)
   for distance in [beside, beside + 5.0] {
     for spot in wording.spots_around(dot, distance) {
-      is_plain =
-        rivals.all(other => spot.rect.distance_to(other) >= spot.rect.distance_to(dot) + doubt)
-      if is_plain and @fits(spot.rect) { return spot }
+      if @marks.is_nearest_end(dot, spot.rect) and @fits(spot.rect) { return spot }
     }
   }
 
@@ -290,8 +261,8 @@ fn Sheet.spot_with_leader(self, wording: Wording, dot: Point, hidden: F64) -> Sp
       for spot in wording.spots_around(dot, length) {
         if @fits(spot.rect)
             and @can_lead(dot, hidden, spot.rect, crossing)
-            and @misses_dots(dot, spot.rect)
-            and not (wording.kind is :destination and @is_beside_a_dot(spot.rect)) {
+            and @marks.are_missed_by_leader(dot, spot.rect.nearest(dot))
+            and not (wording.kind is :destination and @marks.has_end_within(led_gap, spot.rect)) {
           return Spot { ..spot, leader: dot }
         }
       }
@@ -299,10 +270,6 @@ fn Sheet.spot_with_leader(self, wording: Wording, dot: Point, hidden: F64) -> Sp
   }
 
   none
-}
-
-fn Sheet.is_beside_a_dot(self, rect: Rect) -> Bool {
-  @dots.any(dot => rect.distance_to(dot) < led_gap)
 }
 
 // The page grows to hold its labels, so there's always room in a column on each side of it.
@@ -332,16 +299,4 @@ fn Sheet.can_lead(self, dot: Point, hidden: F64, rect: Rect, crossing: Crossing)
     :nothing => @space.is_free(square)
     :only_branches => not @space.has_text(square)
   })
-}
-
-// A leader that ran under another dot would seem to start there. But no leader can miss one that's
-// on top of its own.
-fn Sheet.misses_dots(self, dot: Point, rect: Rect) -> Bool {
-  room = diagram.destination_radius + miss
-  leader = Capsule { from: dot, to: rect.nearest(dot), radius: 0.0 }
-  @dots.all(other => (other - dot).length() <= room or leader.distance_to(other) > room)
-    and @led_marks.all(mark => {
-      (mark.from - dot).length() <= mark.radius + miss
-        or leader.distance_to(mark.from) > mark.radius + miss
-    })
 }

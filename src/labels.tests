@@ -1,5 +1,6 @@
 import math { tau }
 import ./close_up
+import ./diagram { Stop }
 import ./drawn { are_apart, distance }
 import ./plans { Plan }
 import ./towns { Rim, Town, Twig }
@@ -292,7 +293,8 @@ fn fence(opening: Int?) -> List<Point> {
 
 // Returns the points of the leader, or none if the label has to go to the margin.
 fn leader_past(branches: [Point], words: [Point]) -> List<Point>? {
-  var sheet = Sheet { space: Space.new(), dots: [fenced_dot] }
+  var sheet = Sheet { space: Space.new(), marks: Marks.new() }
+  sheet.marks.add(Mark { kind: :dot, at: fenced_dot, radius: diagram.destination_radius })
   for post in branches { sheet.space.add_ink(Capsule.disc(post, post_radius)) }
   for post in words {
     sheet.space.add_text(Rect.around(post, vec2(post_radius, post_radius)))

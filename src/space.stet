@@ -4,9 +4,23 @@ import ./geometry { Capsule, Point, Rect }
 
 const cell_size = 64.0
 
-// Each shape is listed in every cell of a grid that it may touch.
-pub type Space { ink: Map<Cell, List<Capsule>> = Map(), text: Map<Cell, List<Rect>> = Map() }
+// Each item is listed in every cell that its bounds touch.
+pub type Grid<T: Copy> { cells: Map<Cell, List<T>> = Map() }
 type Cell = (Int, Int)
+
+pub fn Grid.new() -> Grid<T> { Grid {} }
+
+pub fn Grid.add(edit self, bounds: Rect, take item: T) {
+  for cell in cells_under(bounds) { @cells.get_or_insert(cell, []).push(item) }
+}
+
+// It tries each item whose bounds touch `rect`, and may try more.
+pub fn Grid.any_near(self, rect: Rect, is_wanted: fn(T) -> Bool) -> Bool {
+  cells_under(rect)
+    .any(cell => @cells.get(cell) is some(near) and near.any(item => is_wanted(item)))
+}
+
+pub type Space { ink: Grid<Capsule> = Grid.new(), text: Grid<Rect> = Grid.new() }
 
 pub fn Space.new() -> Space { Space {} }
 
@@ -15,24 +29,16 @@ pub fn Space.add_ink(edit self, capsule: Capsule) {
   points = points_along(capsule.from, capsule.to, cell_size)
   for at in 1..points.size {
     piece = Capsule { from: points[at - 1], to: points[at], radius: capsule.radius }
-    for cell in cells_under(piece.bounds()) { @ink.get_or_insert(cell, []).push(piece) }
+    @ink.add(piece.bounds(), piece)
   }
 }
 
-pub fn Space.add_text(edit self, rect: Rect) {
-  for cell in cells_under(rect) { @text.get_or_insert(cell, []).push(rect) }
-}
+pub fn Space.add_text(edit self, rect: Rect) { @text.add(rect, rect) }
 
-// It tries all the ink that touches `rect`, and may try more.
-pub fn Space.any_ink_near(self, rect: Rect, is_wanted: fn(Capsule) -> Bool) -> Bool {
-  cells_under(rect).any(cell => @ink.get(cell) is some(near) and near.any(ink => is_wanted(ink)))
-}
-
-pub fn Space.has_ink(self, rect: Rect) -> Bool { @any_ink_near(rect, ink => ink.touches(rect)) }
+pub fn Space.has_ink(self, rect: Rect) -> Bool { @ink.any_near(rect, ink => ink.touches(rect)) }
 
 pub fn Space.has_text(self, rect: Rect) -> Bool {
-  cells_under(rect)
-    .any(cell => @text.get(cell) is some(near) and near.any(text => text.overlaps(rect)))
+  @text.any_near(rect, text => text.overlaps(rect))
 }
 
 pub fn Space.is_free(self, rect: Rect) -> Bool { not @has_text(rect) and not @has_ink(rect) }
