@@ -265,34 +265,6 @@ pub spec fn is_end_of(point: Point, paths: [List<Point>], step: Size?) -> Bool {
   paths.get(at) is some(path) and path.last() is some(end) and identical(point, end)
 }
 
-// The distance between its ends.
-pub fn Stroke.span(self) -> F64 { (@points[@points.size - 1] - @points[0]).length() }
-
-// The point that's about this fraction of the way along, and the direction there.
-pub fn Stroke.part_way(self, fraction: F64) -> (Point, Point) {
-  position = fraction * F64(@points.size - 1)
-  at = position.floor().to_int_clamped(0, @points.size - 2)
-  (from, to) = (@points[at], @points[at + 1])
-  (from.mix(to, position - F64(at)), (to - from).normalize_or_zero())
-}
-
-// Evenly spaced points, from its middle out to both ends. They're at most 6 pixels apart, unless
-// that would take more than 65.
-pub fn Stroke.points_from_middle(self) -> List<Point> {
-  var lengths: List<F64> = [0.0]  // From its start to each of its points.
-  for at in 1..@points.size {
-    lengths.push(lengths[at - 1] + (@points[at] - @points[at - 1]).length())
-  }
-
-  half = lengths[lengths.size - 1] / 2.0
-  count = (half / 6.0).ceil().to_int_clamped(1, 32)
-  List.filled_by(count * 2 + 1, at => at - count).sorted_by(step => step.abs()).map(step => {
-    along = half + half * F64(step) / F64(count)
-    at = lengths[1..lengths.size - 1].partition_point(length => length < along)
-    @points[at] + (@points[at + 1] - @points[at]).normalize_or_zero() * (along - lengths[at])
-  })
-}
-
 fn end_of(paths: [List<Point>], step: Size?) -> Point {
   path = paths[step else return geometry.home]
   path[path.size - 1]

@@ -1,12 +1,13 @@
-import math { tau }
 import ./close_up
 import ./diagram { Stop }
 import ./drawn { are_apart, distance }
+import ./geometry { Point }
 import ./plans { Plan }
+import ./tags { expect_sound_tags }
 import ./towns { Rim, Town, Twig }
 
 // Discs that cover all the branches and marks, each a center and a radius.
-fn ink_of(drawing: Diagram) -> List<(Point, F64)> {
+pub fn ink_of(drawing: Diagram) -> List<(Point, F64)> {
   var discs: List<(Point, F64)> = [(geometry.home, diagram.home_radius)]
   for stop in drawing.stops { discs.push((stop.at, stop.kind.radius)) }
   for destination in drawing.destinations {
@@ -22,11 +23,11 @@ fn ink_of(drawing: Diagram) -> List<(Point, F64)> {
   discs
 }
 
-fn Label.words(self) -> Text { @rows.map(row => row.text[..]).join(" ") }
+pub fn words_of(label: Label) -> Text { label.rows.map(row => row.text[..]).join(" ") }
 
 fn gap_to(label: Label, stop: Stop) -> F64 { distance(label.rect, stop.at) - stop.kind.radius }
 
-fn checked_labels(file: Str) -> List<Label> {
+pub fn checked_labels(file: Str) -> List<Label> {
   plan = Plan.of(file)
   checked_labels_of(plan.network, plan.diagram())
 }
@@ -85,12 +86,12 @@ fn expect_names_by_their_stops(network: Network, drawing: Diagram, labels: [Labe
   stops = drawing.stops.filter(stop => stop.kind is not :passed)
   for label in labels.filter(label => label.rows[0].style is :stop) {
     if drawing.dial.rim is not none
-        and (label.leader is not none or label.words() == network.places.name(network.home)) {
+        and (label.leader is not none or words_of(label) == network.places.name(network.home)) {
       continue  // `checked_close_up` looks at these.
     }
 
     nearest = stops.min_by(stop => gap_to(label, stop)) else panic("a name has a stop")
-    expect network.places.name(nearest.place) == label.words()
+    expect network.places.name(nearest.place) == words_of(label)
     expect drawing.destinations.all(
       other => distance(label.rect, other.at) - diagram.destination_radius > gap_to(label, nearest)
     )
@@ -101,7 +102,7 @@ fn expect_labels_by_their_dots(network: Network, drawing: Diagram, labels: [Labe
   for destination in drawing.destinations {
     words = "{network.places.name(destination.place)} {destination.minutes} min"
     [label] =
-      labels.filter(label => label.words() == words) else panic("expected one label for {words}")
+      labels.filter(label => words_of(label) == words) else panic("expected one label for {words}")
     if label.leader == destination.at {
       // A leader is easy to miss, so the label keeps away from the other dots.
       for other in drawing.destinations {
@@ -116,66 +117,6 @@ fn expect_labels_by_their_dots(network: Network, drawing: Diagram, labels: [Labe
     expect gap < 19.0
     expect drawing.destinations.count(other => distance(label.rect, other.at) < gap + 5.0) == 1
   }
-}
-
-// A line has one tag, beside its ride or else beside its wait, unless neither has room.
-fn expect_sound_tags(network: Network, drawing: Diagram, labels: [Label]) {
-  var others = List<Label>()  // All but the tags that are by a wait.
-  for label in labels {
-    if label.kind is :tag(line) {
-      expect label.words() == network.lines[line].name
-      expect labels.count(other => other.kind == :tag(line)) == 1
-      if not is_by_ride(label, drawing, line) {
-        expect is_within(18.0, label, drawing, :wait(line))
-        continue
-      }
-    }
-
-    others.push(label)
-  }
-
-  // The waits' tags take no more of the page.
-  expect bounds(drawing, labels) == bounds(drawing, others)
-  expect_no_room_for_better_tags(network, drawing, labels)
-}
-
-// There's no room by a line that has no tag, or by the ride of one that's tagged by its wait.
-fn expect_no_room_for_better_tags(network: Network, drawing: Diagram, labels: [Label]) {
-  var ink = ink_of(drawing) + outline_of(drawing).map(point => (point, 1.0))
-  for label in labels {
-    start = label.leader else continue
-    ink += drawn.samples_along([start, label.rect.nearest(start)]).map(point => (point, 1.0))
-  }
-
-  page = bounds(drawing, [])
-  for stroke in drawing.strokes {
-    :ride(line) | :wait(line) = stroke.way else continue
-    tags = labels.filter(label => label.kind == :tag(line))
-    if tags is [tag] and (stroke.way is :wait(_) or is_by_ride(tag, drawing, line)) { continue }
-
-    // No place above, below or to one side of the stroke is free, with a few pixels to spare.
-    size = Wording { kind: :tag(line), rows: [Row.of(network.lines[line].name, :line)] }.size()
-    for point in drawn.samples_along(stroke.points) {
-      for side in [vec2(1.0, 0.0), vec2(-1.0, 0.0), vec2(0.0, 1.0), vec2(0.0, -1.0)] {
-        rect = Rect.around(point + side * 15.0 + side * size / 2.0, size)
-        expect page.union(rect.grown(4.0)) != page
-          or labels.any(label => not are_apart(label.rect, rect.grown(13.0)))
-          or ink.any(((center, radius)) => distance(rect, center) < radius + 7.0)
-      }
-    }
-  }
-}
-
-// Only a corner of a long tag is close to a slanting ride, and it may be past the ride's end.
-fn is_by_ride(tag: Label, drawing: Diagram, line: LineId) -> Bool {
-  is_within(max(18.0, tag.rect.size().x / 2.0), tag, drawing, :ride(line))
-}
-
-fn is_within(reach: F64, tag: Label, drawing: Diagram, way: network.Way) -> Bool {
-  drawing.strokes.any(stroke => {
-    stroke.way == way
-      and drawn.samples_along(stroke.points).any(at => distance(tag.rect, at) < reach)
-  })
 }
 
 test "every destination has a label, and labels are clear of everything" (twigs: List<Twig>) {
@@ -212,7 +153,7 @@ test "with room to spare, every ring is labeled and no label needs a leader" {
     "home A\nwalk A -9- B -12- C\nwalk A -3- D\ndestination B\ndestination C\ndestination D"
   )
   expect labels.all(label => label.leader is none)
-  expect labels.map(label => label.words())
+  expect labels.map(label => words_of(label))
     == ["5 min", "10 min", "15 min", "20 min", "25 min", "D 3 min", "B 9 min", "C 21 min"]
 }
 
@@ -230,7 +171,7 @@ test "a line is named once, and so is a stop where someone boards or gets off" {
     destination Pool
     destination Work
     """)
-  expect labels.filter(label => label.rows[0].style != :ring).map(label => label.words())
+  expect labels.filter(label => label.rows[0].style != :ring).map(label => words_of(label))
     == ["Pool 23 min", "Work 33 min", "Change", "Board", "Leave", "Blue", "Red"]
 }
 
@@ -274,56 +215,11 @@ test "the name of the stop after a transfer isn't put on the transfer" {
   drawing = plan.diagram()
   [_, change, leave] = drawing.stops else panic("expected three stops")
   expect not place(plan.network, drawing)
-    .any(label => label.words() == "Leave" and gap_to(label, change) <= gap_to(label, leave))
-}
-
-// A dot that's fenced in so closely that its label can't be beside it.
-const fenced_dot: Point = vec2(200.0, -100.0)
-const post_radius = 3.5
-
-// The posts of the fence, which may have an opening in one direction.
-fn fence(opening: Int?) -> List<Point> {
-  angles = List.filled_by(72, at => tau * F64(at) / 72.0).filter(angle => {
-    towards = opening else return true
-    (angle - tau * F64(towards) / 12.0).cos() < 0.92
-  })
-
-  angles.map(angle => fenced_dot + polar(angle, 25.0))
-}
-
-// Returns the points of the leader, or none if the label has to go to the margin.
-fn leader_past(branches: [Point], words: [Point]) -> List<Point>? {
-  var sheet = Sheet { space: Space.new(), marks: Marks.new() }
-  sheet.marks.add(Mark { kind: :dot, at: fenced_dot, radius: diagram.destination_radius })
-  for post in branches { sheet.space.add_ink(Capsule.disc(post, post_radius)) }
-  for post in words {
-    sheet.space.add_text(Rect.around(post, vec2(post_radius, post_radius)))
-  }
-
-  rows: List<Row> = [Row.of("School", :destination), Row.of("5 min", :minutes)]
-  spot = try sheet.spot_for(Wording { kind: :destination, rows }, fenced_dot)
-  expect spot.leader == fenced_dot
-  drawn.samples_along([fenced_dot, spot.rect.nearest(fenced_dot)])
-}
-
-fn does_cross(leader: [Point], posts: [Point]) -> Bool {
-  leader.any(point => posts.any(post => (point - post).length() <= post_radius))
-}
-
-test "a leader takes a clear way if there is one, in any direction" {
-  posts = fence(each(0..12))
-  expect leader_past(posts, []) is some(leader) and not does_cross(leader, posts)
-  expect leader_past([], posts) is some(leader) and not does_cross(leader, posts)
-}
-
-test "with no clear way, a leader crosses a branch but not a label" {
-  words = fence(each(0..12))
-  expect leader_past(fence(none), words) is some(leader) and not does_cross(leader, words)
-  expect leader_past([], fence(none)) is none
+    .any(label => words_of(label) == "Leave" and gap_to(label, change) <= gap_to(label, leave))
 }
 
 fn label_with(labels: [Label], style: lettering.Style, words: Str) -> Label {
-  [label] = labels.filter(label => label.rows[0].style == style and label.words() == words)
+  [label] = labels.filter(label => label.rows[0].style == style and words_of(label) == words)
     else panic("expected one label for {words}")
   label
 }
@@ -345,7 +241,7 @@ fn stops_used(plan: Plan, rim: Int) -> Set<network.PlaceId> {
   used
 }
 
-fn checked_close_up(file: Str, rim: close_up.Minutes) -> List<Label> {
+pub fn checked_close_up(file: Str, rim: close_up.Minutes) -> List<Label> {
   plan = Plan.of(file)
   (network, drawing) = (plan.network, plan.close_up(rim) else return [])
   labels = checked_labels_of(network, drawing)
@@ -416,13 +312,13 @@ test "the home is named if someone boards there, even with no wait" {
   _ = label_with(checked_close_up(file, 5), :stop, "A")
 }
 
-fn outline_of(drawing: Diagram) -> List<Point> {
+pub fn outline_of(drawing: Diagram) -> List<Point> {
   radius = drawing.dial.radius(drawing.outline else return [])
   drawn.samples_along(List.filled_by(361, degrees => polar(F64(degrees).to_radians(), radius)))
 }
 
 // Returns the outline's name.
-fn checked_overview(file: Str, rim: close_up.Minutes) -> Label? {
+pub fn checked_overview(file: Str, rim: close_up.Minutes) -> Label? {
   plan = Plan.of(file)
   drawing = try plan.overview(rim)
   labels = checked_labels_of(plan.network, drawing)
@@ -455,10 +351,6 @@ test "an outline is named even if it's tiny, or has branches all around it" {
   expect checked_overview(file, each(1, 10)) is not none
 }
 
-test "a tag is left out where the outline takes its room" {
-  expect checked_overview(towns.seeded_bush_file(10, 20), 13) is not none
-}
-
 test "a stop at a near destination is named in the overview" {
   plan =
     Plan.of("home A\nwalk A -9- B\nline Red\nwait 2\nstops B -9- C\ndestination B\ndestination C")
@@ -466,46 +358,4 @@ test "a stop at a near destination is named in the overview" {
   labels = checked_labels_of(plan.network, drawing)
   _ = label_with(labels, :stop, "B")
   _ = label_with(labels, :ring, "15 min")
-}
-
-// The words on a close-up's tags.
-fn tags_in_close_up(file: Str, rim: close_up.Minutes) -> List<Text> {
-  checked_close_up(file, rim).filter(label => label.kind is :tag(_)).map(label => label.words())
-}
-
-test "a line is tagged once any of its wait is in the close-up" {
-  rim = each(2..=18)
-  tags = tags_in_close_up(towns.wren_road, rim)
-  expect tags.has("12") == (rim > 3) and tags.has("12A") == (rim > 3)
-}
-
-test "a line that's waited for at two stops has one tag" {
-  file = """
-    home A
-    walk B -2- A -2- C
-    line Red
-      wait 9
-      stops D -9- B -30- C -9- E
-    destination A
-    destination D
-    destination E
-    """
-  expect tags_in_close_up(file, 5) == ["Red"]
-}
-
-test "a tag finds room beside a wait that's shorter than it, and is left out if there's none" {
-  (name, is_tagged) = each(("Coast Line Express", true), ("Long Line ".repeat(40).trim(), false))
-  var file = "home A\nwalk A -17- B\nline {name}\nwait 5\nstops B -9- C\ndestination C\n"
-  file.add("walk A -3- D\ndestination D")
-  expect tags_in_close_up(file, 18).has(name) == is_tagged
-}
-
-test "both lines at a transfer are tagged, however short the first ride" (
-  walk: towns.Minutes,
-  waits: [towns.Wait; 2],
-  ride: towns.Minutes,
-) {
-  file = "home A\nwalk A -{walk}- B\nline Red\nwait {waits[0]}\nstops B -{ride}- C\n"
-    + "line Blue\nwait {waits[1]}\nstops C -20- D\ndestination D"
-  expect checked_labels(file).count(label => label.kind is :tag(_)) == 2
 }

@@ -6,6 +6,7 @@ import ./label { Label }
 import ./labels
 import ./lettering { Row }
 import ./network { LineId, Network }
+import ./sheet
 
 pub data Page { bounds: Rect, labels: List<Label>, samples: List<Sample> }
 
@@ -22,7 +23,7 @@ pub data Panel { diagram: Diagram, labels: List<Label>, bounds: Rect }
 
 pub fn Panel.of(network: Network, take diagram: Diagram) -> Panel {
   placed = labels.place(network, diagram)
-  bounds = labels.bounds(diagram, placed)
+  bounds = sheet.bounds(diagram, placed)
   Panel { diagram, labels: placed, bounds }
 }
 
