@@ -6,6 +6,7 @@ import ./close_up { CloseUp }
 import ./diagram { Diagram }
 import ./itinerary
 import ./journeys
+import ./mistakes { Mistake }
 import ./reader
 import ./svg
 
@@ -33,14 +34,11 @@ fn run(options: Options) {
     fail WouldOverwriteInput {}
   }
 
-  text = input.utf8() else fail reader.Mistake { row: none, message: "the file isn't UTF-8 text" }
+  text = input.utf8() else fail Mistake { source: :file, message: "the file isn't UTF-8 text" }
   network = reader.read(text, reader.Listing { home: options.home, walks: options.walks })
   planned = journeys.plan(network) catch unreachable {
     names = unreachable.destinations.map(place => network.places.name(place))
-    fail reader.Mistake {
-      row: none,
-      message: "there's no way from home to {names.join(", or to ")}",
-    }
+    fail Mistake { source: :file, message: "there's no way from home to {names.join(", or to ")}" }
   }
 
   split = if options.close_up is some(rim) { CloseUp.of(planned, rim) } else { none }
@@ -67,14 +65,9 @@ fn report(exit_code: u8, message: Str) -> u8 {
   io.report(exit_code, "journeys: {system.unquoted_line(message)}")
 }
 
-fn report_mistakes(mistakes: [reader.Mistake]) -> u8 {
-  exit_code: u8 = if mistakes.all(mistake => mistake.option is not none) { 2 } else { 1 }
-  for mistake in mistakes {
-    source = mistake.option else mistake.row.map(row => "row {row}")
-    prefix = if source is some(name) { "{name}: " } else { "" }
-    _ = report(exit_code, "{prefix}{mistake.message}")
-  }
-
+fn report_mistakes(mistakes: [Mistake]) -> u8 {
+  exit_code: u8 = if mistakes.all(mistake => mistake.source is :option(_)) { 2 } else { 1 }
+  for mistake in mistakes { _ = report(exit_code, mistake.describe()) }
   exit_code
 }
 
@@ -82,7 +75,7 @@ fn main() -> u8 {
   options = cli.read<Options>("journeys") catch e { return cli.report(e) }
   run(options) catch failure {
     return match failure {
-      reader.Mistake(mistake) => report_mistakes([mistake])
+      Mistake(mistake) => report_mistakes([mistake])
       reader.Undeclared { mistakes } => report_mistakes(mistakes)
       WouldOverwriteInput(_) => report(2, "--out would overwrite the input")
       io.Error(e) => report(2, "{e}")

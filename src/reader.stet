@@ -1,14 +1,11 @@
 // Reads the listing editor's file, and the options for one listing. README.md describes the format.
 import system
 import unicode
+import ./mistakes { Mistake, Source }
 import ./network { Color, Line, Link, Network, PlaceId, Places, name_key }
 
 // What the command line adds to the file for one run, as it was typed.
 pub data Listing { home: Text? = none, walks: List<Text> = [] }
-
-// `row` counts from 1. It's none if the mistake is in an `option`, or is something that the file
-// leaves out.
-pub data Mistake { row: Int?, option: Text? = none, message: Text }
 
 // Each name that should have been declared, where it's first used, in that order.
 pub data Undeclared { mistakes: List<Mistake> }
@@ -88,16 +85,6 @@ fn former_home_keys(text: Str, listing: Listing) -> Set<Text> {
   if listing.home is none { Set<Text>() } else { keys_in_rows(text, "home") }
 }
 
-// Where something was written.
-type Source = row(Int) | option(Text)
-
-fn Source.mistake(self, message: Str) -> Mistake {
-  match self {
-    :row(row) => Mistake { row, message }
-    :option(option) => Mistake { row: none, option, message }
-  }
-}
-
 // A line whose rows are still being read.
 type LineDraft {
   name: Text,
@@ -121,7 +108,7 @@ type Reader {
   first_gap: Mistake? = none,  // A `stops` row that doesn't go on from the one before it.
 }
 
-fn Reader.mistake(self, message: Str) -> Mistake { @source.mistake(message) }
+fn Reader.mistake(self, message: Str) -> Mistake { Mistake { source: @source, message } }
 
 fn Reader.read_row(edit self, words: [Str]) {
   keyword = words.first() else return
@@ -231,8 +218,10 @@ fn Reader.read_line_detail(edit self, keyword: Str, rest: [Str]) {
 
 fn Reader.close_line(edit self) {
   line = @open_line.take() else return
-  wait = line.wait else fail line.source.mistake("{line.name} has no wait")
-  if line.hops.is_empty() { fail line.source.mistake("{line.name} has no stops") }
+  wait = line.wait else fail Mistake { source: line.source, message: "{line.name} has no wait" }
+  if line.hops.is_empty() {
+    fail Mistake { source: line.source, message: "{line.name} has no stops" }
+  }
 
   // allow(slow-guard): each line's hops are checked only once
   @lines.push(Line { name: line.name, wait, color: line.color, hops: line.hops })
@@ -380,9 +369,9 @@ fn Reader.read_place(edit self, words: [Str]) -> PlaceId {
 }
 
 fn Reader.finish(self) -> Network {
-  home = @home else fail Mistake { row: none, message: "there's no home" }
+  home = @home else fail Mistake { source: :file, message: "there's no home" }
   if @destinations.is_empty() {
-    fail Mistake { row: none, message: "there's no destination" }
+    fail Mistake { source: :file, message: "there's no destination" }
   }
 
   Network {
@@ -413,9 +402,10 @@ fn refuse_hidden_arrows(network: Network, meant: Set<Text>, first_uses: Map<Plac
   for place in places_on_the_way(network) {
     name = network.places.name(place)
     if not may_hide_arrow(name) or meant.has(name_key(name)) { continue }
-    fail first_uses[place].mistake(
-      "{name} seems to have an arrow in it, so write that as in A -4- B"
-    )
+    fail Mistake {
+      source: first_uses[place],
+      message: "{name} seems to have an arrow in it, so write that as in A -4- B",
+    }
   }
 }
 
@@ -427,7 +417,10 @@ fn refuse_undeclared(network: Network, declared: Set<Text>, first_uses: Map<Plac
   if undeclared.is_empty() { return }
   fail Undeclared {
     mistakes: undeclared.map(place => {
-      first_uses[place].mistake("{network.places.name(place)} isn't a declared place")
+      Mistake {
+        source: first_uses[place],
+        message: "{network.places.name(place)} isn't a declared place",
+      }
     }),
   }
 }

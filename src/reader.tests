@@ -80,21 +80,19 @@ test "a mistake is reported with its row" {
   )
 
   text = "home A\ndestination A\n{rows}"
-  expect mistake_in(text) == Mistake { row: text.lines().size, message }
+  expect mistake_in(text) == Mistake { source: :row(text.lines().size), message }
 }
 
 test "what the file leaves out is reported" {
-  expect read("") fails Mistake { row: none, option: none, message: "there's no home" }
-  expect read("home A") fails Mistake { row: none, option: none, message: "there's no destination" }
+  expect read("") fails Mistake { source: :file, message: "there's no home" }
+  expect read("home A") fails Mistake { source: :file, message: "there's no destination" }
   expect read("home A\ndestination A\nline L\nstops A -1- B") fails Mistake {
-    row: some(3),
-    option: none,
+    source: :row(3),
     message: "L has no wait",
   }
 
   expect read("home A\ndestination A\nline L\nwait 1") fails Mistake {
-    row: some(3),
-    option: none,
+    source: :row(3),
     message: "L has no stops",
   }
 }
@@ -102,7 +100,7 @@ test "what the file leaves out is reported" {
 test "an arrow that's run into its names is refused" {
   text = "home A\nline L\nwait 1\nstops A -1- Mill Lane-9-Market -1- C\ndestination C"
   expect mistake_in(text) == Mistake {
-    row: 4,
+    source: :row(4),
     message: "Mill Lane-9-Market seems to have an arrow in it, so write that as in A -4- B",
   }
 }
@@ -110,7 +108,7 @@ test "an arrow that's run into its names is refused" {
 // The minutes of each link, or none if the file is refused at this row.
 fn minutes_read(text: Str, row: Int) -> List<u32>? {
   network = read(text) catch Mistake(mistake) {
-    expect mistake.row == row
+    expect mistake.source == :row(row)
     return none
   }
 
@@ -217,12 +215,12 @@ test "names are the same whatever invisible characters they have" {
   name = each("{mark}Elm Row", "El{mark}m Row", "Elm {mark} Row", "Elm Row{mark}", "Elm Row {mark}")
   expect read("home Elm Row\ndestination {name}").places.names == ["Elm Row"]
   expect read("home {name}\ndestination Elm Row").places.names == [name]
-  expect mistake_in("line Elm Row\nwait 1\nstops A -1- B\nline {name}")?.row == 4
+  expect mistake_in("line Elm Row\nwait 1\nstops A -1- B\nline {name}")?.source == :row(4)
 }
 
 test "invisible characters neither make a name nor hide an arrow" {
   mark = each(invisibles)
-  expect mistake_in("home {mark}") == Mistake { row: 1, message: "a name is missing" }
+  expect mistake_in("home {mark}") == Mistake { source: :row(1), message: "a name is missing" }
   expect minutes_read("home A\nwalk A -1- B {mark}-{mark}4-{mark} C -2- Z\ndestination Z", 2)
     is none
 }
@@ -240,7 +238,7 @@ test "names are the same whichever apostrophes they have, and are shown as first
     "line L\nwait 1\nstops {first} -1- B\nhome B\ndestination {later}",
   )
   expect read(text).places.names.filter(name => name != "B") == [first]
-  expect mistake_in("line {first}\nwait 1\nstops A -1- B\nline {later}")?.row == 4
+  expect mistake_in("line {first}\nwait 1\nstops A -1- B\nline {later}")?.source == :row(4)
 }
 
 test "an apostrophe still counts as part of a name" {
@@ -267,7 +265,7 @@ test "a # that stands alone is a mistake, anywhere in any kind of row" {
   note = each(" #", " # by the park", "\t#\t-1- Park", "\u{a0}#\u{a0}new", " \u{200e}#\u{fe0f} new")
   rows[at] = "{words[..cut].join(" ")}{note} {words[cut..].join(" ")}"
   expect mistake_in(rows.join("\n"))
-    == Mistake { row: at + 1, message: "a note needs a row of its own" }
+    == Mistake { source: :row(at + 1), message: "a note needs a row of its own" }
 }
 
 test "a note on a row of its own changes nothing, wherever it is" {
@@ -289,7 +287,7 @@ fn undeclared_in(text: Str) -> List<Mistake> {
 }
 
 fn undeclared(row: Int, name: Str) -> Mistake {
-  Mistake { row, message: "{name} isn't a declared place" }
+  Mistake { source: :row(row), message: "{name} isn't a declared place" }
 }
 
 test "an undeclared name is given once, as first spelled, even if it seems to hide an arrow" {
@@ -332,7 +330,7 @@ test "a slip where two rows of stops meet is reported with the other undeclared 
 
 test "rows of stops have to meet even if their places are declared" {
   expect mistake_in(line_in_two_rows("B", "C") + "\nline M\nwait 1\nstops A -1- C\nstops B -1- Z")
-    == Mistake { row: 7, message: "these stops have to go on from B" }
+    == Mistake { source: :row(7), message: "these stops have to go on from B" }
 }
 
 const example: [u8] = embed "../examples/alder-street.txt"
@@ -366,5 +364,5 @@ test "a name in a --walk can look like a chain or an arrow just where one in a r
   walks: List<Text> = ["4-12-10 Jingumae -1- Level -1 -2> Z"]
   listing = Listing { home: "4-12-10 Jingumae", walks }
   expect read("destination Z\nplace Level -1", listing).walks.map(walk => walk.minutes) == [1, 2]
-  expect read("destination Z", listing) fails Mistake { option: some("--walk"), .. }
+  expect read("destination Z", listing) fails Mistake { source: :option("--walk"), .. }
 }
