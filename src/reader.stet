@@ -1,6 +1,7 @@
 // Reads the listing editor's file, and the options for one listing. README.md describes the format.
 import system
 import unicode
+import ./arrows { Arrow }
 import ./mistakes { Mistake, Source }
 import ./network { Color, Line, Link, Network, PlaceId, Places, name_key }
 
@@ -33,7 +34,7 @@ pub fn read(text: Str, listing: Listing = Listing {}) -> Network {
   network = reader.finish()
   meant = declared.union(former_home_keys(text, listing))
   if declared.is_empty() {
-    refuse_hidden_arrows(network, meant, reader.first_uses)
+    refuse_joined_names(network, meant, reader.first_uses)
   } else {
     refuse_undeclared(network, meant, reader.first_uses)
   }
@@ -192,7 +193,7 @@ fn Reader.read_line_detail(edit self, keyword: Str, rest: [Str]) {
   match keyword {
     "wait" => {
       if line.wait is not none { fail @mistake("{line.name} already has a wait") }
-      line.wait = @read_minutes(rest.join(" "))
+      line.wait = @read_wait(rest.join(" "))
     }
     "color" => {
       if line.color is not none { fail @mistake("{line.name} already has a color") }
@@ -229,15 +230,15 @@ fn Reader.close_line(edit self) {
 
 // Reads a chain such as `Mill Lane -3- Canal Bridge -2> Market`, which has at least one link.
 fn Reader.read_links(edit self, words: [Str]) -> List<Link> {
-  names = words.split_where(word => is_arrow(word))
-  arrow_words = words.filter(word => is_arrow(word))
-  var arrows = List<Arrow>()
+  names = words.split_where(word => Arrow.of(word) is not none)
+  joins = words.filter_map(word => Arrow.of(word))
+  var minutes = List<u32>()
   for at, name in names {
-    @refuse_mistyped_arrow(name)
-    if arrow_words.get(at) is some(word) { arrows.push(@read_arrow(word)) }
+    @refuse_broken_arrow(name)
+    if joins.get(at) is some(arrow) { minutes.push(@minutes_of(arrow)) }
   }
 
-  if arrows.is_empty() {
+  if joins.is_empty() {
     fail @mistake("expected places with minutes between them, as in A -4- B")
   }
 
@@ -245,104 +246,33 @@ fn Reader.read_links(edit self, words: [Str]) -> List<Link> {
   for name in names { stops.push(@read_place(name)) }
 
   var links = List<Link>()
-  for at, arrow in arrows {
+  for at, arrow in joins {
     from = stops[at]
     to = stops[at + 1]
     if from == to { fail @mistake("{@places.name(from)} is linked to itself") }
-    links.push(Link { from, to, minutes: arrow.minutes, is_two_way: arrow.is_two_way })
+    links.push(Link { from, to, minutes: minutes[at], is_two_way: arrow.is_two_way })
   }
 
   links
 }
 
-type Arrow { minutes: u32, is_two_way: Bool }
-
-fn Reader.read_arrow(self, word: Str) -> Arrow {
-  digits = inside_arrow(word)
-    else fail @mistake("expected minutes as -4-, or as -4> for one way, but found {word}")
-  minutes = @read_minutes(digits)
-  if minutes == 0 { fail @mistake("a walk or a ride takes at least 1 minute") }
-  Arrow { minutes, is_two_way: word.ends_with("-") }
+fn Reader.minutes_of(self, arrow: Arrow) -> u32 {
+  if arrow.minutes == 0 { fail @mistake("a walk or a ride takes at least 1 minute") }
+  @within_limit(arrow.minutes)
 }
 
-// A name such as `Level -1` has to be declared, or it could be two with a slip between them.
-fn Reader.refuse_mistyped_arrow(self, name: [Str]) {
-  word = name.first_where(word => is_like_arrow(word)) else return
-  if @declared.has(name_key(name.join(" "))) { return }
-  _ = @read_arrow(word)  // This fails, and says what's wrong with the arrow.
+// A name such as `Level -1` needs a `place` row, or it could be two with a slip between them.
+fn Reader.refuse_broken_arrow(self, name: [Str]) {
+  message = arrows.broken_arrow_in(name) else return
+  if not @declared.has(name_key(name.join(" "))) { fail @mistake(message) }
 }
 
-// No declaration changes which words these are, so a file means the same with and without them.
-fn is_arrow(word: Str) -> Bool { inside_arrow(word)?.to_u64() is not none }
-
-// This also matches a mistyped arrow such as `-4`, `4>` or `<4-`, so that it's reported.
-fn is_like_arrow(word: Str) -> Bool {
-  word.bytes.any(byte => byte.is_digit())
-    and (word.starts_with("-") or word.ends_with("-") or word.ends_with(">"))
+fn Reader.read_wait(self, digits: Str) -> u32 {
+  @within_limit(digits.to_u64() else fail @mistake("expected a whole number of minutes"))
 }
 
-// Whether a name may really be two, with an arrow between them, as in `A-4-B`, `A - 4 - B` or
-// `A –4– B`. Taking that for one place would lose the minutes without a word.
-fn may_hide_arrow(name: Str) -> Bool {
-  plain = without_units(with_plain_dashes(name_key(name)))
-  pieces = plain.replace(">", "-").split('-').list()
-  has_minutes = pieces.size > 2 and pieces[1..pieces.size - 1].any(piece => is_like_minutes(piece))
-  has_minutes or plain.words().any(word => {
-    is_like_arrow(word.replace("<", "-")) or inside_arrow(word.trim_prefix("<")) is not none
-  })
-}
-
-// A word processor may swap a hyphen for another dash, and some keyboards type wide characters.
-fn with_plain_dashes(name: Str) -> Text {
-  var plain = ""
-  for char in unicode.nfkc(name).chars {
-    if char is '−' or unicode.category(char) is :dash_punctuation {
-      plain.add("-")
-    } else if char is '→' {
-      plain.add("->")
-    } else {
-      plain.push_char(char)
-    }
-  }
-
-  plain
-}
-
-// Turns each `4m` or `4 mins.` into a bare `4`. The name is in lower case.
-fn without_units(name: Str) -> Text {
-  var bare = "", rest = name
-  while not rest.is_empty() {
-    (words, from_number) = unicode.split_prefix_where(rest, char => not is_in_number(char))
-    (number, after_number) = unicode.split_prefix_where(from_number, is_in_number)
-    bare.add("{words}{number}")
-    rest = strip_unit(after_number) else after_number
-  }
-
-  bare
-}
-
-fn strip_unit(text: Str) -> Str? {
-  (unit, rest) = unicode.split_prefix_where(text.trim_start(), unicode.is_letter)
-  if unit is not "m" | "min" | "mins" | "minute" | "minutes" { return none }
-  if rest.get(0) is some(next) and next.is_digit() { return none }  // The word goes on, as in m2.
-  rest.trim_prefix(".")
-}
-
-fn is_like_minutes(text: Str) -> Bool {
-  number = text.trim()
-  not number.is_empty() and number.char_list().all(char => is_in_number(char))
-}
-
-fn is_in_number(char: Char) -> Bool { char is '0'..='9' | '.' }
-
-fn inside_arrow(arrow: Str) -> Str? {
-  rest = try arrow.strip_prefix("-")
-  rest.strip_suffix("-") else rest.strip_suffix(">")
-}
-
-fn Reader.read_minutes(self, digits: Str) -> u32 {
-  number = digits.to_u64() else fail @mistake("expected a whole number of minutes")
-  u32.of(number) else fail @mistake("that's too many minutes")
+fn Reader.within_limit(self, minutes: u64) -> u32 {
+  u32.of(minutes) else fail @mistake("that's too many minutes")
 }
 
 fn parse_color(text: Str) -> Color? {
@@ -398,10 +328,10 @@ fn places_on_the_way(network: Network) -> List<PlaceId> {
   places
 }
 
-fn refuse_hidden_arrows(network: Network, meant: Set<Text>, first_uses: Map<PlaceId, Source>) {
+fn refuse_joined_names(network: Network, meant: Set<Text>, first_uses: Map<PlaceId, Source>) {
   for place in places_on_the_way(network) {
     name = network.places.name(place)
-    if not may_hide_arrow(name) or meant.has(name_key(name)) { continue }
+    if not arrows.seems_to_be_joined_names(name) or meant.has(name_key(name)) { continue }
     fail Mistake {
       source: first_uses[place],
       message: "{name} seems to have an arrow in it, so write that as in A -4- B",
