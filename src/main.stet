@@ -3,6 +3,7 @@ import cli
 import io
 import system
 import ./close_up { CloseUp }
+import ./declarations
 import ./diagram { Diagram }
 import ./itinerary
 import ./journeys
@@ -76,7 +77,7 @@ fn main() -> u8 {
   run(options) catch failure {
     return match failure {
       Mistake(mistake) => report_mistakes([mistake])
-      reader.Undeclared { mistakes } => report_mistakes(mistakes)
+      declarations.Undeclared { mistakes } => report_mistakes(mistakes)
       WouldOverwriteInput(_) => report(2, "--out would overwrite the input")
       io.Error(e) => report(2, "{e}")
     }

@@ -1,15 +1,13 @@
-// Reads the listing editor's file, and the options for one listing. README.md describes the format.
+// Reads the listing editor's file, a row at a time. README.md describes the format.
+part listing
+
 import system
 import unicode
 import ./arrows { Arrow }
+import ./declarations { has_only }
 import ./mistakes { Mistake, Source }
 import ./network { Color, Line, Link, Network, PlaceId, Places, name_key }
-
-// What the command line adds to the file for one run, as it was typed.
-pub data Listing { home: Text? = none, walks: List<Text> = [] }
-
-// Each name that should have been declared, where it's first used, in that order.
-pub data Undeclared { mistakes: List<Mistake> }
+import ./rows { has_note, keys_in_rows, rows_of, with_line_feeds }
 
 pub fn read(text: Str, listing: Listing = Listing {}) -> Network {
   // Once a file declares any place, no other name gets past here.
@@ -22,6 +20,7 @@ pub fn read(text: Str, listing: Listing = Listing {}) -> Network {
     result.places.is_called(result.home, single_spaced(name))
   }
 
+  // These are kept out of Places, whose order settles ties and whose spellings are shown.
   declared = keys_in_rows(text, "place")
   var reader = Reader { declared }
   for index, row in rows_of(text) {
@@ -34,56 +33,13 @@ pub fn read(text: Str, listing: Listing = Listing {}) -> Network {
   network = reader.finish()
   meant = declared.union(former_home_keys(text, listing))
   if declared.is_empty() {
-    refuse_joined_names(network, meant, reader.first_uses)
+    declarations.refuse_joined_names(network, meant, reader.first_uses)
   } else {
-    refuse_undeclared(network, meant, reader.first_uses)
+    declarations.refuse_undeclared(network, meant, reader.first_uses)
   }
 
   if reader.first_gap is some(gap) { fail gap }
   network
-}
-
-// Whether each place is the home, a destination or one of those that are declared.
-spec fn has_only(network: Network, declared: Set<Text>) -> Bool {
-  every place: PlaceId {
-    if is_on_the_way(network, place) { declared.has(name_key(network.places.name(place))) }
-  }
-}
-
-spec fn is_on_the_way(network: Network, place: PlaceId) -> Bool {
-  network.places.has(place) and place != network.home and not network.destinations.has(place)
-}
-
-fn single_spaced(name: Str) -> Text { unicode.words(name).join(" ") }
-
-fn rows_of(text: Str) -> List<Text> {
-  with_line_feeds(text.trim_prefix("\u{feff}")).lines().map(row => copy row)
-}
-
-// Pasted text can have any of Unicode's line breaks.
-fn with_line_feeds(text: Str) -> Text {
-  unicode
-    .split_where(text.replace("\r\n", "\n"), char => {
-      char is '\r' | '\u{b}' | '\u{c}' | '\u{85}' | '\u{2028}' | '\u{2029}'
-    })
-    .join("\n")
-}
-
-// The keys of the names in one kind of row. Those of `place` rows are kept out of Places, whose
-// order settles ties and whose spellings are shown.
-fn keys_in_rows(text: Str, keyword: Str) -> Set<Text> {
-  var keys = Set<Text>()
-  for row in rows_of(text) {
-    words = unicode.words(row)
-    if words.first() == keyword { keys.add(name_key(words[1..].join(" "))) }
-  }
-
-  keys
-}
-
-// The place in the `home` row still counts as declared when the journeys start somewhere else.
-fn former_home_keys(text: Str, listing: Listing) -> Set<Text> {
-  if listing.home is none { Set<Text>() } else { keys_in_rows(text, "home") }
 }
 
 // A line whose rows are still being read.
@@ -96,7 +52,7 @@ type LineDraft {
 }
 
 type Reader {
-  declared: Set<Text>,
+  declared: Set<Text>,       // The keys of the names in `place` rows.
   source: Source = :row(1),  // What's being read.
   places: Places = Places.new(),
   home: PlaceId? = none,
@@ -146,46 +102,6 @@ fn Reader.read_row(edit self, words: [Str]) {
       "expected home, place, walk, line, wait, color, stops or destination, but found {keyword}"
     )
   }
-}
-
-fn has_note(words: [Str]) -> Bool { words.any(word => word.has('#') and name_key(word) == "#") }
-
-// This comes after the file's rows, since a place keeps the spelling that it's first given.
-fn Reader.read_listing(edit self, listing: Listing) {
-  claim if succeeds {
-    match listing.home {
-      some(name) => @home is some(home) and @places.is_called(home, single_spaced(name))
-      none => @home == old @home
-    }
-  }
-
-  // Nothing of the file's is lost or respelled, and each --walk adds at least one link.
-  claim @walks.starts_with(old @walks) and @places.names.starts_with(old @places.names)
-  claim identical(@lines, old @lines) and identical(@destinations, old @destinations)
-  claim if succeeds { @walks.size >= (old @walks).size + listing.walks.size }
-
-  if listing.home is some(name) {
-    @source = :option("--home")
-    @home = @read_place(@option_words(name))
-  }
-
-  count = listing.walks.size
-  for at, walk in listing.walks {
-    @source = :option(if count == 1 { "--walk" } else { "--walk {at + 1} of {count}" })
-    links = @read_links(@option_words(walk))
-    @walks.append(links)
-  }
-}
-
-// An option holds what would follow the keyword in one row.
-fn Reader.option_words(self, value: Str) -> List<Str> {
-  from value
-
-  if system.raw_name_bytes(value).utf8() is none { fail @mistake("it isn't UTF-8 text") }
-  if with_line_feeds(value).trim().has('\n') { fail @mistake("there's a line break in it") }
-  words = unicode.words(value)
-  if has_note(words) { fail @mistake("a # can't stand alone in it") }
-  words
 }
 
 fn Reader.read_line_detail(edit self, keyword: Str, rest: [Str]) {
@@ -310,47 +226,5 @@ fn Reader.finish(self) -> Network {
     walks: @walks,
     lines: @lines,
     destinations: @destinations.keys(),
-  }
-}
-
-// The home and the destinations have rows of their own, so their names are meant, even 4-12-10.
-// These are the other places, in the order in which they're first used.
-fn places_on_the_way(network: Network) -> List<PlaceId> {
-  claim every place: PlaceId { result.has(place) == is_on_the_way(network, place) }
-
-  destinations = Set.of(network.destinations)
-  var places = List<PlaceId>()
-  for at in 0..network.places.names.size {
-    place = PlaceId.at(network.places.names, at)
-    if place != network.home and not destinations.has(place) { places.push(place) }
-  }
-
-  places
-}
-
-fn refuse_joined_names(network: Network, meant: Set<Text>, first_uses: Map<PlaceId, Source>) {
-  for place in places_on_the_way(network) {
-    name = network.places.name(place)
-    if not arrows.seems_to_be_joined_names(name) or meant.has(name_key(name)) { continue }
-    fail Mistake {
-      source: first_uses[place],
-      message: "{name} seems to have an arrow in it, so write that as in A -4- B",
-    }
-  }
-}
-
-fn refuse_undeclared(network: Network, declared: Set<Text>, first_uses: Map<PlaceId, Source>) {
-  claim succeeds == has_only(network, declared)
-
-  undeclared = places_on_the_way(network)
-    .filter(place => not declared.has(name_key(network.places.name(place))))
-  if undeclared.is_empty() { return }
-  fail Undeclared {
-    mistakes: undeclared.map(place => {
-      Mistake {
-        source: first_uses[place],
-        message: "{network.places.name(place)} isn't a declared place",
-      }
-    }),
   }
 }

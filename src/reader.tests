@@ -1,3 +1,5 @@
+import ./declarations { Undeclared }
+
 fn links_of(network: Network, links: [Link]) -> List<Text> {
   links.map(link => {
     arrow = if link.is_two_way { "-" } else { ">" }
