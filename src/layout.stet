@@ -2,7 +2,8 @@
 //
 // The tree is split into limbs. At a fork, the child with the most tips carries its limb straight
 // on, and each of the others starts a new limb, which bends aside into a wedge of its own. A limb's
-// wedge holds the wedges of all its offshoots. Last, the spacing module makes room at the marks.
+// wedge holds the wedges of all its offshoots. That gives each limb a provisional angle, and the
+// spacing module works out the final ones from those, to make room at the marks.
 import math { tau }
 import ./dial { Dial }
 import ./geometry { Point, polar }
@@ -13,18 +14,20 @@ import ./tree { Step, Tree }
 const top_gap = tau / 12.0
 
 const max_bend_pixels = 130.0
+const max_offshoot_gap = tau / 10.0
+
+// How many times its usual radius a crowded diagram may have, and the sizes that it tries in turn.
+const max_growth = 8.0
+const growth_steps = [1.0, 1.25, 1.5, 2.0, 3.0, 4.0, 6.0, max_growth]
 
 // A branch keeps its wedge beyond its tip, so crowded rings compete for the circle. A larger dial
 // settles that, unless a very distant destination keeps them crowded at any size that's of use.
 pub fn dial_with_room(branches: Tree, marked: Set<Size>, usual: Dial) -> Dial {
   claim result.rim == usual.rim
 
-  for factor in [1.0, 1.25, 1.5, 2.0, 3.0, 4.0, 6.0, 8.0] {
+  for factor in growth_steps {
     dial = usual.enlarged(factor)
-    var forest = Forest.of(branches, marked, dial)
-    forest.size_wedges()
-    forest.aim_limbs()
-    if forest.spacing().has_room_on_every_ring() { return dial }
+    if Forest.of(branches, marked, dial).spacing().has_room_on_every_ring() { return dial }
   }
 
   usual
@@ -39,9 +42,7 @@ pub fn paths(branches: Tree, marked: Set<Size>, dial: Dial) -> List<List<Point>>
 
   steps = branches.steps
   var forest = Forest.of(branches, marked, dial)
-  forest.size_wedges()
-  forest.aim_limbs()
-  forest.turn_limbs(forest.spacing().angles())
+  forest.aim_limbs(forest.spacing().angles())
 
   var result = List<List<Point>>()
   for at, step in steps {
@@ -80,6 +81,7 @@ type Limb {
   far_spread: F64 = 0.0,
   offset: F64 = 0.0,  // The angle from its parent, which is positive on the parent's far side.
 
+  // Where it points as it leaves its parent, and after its bend. Only `aim_limbs` sets these.
   start_angle: F64 = 0.0,
   angle: F64 = 0.0,
 }
@@ -124,6 +126,7 @@ fn crowns_of(branches: Tree, dial: Dial) -> List<Crown> {
   crowns
 }
 
+// The limbs, with their wedges sized but not yet aimed.
 fn Forest.of(branches: Tree, marked: Set<Size>, dial: Dial) -> Forest {
   claim result.limb_of.size == branches.steps.size
   claim every at, step in branches.steps {
@@ -152,6 +155,7 @@ fn Forest.of(branches: Tree, marked: Set<Size>, dial: Dial) -> Forest {
     }
   }
 
+  forest.size_wedges()
   forest
 }
 
@@ -207,7 +211,7 @@ fn Forest.size_wedges(edit self) {
 // only asks for a gap of about its bend's length, and a little more for a label. Near home,
 // even that could wind it halfway around.
 fn Limb.wanted_gap(self) -> F64 {
-  min((36.0 + (@bend_end - @start) * 0.7) / @bend_end, tau / 10.0)
+  min((36.0 + (@bend_end - @start) * 0.7) / @bend_end, max_offshoot_gap)
 }
 
 // A limb passes over the wedges between it and its parent, so it has to finish its bend before the
@@ -222,34 +226,39 @@ fn Forest.hurry_outer_bends(edit self, inner_first: [Size]) {
   }
 }
 
-// The limbs from home share out the angle that their wedges leave over.
-fn Forest.aim_limbs(edit self) {
+// Where each limb would point if the marks needed no room. The limbs from home share out the angle
+// that their wedges leave over.
+fn Forest.provisional_angles(self) -> List<F64> {
   spare = tau - top_gap - @roots.sum(id => @limbs[id].near_spread + @limbs[id].far_spread)
   margin = spare / F64(max(@roots.size, 1)) / 2.0
-  var edge = top_gap / 2.0
-  for id in copy @roots {
-    edit root = @limbs[id]
-    root.angle = edge + margin + root.near_spread
-    root.start_angle = root.angle
-    edge = root.angle + root.far_spread + margin
+  var angles = List.filled(@limbs.size, 0.0), edge = top_gap / 2.0
+  for id in @roots {
+    angles[id] = edge + margin + @limbs[id].near_spread
+    edge = angles[id] + @limbs[id].far_spread + margin
   }
 
-  for at in 0..@limbs.size {
-    parent = copy @limbs[at]
-    far_side = if parent.angle >= parent.start_angle { 1.0 } else { -1.0 }
+  // It's 1 if a limb's far side is clockwise, and otherwise -1.
+  var far_sides = List.filled(@limbs.size, 1.0)
+  for at, parent in @limbs {
     for id in parent.offshoots {
-      @limbs[id].start_angle = parent.angle
-      @limbs[id].angle = parent.angle + far_side * @limbs[id].offset
+      angles[id] = angles[at] + far_sides[at] * @limbs[id].offset
+      if angles[id] < angles[at] { far_sides[id] = -1.0 }
     }
   }
+
+  angles
 }
 
 fn Forest.spacing(self) -> Spacing {
-  spokes = @limbs.map(limb => Spoke { angle: limb.angle, start: limb.start, marks: limb.marks })
+  var spokes = List<Spoke>()
+  for at, angle in @provisional_angles() {
+    spokes.push(Spoke { angle, start: @limbs[at].start, marks: @limbs[at].marks })
+  }
+
   Spacing.of(spokes, tau - top_gap)
 }
 
-fn Forest.turn_limbs(edit self, angles: [F64]) {
+fn Forest.aim_limbs(edit self, angles: [F64]) {
   for id in copy @roots { @limbs[id].start_angle = angles[id] }
   for at, angle in angles {
     @limbs[at].angle = angle
