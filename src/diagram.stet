@@ -63,22 +63,10 @@ pub fn Diagram.of(network: Network, journeys: [Journey]) -> Diagram {
     result.stops, branches.tree.steps, laid_out, result.dial, branches.tree.steps.size,
   )
 
-  merged = tree.merge(journeys)
   usual = Dial.new(journeys.map(journey => journey.minutes).max() else 0, journeys.size)
-  dial = layout.dial_with_room(merged.tree, marked_steps(merged), usual)
-  paths = layout.paths(merged.tree, marked_steps(merged), dial)
-  (strokes, stops) = strokes_and_stops(merged.tree, paths, dial)
-
-  var destinations = List<Destination>()
-  for at, journey in journeys {
-    invariant destinations.size == at and every done in 0..at {
-      is_dot_of(destinations[done], journeys[done], dial)
-        and is_end_of(destinations[done].at, paths, merged.ends[done])
-    }
-
-    destinations.push(Destination.of(network, journey, end_of(paths, merged.ends[at])))
-  }
-
+  Branches { dial, strokes, stops, ends } = Branches.of(journeys, usual)
+  destinations =
+    List.filled_by(journeys.size, at => Destination.of(network, journeys[at], ends[at]))
   Diagram { dial, strokes, stops, destinations }
 }
 
@@ -112,15 +100,11 @@ pub fn Diagram.close_up(network: Network, journeys: [Journey], split: CloseUp) -
       }
   }
 
-  merged = tree.merge(journeys)
   usual = Dial.with_rim(split.rim, split.near.size + split.groups.size)
-  dial = layout.dial_with_room(merged.tree, marked_steps(merged), usual)
-  paths = layout.paths(merged.tree, marked_steps(merged), dial)
-  (strokes, stops) = strokes_and_stops(merged.tree, paths, dial)
-  destinations =
-    split.near.map(at => Destination.of(network, journeys[at], end_of(paths, merged.ends[at])))
+  Branches { dial, strokes, stops, ends } = Branches.of(journeys, usual)
+  destinations = split.near.map(at => Destination.of(network, journeys[at], ends[at]))
   exits = split.groups.map(group => {
-    at = end_of(paths, merged.ends[group[0]])
+    at = ends[group[0]]
     Exit {
       sign: close_up.sign(network, journeys, group),
       at,
@@ -173,6 +157,19 @@ fn Destination.of(network: Network, journey: Journey, at: Point) -> Destination 
     itinerary: itinerary.describe(network, journey),
     at,
   }
+}
+
+// What every kind of diagram has. `ends` has the point at which each journey's branch ends.
+type Branches { dial: Dial, strokes: List<Stroke>, stops: List<Stop>, ends: List<Point> }
+
+// The dial is the `usual` one, unless the marks need a larger one.
+fn Branches.of(journeys: [Journey], usual: Dial) -> Branches {
+  merged = tree.merge(journeys)
+  marked = marked_steps(merged)
+  dial = layout.dial_with_room(merged.tree, marked, usual)
+  paths = layout.paths(merged.tree, marked, dial)
+  (strokes, stops) = strokes_and_stops(merged.tree, paths, dial)
+  Branches { dial, strokes, stops, ends: merged.ends.map(end => end_of(paths, end)) }
 }
 
 fn strokes_and_stops(
