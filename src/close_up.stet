@@ -5,8 +5,8 @@ import ./travel
 
 pub type Minutes = Int where 1 <= it <= 120
 
-// `near` and `groups` have positions in the list of journeys, in its order.
-pub data CloseUp { rim: Minutes, near: List<Size>, groups: List<Group> }
+// These have positions in the list of journeys, in its order. `groups` shares out the `far` ones.
+pub data CloseUp { rim: Minutes, near: List<Size>, far: List<Size>, groups: List<Group> }
 
 // Far journeys that leave together.
 pub type Group = List<Size> where not it.is_empty()
@@ -29,6 +29,11 @@ pub fn CloseUp.of(journeys: [Journey], rim: Minutes) -> CloseUp? {
 
   claim if result is some(split) { leave_together(split.groups, journeys, rim) }
 
+  // `far` has just the far journeys, in order.
+  claim if result is some(split) {
+    split.far == range_list(0, journeys.size).filter(at => journeys[at].minutes > rim)
+  }
+
   var near = List<Size>(), far = List<Size>()
   for done, journey in journeys {
     invariant every at: Int {
@@ -43,7 +48,7 @@ pub fn CloseUp.of(journeys: [Journey], rim: Minutes) -> CloseUp? {
   }
 
   if near.is_empty() or far.is_empty() { return none }
-  CloseUp { rim, near, groups: groups_of(journeys, far, rim) }
+  CloseUp { rim, near, far, groups: groups_of(journeys, far, rim) }
 }
 
 fn groups_of(journeys: [Journey], far: [Size], rim: Minutes) -> List<Group> {

@@ -116,12 +116,13 @@ pub fn Diagram.close_up(network: Network, journeys: [Journey], split: CloseUp) -
 }
 
 // The far journeys, whole.
-pub fn Diagram.overview(network: Network, journeys: [Journey], rim: close_up.Minutes) -> Diagram {
-  spec far = journeys.filter(journey => journey.minutes > rim)
-  claim result.destinations.size == far.size
-    and every at, journey in far { is_dot_of(result.destinations[at], journey, result.dial) }
+pub fn Diagram.overview(network: Network, journeys: [Journey], split: CloseUp) -> Diagram {
+  // Each far journey has one dot, with its place and its time.
+  claim result.destinations.size == split.far.size and every n, at in split.far {
+    at < journeys.size and is_dot_of(result.destinations[n], journeys[at], result.dial)
+  }
 
-  Diagram { ..Diagram.of(network, journeys.filter(journey => journey.minutes > rim)), outline: rim }
+  Diagram { ..Diagram.of(network, split.far.map(at => journeys[at])), outline: split.rim }
 }
 
 // An arrowhead's base is on the rim, or just beyond a mark that's there.

@@ -23,6 +23,5 @@ pub fn Plan.close_up(self, rim: Minutes) -> Diagram? {
 }
 
 pub fn Plan.overview(self, rim: Minutes) -> Diagram? {
-  split = try @split(rim)
-  Diagram.overview(@network, @journeys, split.rim)
+  Diagram.overview(@network, @journeys, try @split(rim))
 }

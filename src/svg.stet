@@ -30,7 +30,7 @@ pub fn draw(network: Network, take diagram: Diagram) -> Text {
 
 pub fn draw_with_close_up(network: Network, journeys: [Journey], split: CloseUp) -> Text {
   upper = Panel.captioned(network, Diagram.close_up(network, journeys, split), split.caption())
-  lower = Panel.captioned(network, Diagram.overview(network, journeys, split.rim), "Farther away")
+  lower = Panel.captioned(network, Diagram.overview(network, journeys, split), "Farther away")
   palette = Palette.of(network, upper.diagram.strokes + lower.diagram.strokes)
   offset = lower.offset_below(upper)
   page = Page.around(network, upper.bounds.union(lower.bounds.moved(offset)), palette.colors.keys())
