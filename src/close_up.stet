@@ -124,7 +124,9 @@ fn legs_begun(legs: [Leg], minute: Minutes) -> List<Leg> {
   copy legs
 }
 
-pub fn CloseUp.caption(self) -> Text { "Within {@rim} min" }
+pub fn CloseUp.near_caption(self) -> Text { "Within {@rim} min" }
+
+pub const far_caption = "Farther away"
 
 pub fn sign(network: Network, journeys: [Journey], group: Group) -> Text {
   first = network.places.name(journeys[group[0]].destination)

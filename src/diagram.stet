@@ -1,4 +1,5 @@
-// Everything that the picture shows, and where. The svg module only has to write it down.
+// The shapes of one diagram, and where they are. The page module adds its labels, and puts it on a
+// page.
 import vectors { vec2 }
 import ./close_up { CloseUp }
 import ./dial { Dial }

@@ -9,7 +9,9 @@ pub fn list(network: Network, journeys: [Journey]) -> Text {
 
 // The near journeys, and then each group of far ones under its sign.
 pub fn list_with_close_up(network: Network, journeys: [Journey], split: CloseUp) -> Text {
-  var sections: List<Text> = [section(network, split.caption(), split.near.map(at => journeys[at]))]
+  var sections: List<Text> = [
+    section(network, split.near_caption(), split.near.map(at => journeys[at])),
+  ]
   for group in split.groups {
     heading = close_up.sign(network, journeys, group)
     sections.push(section(network, heading, group.map(at => journeys[at])))

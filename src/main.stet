@@ -4,10 +4,10 @@ import io
 import system
 import ./close_up { CloseUp }
 import ./declarations
-import ./diagram { Diagram }
 import ./itinerary
 import ./journeys
 import ./mistakes { Mistake }
+import ./page { Page }
 import ./reader
 import ./svg
 
@@ -45,9 +45,8 @@ fn run(options: Options) {
   split = if options.close_up is some(rim) { CloseUp.of(planned, rim) } else { none }
   output = match split {
     some(parts) if options.list => itinerary.list_with_close_up(network, planned, parts)
-    some(parts) => svg.draw_with_close_up(network, planned, parts)
     none if options.list => itinerary.list(network, planned)
-    none => svg.draw(network, Diagram.of(network, planned))
+    else => svg.draw(Page.of(network, planned, split))
   }
 
   io.save_or_print(options.out?.path(), add => add(output))

@@ -1,14 +1,31 @@
-// Puts a heading above the diagrams and a key below them, on a page that holds them all.
+// Makes up the page: one diagram or two, with a heading above and a key below. It has all that the
+// picture shows, so the svg module only has to write it down.
 import vectors { vec2 }
+import ./close_up { CloseUp }
 import ./diagram { Diagram }
 import ./geometry { Point, Rect }
+import ./journeys { Journey }
 import ./label { Label }
 import ./labels
 import ./lettering { Row }
 import ./network { LineId, Network }
+import ./palette { Palette }
 import ./sheet
 
-pub data Page { bounds: Rect, labels: List<Label>, samples: List<Sample> }
+pub data Page {
+  title: Text,
+  panels: Panels,
+  palette: Palette,
+  bounds: Rect,
+  labels: List<Label> = [],  // The heading and the words of the key.
+  samples: List<Sample> = [],
+}
+
+// The overview's home is at `offset` from the close-up's.
+pub type Panels = single(Panel) | stacked(close_up: Panel, overview: Panel, offset: Point)
+
+// A diagram with its labels, around its own home. `bounds` holds them all.
+pub data Panel { diagram: Diagram, labels: List<Label>, bounds: Rect }
 
 // A symbol in the key, which fills `rect`.
 pub data Sample { symbol: Symbol, rect: Rect }
@@ -18,16 +35,28 @@ const margin = 36.0
 const sample_size: Point = vec2(30.0, 20.0)
 const panel_gap = 48.0
 
-// A diagram with its labels, around its own home. `bounds` holds them all.
-pub data Panel { diagram: Diagram, labels: List<Label>, bounds: Rect }
+pub fn Page.of(network: Network, journeys: [Journey], split: CloseUp?) -> Page {
+  parts = split else {
+    panel = Panel.of(network, Diagram.of(network, journeys))
+    (palette, bounds) = (Palette.of(network, panel.diagram.strokes), panel.bounds)
+    return Page.around(network, :single(panel), palette, bounds)
+  }
 
-pub fn Panel.of(network: Network, take diagram: Diagram) -> Panel {
+  upper = Panel.captioned(network, Diagram.close_up(network, journeys, parts), parts.near_caption())
+  lower = Panel.captioned(network, Diagram.overview(network, journeys, parts), close_up.far_caption)
+  offset = lower.offset_below(upper)
+  palette = Palette.of(network, upper.diagram.strokes + lower.diagram.strokes)
+  bounds = upper.bounds.union(lower.bounds.moved(offset))
+  Page.around(network, :stacked(upper, lower, offset), palette, bounds)
+}
+
+fn Panel.of(network: Network, take diagram: Diagram) -> Panel {
   placed = labels.place(network, diagram)
   bounds = sheet.bounds(diagram, placed)
   Panel { diagram, labels: placed, bounds }
 }
 
-pub fn Panel.captioned(network: Network, take diagram: Diagram, caption: Str) -> Panel {
+fn Panel.captioned(network: Network, take diagram: Diagram, caption: Str) -> Panel {
   var panel = Panel.of(network, diagram)
   row = Row.of(caption, :caption)
   center = vec2(0.0, panel.bounds.low.y - 10.0 - row.height() / 2.0)
@@ -38,14 +67,16 @@ pub fn Panel.captioned(network: Network, take diagram: Diagram, caption: Str) ->
 }
 
 // How far this panel's home has to be from that of the one above.
-pub fn Panel.offset_below(self, above: Panel) -> Point {
+fn Panel.offset_below(self, above: Panel) -> Point {
   vec2(0.0, (above.bounds.high.y + panel_gap - @bounds.low.y).ceil())
 }
 
-// `panels` is the part of the page that they take, and `lines` are the ones that are drawn.
-pub fn Page.around(network: Network, panels: Rect, lines: [LineId]) -> Page {
-  var page = Page { bounds: panels, labels: [], samples: [] }
-  page.add_heading(network.places.name(network.home))
+// `bounds` is the part of the page that the panels take.
+fn Page.around(network: Network, take panels: Panels, take palette: Palette, bounds: Rect) -> Page {
+  lines = palette.colors.keys()
+  title = "Journeys from {network.places.name(network.home)}"
+  var page = Page { title, panels, palette, bounds }
+  page.add_heading()
   page.bounds.high.y += 16.0
   page.add_key(lines.map(line => (Symbol.ride(line), network.lines[line].name[..])))
   var symbols: List<(Symbol, Str)> = [(:destination, "Destination"), (:walk, "Walk")]
@@ -63,8 +94,8 @@ fn Page.add(edit self, take label: Label) {
   @labels.push(label)
 }
 
-fn Page.add_heading(edit self, home: Str) {
-  var rows = lettering.wrap("Journeys from {home}", :title, @bounds.size().x)
+fn Page.add_heading(edit self) {
+  var rows = lettering.wrap(@title, :title, @bounds.size().x)
   rows.push(
     Row.of("The quickest way to each place. Distance from the center shows minutes.", :subtitle)
   )

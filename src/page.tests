@@ -1,13 +1,9 @@
-import ./palette { Palette }
 import ./plans { Plan }
 import ./towns
 
 fn checked_page(file: Str) -> Page {
-  plan = Plan.of(file)
-  (network, drawing) = (plan.network, plan.diagram())
-  lines = Palette.of(network, drawing.strokes).colors.keys()
-  panel = Panel.of(network, drawing)
-  page = Page.around(network, panel.bounds, lines)
+  page = Plan.of(file).page()
+  :single(panel) = page.panels else panic("there's no close-up")
 
   rects =
     (panel.labels + page.labels).map(label => label.rect) + page.samples.map(sample => sample.rect)
@@ -18,7 +14,7 @@ fn checked_page(file: Str) -> Page {
 
   for label in page.labels {
     if label.rows[0].style is :title | :key {
-      expect label.rect.nearest(geometry.home).length() > drawing.dial.outer_radius()
+      expect label.rect.nearest(geometry.home).length() > panel.diagram.dial.outer_radius()
     }
   }
 

@@ -3,6 +3,7 @@ import ./close_up { CloseUp, Minutes }
 import ./diagram { Diagram }
 import ./journeys { Journey }
 import ./network { Network }
+import ./page { Page }
 import ./reader
 
 pub data Plan { network: Network, journeys: List<Journey> }
@@ -25,3 +26,5 @@ pub fn Plan.close_up(self, rim: Minutes) -> Diagram? {
 pub fn Plan.overview(self, rim: Minutes) -> Diagram? {
   Diagram.overview(@network, @journeys, try @split(rim))
 }
+
+pub fn Plan.page(self, split: CloseUp? = none) -> Page { Page.of(@network, @journeys, split) }

@@ -1,13 +1,11 @@
 // Writes a page of one or two diagrams as SVG.
 import markup
 import vectors { vec2 }
-import ./close_up { CloseUp }
 import ./diagram { Diagram, Exit, StopKind, Stroke }
 import ./geometry { Point, Rect }
-import ./journeys { Journey }
 import ./label { Label }
 import ./lettering { Row, Style }
-import ./network { Color, Network }
+import ./network { Color }
 import ./page { Page, Panel, Sample }
 import ./palette { Palette }
 
@@ -20,43 +18,35 @@ const faint_ink = "#7d7766"
 const outline_ink = "#a0701f"  // It shows up on the paper, and on the home's mark.
 const any_line: Color = 0x59626d
 
-pub fn draw(network: Network, take diagram: Diagram) -> Text {
-  palette = Palette.of(network, diagram.strokes)
-  panel = Panel.of(network, diagram)
-  page = Page.around(network, panel.bounds, palette.colors.keys())
-  body: Html = "<g id=\"diagram\">\n{draw_shapes(panel, palette)}</g>\n"
-  draw_page(network, page, body, draw_labels(panel.labels + page.labels, palette), palette)
+pub fn draw(page: Page) -> Text {
+  palette = page.palette
+  match page.panels {
+    :single(panel) => {
+      body: Html = "<g id=\"diagram\">\n{draw_shapes(panel, palette)}</g>\n"
+      draw_document(page, body, panel.labels + page.labels)
+    }
+    :stacked(upper, lower, offset) => {
+      body: Html = """
+        <g id="close-up">
+        {draw_shapes(upper, palette)}{draw_labels(upper.labels, palette)}</g>
+        <g id="overview" transform="translate({offset.x} {offset.y})">
+        {draw_shapes(lower, palette)}{draw_labels(lower.labels, palette)}</g>
+
+        """
+      draw_document(page, body, page.labels)
+    }
+  }
 }
 
-pub fn draw_with_close_up(network: Network, journeys: [Journey], split: CloseUp) -> Text {
-  upper = Panel.captioned(network, Diagram.close_up(network, journeys, split), split.caption())
-  lower = Panel.captioned(network, Diagram.overview(network, journeys, split), "Farther away")
-  palette = Palette.of(network, upper.diagram.strokes + lower.diagram.strokes)
-  offset = lower.offset_below(upper)
-  page = Page.around(network, upper.bounds.union(lower.bounds.moved(offset)), palette.colors.keys())
-  body: Html = """
-    <g id="close-up">
-    {draw_shapes(upper, palette)}{draw_labels(upper.labels, palette)}</g>
-    <g id="overview" transform="translate({offset.x} {offset.y})">
-    {draw_shapes(lower, palette)}{draw_labels(lower.labels, palette)}</g>
-
-    """
-  draw_page(network, page, body, draw_labels(page.labels, palette), palette)
-}
-
-fn draw_page(
-  network: Network,
-  page: Page,
-  body: Html,
-  texts: List<Html>,
-  palette: Palette,
-) -> Text {
-  samples = page.samples.map(sample => draw_sample(sample, palette))
+// `labels` are the ones that aren't in the `body`.
+fn draw_document(page: Page, body: Html, labels: [Label]) -> Text {
+  samples = page.samples.map(sample => draw_sample(sample, page.palette))
+  texts = draw_labels(labels, page.palette)
 
   (corner, size) = (page.bounds.low.map(px), page.bounds.size().map(px))
   document: Html = """
     <svg xmlns="http://www.w3.org/2000/svg" width="{size.x}" height="{size.y}" viewBox="{corner.x} {corner.y} {size.x} {size.y}" font-family="{lettering.font_family}">
-    <title>Journeys from {network.places.name(network.home)}</title>
+    <title>{page.title}</title>
     <rect x="{corner.x}" y="{corner.y}" width="{size.x}" height="{size.y}" fill="{paper}"/>
     {body}<g id="key">
     {samples}</g>

@@ -1,5 +1,7 @@
 // These tests follow each journey through the finished SVG, as a reader would.
+import ./close_up
 import ./drawn { Element, is_same_point }
+import ./journeys { Journey }
 import ./network { Leg, PlaceId }
 import ./plans { Plan }
 import ./towns { Rim, Town, Twig }
@@ -7,8 +9,7 @@ import ./towns { Rim, Town, Twig }
 // One diagram of a page, whose shapes are in `group`. In a close-up, `signs` has the words that
 // count each far destination.
 data Picture {
-  network: Network,
-  journeys: List<Journey>,
+  plan: Plan,
   elements: List<Element>,
   group: Text = "diagram",
   rim: Int? = none,
@@ -17,8 +18,7 @@ data Picture {
 
 fn Picture.of(file: Str) -> Picture {
   plan = Plan.of(file)
-  elements = drawn.elements_of(draw(plan.network, plan.diagram()))
-  Picture { network: plan.network, journeys: plan.journeys, elements }
+  Picture { plan, elements: drawn.elements_of(draw(plan.page())) }
 }
 
 fn Picture.shapes(self, classes: [Str]) -> List<Element> {
@@ -39,7 +39,7 @@ fn Picture.key_sample(self, words: Str) -> Element {
 }
 
 fn Picture.dot_of(self, journey: Journey) -> Point {
-  heading = "{@network.places.name(journey.destination)}: {journey.minutes} min"
+  heading = "{@plan.network.places.name(journey.destination)}: {journey.minutes} min"
   [dot] = @shapes(["destination"]).filter(dot => dot.text.lines()[0] == heading)
     else panic("expected one dot for {heading}")
   dot.center()
@@ -75,7 +75,7 @@ fn Picture.exit_of(self, sign: Str) -> Point {
 
 fn Picture.pixels_per_minute(self) -> F64 {
   if @rim is some(rim) { return @shapes(["ring"])[0].number("r") / F64(rim) }
-  longest = @journeys.max_by(journey => journey.minutes) else panic("there's a destination")
+  longest = @plan.journeys.max_by(journey => journey.minutes) else panic("there's a destination")
   @dot_of(longest).length() / F64(max(longest.minutes, 1))
 }
 
@@ -99,11 +99,11 @@ fn Picture.expect_drawn_as(self, stroke: Element, leg: Leg) {
   match leg.way {
     :walk => expect stroke.is_dotted() and stroke.look() == @key_sample("Walk").look()
     :wait(line) => {
-      expect stroke.get("stroke") == @key_sample(@network.lines[line].name).get("stroke")
+      expect stroke.get("stroke") == @key_sample(@plan.network.lines[line].name).get("stroke")
       expect stroke.get("stroke-dasharray") == "" and 0.2 <= stroke.number("stroke-opacity") <= 0.5
     }
     :ride(line) => {
-      expect stroke.look() == @key_sample(@network.lines[line].name).look()
+      expect stroke.look() == @key_sample(@plan.network.lines[line].name).look()
       expect stroke.get("stroke-dasharray") == "" and stroke.get("stroke-opacity") == ""
     }
   }
@@ -117,7 +117,7 @@ fn Picture.expect_journeys_can_be_followed(self) {
 
   // The legs from home that each stroke stands for, and where someone changes.
   var legs_to = Map<Int, List<Leg>>(), changes = Map<List<Leg>, Point>()
-  for journey in @journeys {
+  for journey in @plan.journeys {
     var here = if journey.minutes > rim {
       @exit_of(@signs[journey.destination])
     } else {
@@ -147,7 +147,7 @@ fn Picture.expect_journeys_can_be_followed(self) {
 
   // No stroke is spare, and no shared leg is drawn twice.
   expect legs_to.size == strokes.size and Set.of(legs_to.values()).size == strokes.size
-  expect @shapes(["destination"]).size == @journeys.count(journey => journey.minutes <= rim)
+  expect @shapes(["destination"]).size == @plan.journeys.count(journey => journey.minutes <= rim)
     and @shapes(["home"]).size == 1
 
   marks = @shapes(["transfer"])
@@ -180,7 +180,8 @@ test "a journey that forks off before a destination isn't drawn through its dot"
     destination School
     destination Park
     """)
-  (bakery, work) = (picture.dot_of(picture.journeys[0]), picture.dot_of(picture.journeys[1]))
+  (bakery, work) =
+    (picture.dot_of(picture.plan.journeys[0]), picture.dot_of(picture.plan.journeys[1]))
   to_work = picture.shapes(["walk"]).first_where(walk => walk.points().has(work))
     else panic("a walk leads to work")
   expect drawn.samples_along(to_work.points())
@@ -317,13 +318,13 @@ fn Picture.expect_labels_belong_to_dots(self) -> Int {
     leader => leader.get("stroke") == faint_ink and leader.number("stroke-width") >= 0.5
   )
 
-  dots = @journeys.map(journey => @dot_of(journey))
+  dots = @plan.journeys.map(journey => @dot_of(journey))
   lines = leaders.map(leader => leader.points())
   var led = 0
-  for at, journey in @journeys {
+  for at, journey in @plan.journeys {
     name = rows.find_where(
       row => row.class() == "destination-text"
-        and row.text == @network.places.name(journey.destination)
+        and row.text == @plan.network.places.name(journey.destination)
     ) else panic("every destination has a label")
     expect rows[name + 1].text == "{journey.minutes} min"
 
@@ -358,20 +359,18 @@ test "a leader joins each crowded label to its dot, even from the margin" {
 fn Picture.pair_of(file: Str, rim: close_up.Minutes) -> (Picture, Picture)? {
   plan = Plan.of(file)
   split = try plan.split(rim)
-  Plan { network, journeys: planned } = take plan
-  elements = drawn.elements_of(draw_with_close_up(network, planned, split))
+  elements = drawn.elements_of(draw(plan.page(split)))
 
   var signs = Map<PlaceId, Text>()
   for group in split.groups {
-    for at in group {
-      signs[planned[at].destination] = close_up.sign(network, planned, group)
-    }
+    sign = close_up.sign(plan.network, plan.journeys, group)
+    for at in group { signs[plan.journeys[at].destination] = sign }
   }
 
-  far = planned.filter(journey => journey.minutes > rim)
+  far = Plan { ..plan, journeys: plan.journeys.filter(journey => journey.minutes > rim) }
   (
-    Picture { network, journeys: planned, elements, group: "close-up", rim, signs },
-    Picture { network, journeys: far, elements, group: "overview" },
+    Picture { plan, elements, group: "close-up", rim, signs },
+    Picture { plan: far, elements, group: "overview" },
   )
 }
 
@@ -418,11 +417,13 @@ fn expect_sound_pair(file: Str, rim: close_up.Minutes) {
   rows = upper.shapes(["destination-text", "minutes-text"])
     + lower.shapes(["destination-text", "minutes-text"])
   expect rows.chunks(2).map(pair => "{pair[0].text}: {pair[1].text}").sorted()
-    == upper.journeys
-      .map(journey => "{upper.network.places.name(journey.destination)}: {journey.minutes} min")
+    == upper.plan.journeys
+      .map(
+        journey => "{upper.plan.network.places.name(journey.destination)}: {journey.minutes} min"
+      )
       .sorted()
   signs = upper.words("sign-text")
-  expect signs.sum(sign => 1 + (sign.words().get(3)?.to_int() else 0)) == lower.journeys.size
+  expect signs.sum(sign => 1 + (sign.words().get(3)?.to_int() else 0)) == lower.plan.journeys.size
   expect upper.shapes(["arrowhead"]).size == signs.size
     and lower.shapes(["arrowhead", "sign"]).is_empty()
 
