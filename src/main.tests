@@ -1,5 +1,4 @@
 // These tests run the real main on a simulated machine.
-import shlex
 import server/scenarios { CommandResult, read_file, run_command }
 import ./towns { Rim, Spot, Town }
 
@@ -18,9 +17,36 @@ const town = """
   destination Work
   """
 
-fn with_tool(scene: fn()) {
+// The machine's disk has `town` in a file of that name.
+fn with_town_file(scene: fn()) {
   scenarios.run(main, autostart: false, files: [("town", town)], scene)
 }
+
+// Runs the command on a machine of its own, with `file` as its standard input. The options are
+// quoted as in a shell.
+fn run_on(file: [u8], options: Str = "") -> CommandResult {
+  var outcome = CommandResult {}
+  with_town_file(() => { outcome = run_command("- {options}", input: file) })
+  outcome
+}
+
+fn list(file: Str, options: Str = "") -> CommandResult { run_on(file, "--list {options}") }
+
+// Both files give the same picture and the same list. Returns the exit codes for the `usual` one.
+fn checked_same_answers(usual: Str, other: Str) -> List<Int> {
+  var exit_codes = List<Int>()
+  with_town_file(() => {
+    for command in ["-", "- --list"] {
+      expected = run_command(command, input: usual)
+      expect run_command(command, input: other) == expected
+      exit_codes.push(expected.exit_code)
+    }
+  })
+
+  exit_codes
+}
+
+fn printed(stdout: Str) -> CommandResult { CommandResult { stdout } }
 
 fn refusal(exit_code: u8, message: Str) -> CommandResult {
   CommandResult { exit_code, stderr: "journeys: {message}\n" }
@@ -43,37 +69,33 @@ const town_journeys = """
   """
 
 test "the journeys are listed" with scenarios {
-  with_tool(() => {
-    expect run_command("town --list") == CommandResult { stdout: town_journeys }
-  })
+  with_town_file(() => { expect run_command("town --list") == printed(town_journeys) })
 }
 
 test "the picture has each shared leg once, and is the same printed or saved" with scenarios {
-  with_tool(() => {
-    printed = run_command("town")
-    expect printed.exit_code == 0 and printed.stdout.starts_with("<svg xmlns=")
-    (drawing, _) = printed.stdout.cut_text("<g id=\"key\">")
+  with_town_file(() => {
+    drawn = run_command("town")
+    expect drawn.exit_code == 0 and drawn.stdout.starts_with("<svg xmlns=")
+    (drawing, _) = drawn.stdout.cut_text("<g id=\"key\">")
     counts = ["ring", "walk", "wait", "ride", "transfer", "destination"].map(
       kind => drawing.count("class=\"{kind}\"")
     )
     expect counts == [5, 2, 2, 4, 1, 2]
 
     expect run_command("town -o town.svg") == CommandResult {}
-    expect read_file("town.svg") == printed.stdout
+    expect read_file("town.svg") == drawn.stdout
   })
 }
 
 test "a name can't add markup to the picture" with scenarios {
-  with_tool(() => {
-    name = "<b>R&D</b>"
-    file = "home {name}\nline {name}\nwait 1\nstops {name} -5- {name}s\ndestination {name}s"
-    picture = run_command("-", input: file).stdout
-    expect picture.contains("&lt;b&gt;R&amp;D&lt;/b&gt;s</text>") and not picture.contains("<b>")
-  })
+  name = "<b>R&D</b>"
+  file = "home {name}\nline {name}\nwait 1\nstops {name} -5- {name}s\ndestination {name}s"
+  picture = run_on(file).stdout
+  expect picture.contains("&lt;b&gt;R&amp;D&lt;/b&gt;s</text>") and not picture.contains("<b>")
 }
 
 test "a refused run leaves the files as they were" with scenarios {
-  with_tool(() => {
+  with_town_file(() => {
     expect run_command("town -o ./town") == refusal(2, "--out would overwrite the input")
     expect run_command("- -o town", input: "") == refusal(1, "there's no home")
     expect read_file("town") == town
@@ -81,103 +103,90 @@ test "a refused run leaves the files as they were" with scenarios {
 }
 
 test "--out doesn't replace the file that came in on standard input" with scenarios {
-  with_tool(() => {
+  with_town_file(() => {
     expect run_command("- -o town", input: town) == refusal(2, "--out would overwrite the input")
     expect read_file("town") == town
   })
 }
 
 test "every destination that can't be reached is named" with scenarios {
-  with_tool(() => {
-    file = "{town}\nwalk Hill -2> Market\ndestination Hill\ndestination Scool"
-    expect run_command("-", input: file)
-      == refusal(1, "there's no way from home to Hill, or to Scool")
-  })
+  file = "{town}\nwalk Hill -2> Market\ndestination Hill\ndestination Scool"
+  expect run_on(file) == refusal(1, "there's no way from home to Hill, or to Scool")
 }
 
 test "a mistake in the file exits with 1, and a file that can't be read with 2" with scenarios {
-  with_tool(() => {
-    expect run_command("-", input: "home A\nwalk A -x1- B")
-      == refusal(1, "row 2: expected a whole number of minutes")
-    expect run_command("-", input: "") == refusal(1, "there's no home")
-    expect run_command("-", input: [0xff]) == refusal(1, "the file isn't UTF-8 text")
+  expect run_on("home A\nwalk A -x1- B") == refusal(1, "row 2: expected a whole number of minutes")
+  expect run_on("") == refusal(1, "there's no home")
+  expect run_on([0xff]) == refusal(1, "the file isn't UTF-8 text")
+  with_town_file(() => {
     expect run_command("x") == refusal(2, "\"x\": no such file or folder")
   })
 }
 
 test "a pasted curly apostrophe doesn't lose a stop" with scenarios {
-  with_tool(() => {
-    file = """
-      home Home
-      walk Home -2- King's Cross
-      walk Home -30- School
-      line Bus 4
-        wait 3
-        stops King’s Cross -4- School
-      destination School
-      destination King‘s Cross
-      """
-    listed = """
-      School: 9 min
-         2  walk to King's Cross
-         3  wait for Bus 4
-         4  ride Bus 4 to School
+  file = """
+    home Home
+    walk Home -2- King's Cross
+    walk Home -30- School
+    line Bus 4
+      wait 3
+      stops King’s Cross -4- School
+    destination School
+    destination King‘s Cross
+    """
+  listed = """
+    School: 9 min
+       2  walk to King's Cross
+       3  wait for Bus 4
+       4  ride Bus 4 to School
 
-      King's Cross: 2 min
-         2  walk to King's Cross
+    King's Cross: 2 min
+       2  walk to King's Cross
 
-      """
-    expect run_command("- --list", input: file) == CommandResult { stdout: listed }
-  })
+    """
+  expect list(file) == printed(listed)
 }
 
 test "a note after a row is refused, and doesn't lose its walk" with scenarios {
-  with_tool(() => {
-    file =
-      "home Home\nwalk Home -3- School # by the park\nwalk Home -30- School\ndestination School"
-    expect run_command("- --list", input: file)
-      == refusal(1, "row 2: a note needs a row of its own")
-  })
+  file = "home Home\nwalk Home -3- School # by the park\nwalk Home -30- School\ndestination School"
+  expect list(file) == refusal(1, "row 2: a note needs a row of its own")
 }
 
 test "comment rows, colors and names can have a #" with scenarios {
-  with_tool(() => {
-    file = """
-      # Checked in May # twice
-      home Apt #4
-      walk Apt #4 -2- Bay #7
-      line Bus 4
-        # off-peak
-        wait 5
-        color #d7263d
-        stops Bay #7 -6- School
-      destination School
-      """
-    listed = """
-      School: 13 min
-         2  walk to Bay #7
-         5  wait for Bus 4
-         6  ride Bus 4 to School
+  file = """
+    # Checked in May # twice
+    home Apt #4
+    walk Apt #4 -2- Bay #7
+    line Bus 4
+      # off-peak
+      wait 5
+      color #d7263d
+      stops Bay #7 -6- School
+    destination School
+    """
+  listed = """
+    School: 13 min
+       2  walk to Bay #7
+       5  wait for Bus 4
+       6  ride Bus 4 to School
 
-      """
-    expect run_command("- --list", input: file) == CommandResult { stdout: listed }
-  })
+    """
+  expect list(file) == printed(listed)
 }
 
 test "a misspelt place is refused once the places are declared" with scenarios {
-  with_tool(() => {
-    file = """
-      place Mill Lane
-      home Home
-      walk Home -2- Mill Lane
-      walk Home -30- School
-      line Bus 4
-        wait 3
-        stops Mill Ln -4- School
-      destination School
-      """
-    expect run_command("- --list", input: file)
-      == refusal(1, "row 7: Mill Ln isn't a declared place")
+  file = """
+    place Mill Lane
+    home Home
+    walk Home -2- Mill Lane
+    walk Home -30- School
+    line Bus 4
+      wait 3
+      stops Mill Ln -4- School
+    destination School
+    """
+  expect list(file) == refusal(1, "row 7: Mill Ln isn't a declared place")
+  with_town_file(() => {
     expect run_command("- -o town.svg", input: file).exit_code == 1
       and read_file("town.svg") is none
   })
@@ -185,74 +194,68 @@ test "a misspelt place is refused once the places are declared" with scenarios {
 
 test "every undeclared name is given, ahead of any destination that can't be reached"
     with scenarios {
-  with_tool(() => {
-    file = """
-      home A
-      place B
-      place C
-      line Tram
-        wait 1
-        stops A -1- B 9 C -1- D
-      walk D -2- Scool
-      destination D
-      destination School
-      """
-    stderr = """
-      journeys: row 6: B 9 C isn't a declared place
-      journeys: row 7: Scool isn't a declared place
+  file = """
+    home A
+    place B
+    place C
+    line Tram
+      wait 1
+      stops A -1- B 9 C -1- D
+    walk D -2- Scool
+    destination D
+    destination School
+    """
+  stderr = """
+    journeys: row 6: B 9 C isn't a declared place
+    journeys: row 7: Scool isn't a declared place
 
-      """
-    expect run_command("- --list", input: file) == CommandResult { exit_code: 1, stderr }
-  })
+    """
+  expect list(file) == CommandResult { exit_code: 1, stderr }
 }
 
 test "a place can be declared late, twice, in capitals or for nothing" with scenarios {
-  with_tool(() => {
-    file = """
-      place MILL LANE
-      home Home
-      walk Home -2- Mill Lane
-      walk Home -30- School
-      line Bus 4
-        wait 3
-        stops mill lane -1- Bridge -3- School
-      place Bridge
-      place Bridge
-      place School
-      place Old Quarry
-      destination School
-      """
-    listed = """
-      School: 9 min
-         2  walk to Mill Lane
-         3  wait for Bus 4
-         4  ride Bus 4 to School
+  file = """
+    place MILL LANE
+    home Home
+    walk Home -2- Mill Lane
+    walk Home -30- School
+    line Bus 4
+      wait 3
+      stops mill lane -1- Bridge -3- School
+    place Bridge
+    place Bridge
+    place School
+    place Old Quarry
+    destination School
+    """
+  listed = """
+    School: 9 min
+       2  walk to Mill Lane
+       3  wait for Bus 4
+       4  ride Bus 4 to School
 
-      """
-    expect run_command("- --list", input: file) == CommandResult { stdout: listed }
-  })
+    """
+  expect list(file) == printed(listed)
 }
 
 test "a declared stop can seem to hold an arrow" with scenarios {
-  with_tool(() => {
-    file = """
-      home Home
-      place Ginza-1-chome
-      walk Home -4- Ginza-1-chome
-      line Yurakucho
-        wait 3
-        stops Ginza-1-chome -6- Toyosu
-      destination Toyosu
-      """
-    listed = """
-      Toyosu: 13 min
-         4  walk to Ginza-1-chome
-         3  wait for Yurakucho
-         6  ride Yurakucho to Toyosu
+  file = """
+    home Home
+    place Ginza-1-chome
+    walk Home -4- Ginza-1-chome
+    line Yurakucho
+      wait 3
+      stops Ginza-1-chome -6- Toyosu
+    destination Toyosu
+    """
+  listed = """
+    Toyosu: 13 min
+       4  walk to Ginza-1-chome
+       3  wait for Yurakucho
+       6  ride Yurakucho to Toyosu
 
-      """
-    expect run_command("- --list", input: file) == CommandResult { stdout: listed }
-  })
+    """
+  expect list(file) == printed(listed)
 }
 
 // A `place` row, and a number that picks where it goes.
@@ -272,7 +275,7 @@ fn with_declarations(file: Str, declarations: [Declaration]) -> Text {
 }
 
 // What standard error should say of a generated file, in which each name is one word such as P3.
-fn undeclared_in(file: Str, allowed: [Int]) -> Text {
+fn expected_complaints(file: Str, allowed: [Int]) -> Text {
   var known = allowed.map(spot => "P{spot}"), complaints = ""
   for index, row in file.lines() {
     if row.cut(' ').0 is not "walk" | "stops" { continue }
@@ -293,25 +296,13 @@ test "declaring refuses just the undeclared names, and otherwise changes nothing
 ) with scenarios {
   plain = generated.file([Int(goal)])
   declared = with_declarations(plain, declarations)
-  stderr = undeclared_in(declared, declarations.map(each => Int(each.spot)) + [0, Int(goal)])
-  with_tool(() => {
-    for command in ["-", "- --list"] {
-      if stderr.is_empty() {
-        expect run_command(command, input: declared) == run_command(command, input: plain)
-      } else {
-        expect run_command(command, input: declared) == CommandResult { exit_code: 1, stderr }
-      }
-    }
-  })
-}
-
-fn expect_same_output(plain: Str, declared: Str) {
-  with_tool(() => {
-    for command in ["-", "- --list"] {
-      expected = run_command(command, input: plain)
-      expect expected.exit_code == 0 and run_command(command, input: declared) == expected
-    }
-  })
+  stderr = expected_complaints(declared, declarations.map(each => Int(each.spot)) + [0, Int(goal)])
+  if stderr.is_empty() {
+    _ = checked_same_answers(plain, declared)
+  } else {
+    expect run_on(declared) == CommandResult { exit_code: 1, stderr }
+    expect list(declared) == CommandResult { exit_code: 1, stderr }
+  }
 }
 
 test "a town's picture and list are the same with all its places declared" (
@@ -320,7 +311,7 @@ test "a town's picture and list are the same with all its places declared" (
 ) with scenarios {
   plain = generated.full_file()
   declarations = List.filled_by(7, spot => Declaration { spot, at: positions[spot] })
-  expect_same_output(plain, with_declarations(plain, declarations))
+  expect checked_same_answers(plain, with_declarations(plain, declarations)) == [0, 0]
 }
 
 test "the order of declarations settles no tie and moves no branch" with scenarios {
@@ -334,14 +325,7 @@ test "the order of declarations settles no tie and moves no branch" with scenari
     """
   spots: [Spot; 5] = each([0, 1, 2, 3, 4], [4, 3, 2, 1, 0], [2, 4, 1, 3, 0])
   declarations = spots.map(spot => Declaration { spot, at: 0 })
-  expect_same_output(plain, with_declarations(plain, declarations))
-}
-
-fn expect_close_up_list(file: Str, minutes: Int, listed: Str) {
-  with_tool(() => {
-    expect run_command("- --close-up {minutes} --list", input: file)
-      == CommandResult { stdout: listed }
-  })
+  expect checked_same_answers(plain, with_declarations(plain, declarations)) == [0, 0]
 }
 
 test "a close-up's list has the near journeys, and then each group under its sign" with scenarios {
@@ -433,7 +417,7 @@ test "a close-up's list has the near journeys, and then each group under its sig
        8  ride 12A to Leisure Centre
 
     """
-  expect_close_up_list(towns.wren_road, 10, listed)
+  expect list(towns.wren_road, "--close-up 10") == printed(listed)
 }
 
 test "the home, and a destination on the rim, are near" with scenarios {
@@ -469,7 +453,7 @@ test "the home, and a destination on the rim, are near" with scenarios {
        8  walk to Clinic
 
     """
-  expect_close_up_list(file, 7, listed)
+  expect list(file, "--close-up 7") == printed(listed)
 }
 
 test "a leg that begins on the rim doesn't split a group, even a wait of 0" with scenarios {
@@ -500,7 +484,7 @@ test "a leg that begins on the rim doesn't split a group, even a wait of 0" with
        5  ride Bus 4 to School
 
     """
-  expect_close_up_list(towns.square, 5, listed)
+  expect list(towns.square, "--close-up 5") == printed(listed)
 }
 
 test "journeys that wait together up to the rim leave together" with scenarios {
@@ -535,32 +519,30 @@ test "journeys that wait together up to the rim leave together" with scenarios {
        6  ride Tram to Museum
 
     """
-  expect_close_up_list(towns.square, 8, listed)
+  expect list(towns.square, "--close-up 8") == printed(listed)
 }
 
 test "a close-up changes nothing if no destination is near, or none is far" with scenarios {
-  (minutes, format) = (each(1, 15, 120), each("", " --list"))
-  with_tool(() => {
-    plain = run_command("-{format}", input: towns.square)
-    expect plain.exit_code == 0
-    expect run_command("- --close-up {minutes}{format}", input: towns.square) == plain
-  })
+  (minutes, format) = (each(1, 15, 120), each("", "--list"))
+  plain = run_on(towns.square, format)
+  expect plain.exit_code == 0
+  expect run_on(towns.square, "--close-up {minutes} {format}") == plain
 }
 
 test "a close-up has to be a whole number of minutes from 1 to 120" with scenarios {
   value = each("0", "121", "-1", "2.5", "10.0", "1e1", "ten", "10m", "99999999999999999999", "")
-  with_tool(() => {
+  with_town_file(() => {
     refused = run_command("town --list --close-up {value}")
     expect refused.exit_code == 2 and refused.stdout == "" and refused.stderr.contains("close-up")
   })
 }
 
 test "a close-up's page has two diagrams, and is the same printed or saved" with scenarios {
-  with_tool(() => {
+  with_town_file(() => {
     expect run_command("- --close-up 10 -o page.svg", input: towns.wren_road) == CommandResult {}
-    printed = run_command("- --close-up 10", input: towns.wren_road).stdout
-    expect read_file("page.svg") == printed
-    expect printed.count("class=\"home\"") == 2 and printed.count("class=\"title-text\"") == 1
+    drawn = run_command("- --close-up 10", input: towns.wren_road).stdout
+    expect read_file("page.svg") == drawn
+    expect drawn.count("class=\"home\"") == 2 and drawn.count("class=\"title-text\"") == 1
   })
 }
 
@@ -580,10 +562,6 @@ const streets = """
 
 const elm_row = "home 1 Elm Row\nwalk 1 Elm Row -3- Mill Lane\n{streets}"
 
-fn list_with(file: Str, options: [Str]) -> CommandResult {
-  run_command("- --list {shlex.join(options)}", input: file)
-}
-
 test "--home starts the journeys at one of the file's places" with scenarios {
   listed = """
     Bakery: 0 min
@@ -601,16 +579,14 @@ test "--home starts the journeys at one of the file's places" with scenarios {
 
     """
   file = each(streets, elm_row)
-  with_tool(() => {
-    expect list_with(file, ["--home", "BAKERY"]) == CommandResult { stdout: listed }
-    picture = run_command("- --home BAKERY", input: file).stdout
-    expect picture.count(">Journeys from Bakery<") == 2 and not picture.contains("Elm Row")
-  })
+  expect list(file, "--home BAKERY") == printed(listed)
+  picture = run_on(file, "--home BAKERY").stdout
+  expect picture.count(">Journeys from Bakery<") == 2 and not picture.contains("Elm Row")
 }
 
 test "--home changes nothing if it names the file's home" with scenarios {
   format = each("", "--list", "--close-up 20")
-  with_tool(() => {
+  with_town_file(() => {
     plain = run_command("town {format}")
     expect plain.exit_code == 0 and run_command("town --home ' 1  ELM row' {format}") == plain
   })
@@ -620,17 +596,12 @@ test "the file's home is somewhere on the way, and is still a name that's meant"
   name = each("1 Elm Row", "4-12-10 Jingumae")
   file =
     "{each("", "place Park")}\nhome {name}\nwalk 2-1-1 Ginza -1- {name} -3- Shop\ndestination Shop"
-  with_tool(() => {
-    expect list_with(file, ["--home", "2-1-1 Ginza"])
-      == CommandResult { stdout: "Shop: 4 min\n   4  walk to Shop\n" }
-  })
+  expect list(file, "--home '2-1-1 Ginza'") == printed("Shop: 4 min\n   4  walk to Shop\n")
 }
 
 test "a --home that leads nowhere reaches no destination" with scenarios {
-  with_tool(() => {
-    expect list_with(elm_row, ["--home", "5 Elm Row"])
-      == refusal(1, "there's no way from home to Bakery, or to School, or to Harbor")
-  })
+  expect list(elm_row, "--home '5 Elm Row'")
+    == refusal(1, "there's no way from home to Bakery, or to School, or to Harbor")
 }
 
 test "a --home that can't be read exits with 2, and names the option" with scenarios {
@@ -643,18 +614,13 @@ test "a --home that can't be read exits with 2, and names the option" with scena
     ("Bakery\nwalk Bakery -1- School", "there's a line break in it"),
   )
   file = each(streets, elm_row)
-  with_tool(() => {
-    expect list_with(file, ["--home", name]) == refusal(2, "--home: {message}")
-  })
+  expect list(file, "--home '{name}'") == refusal(2, "--home: {message}")
 }
 
 test "--home excuses no mistake in the file" with scenarios {
-  with_tool(() => {
-    expect list_with("home A\n{elm_row}", ["--home", "Bakery"])
-      == refusal(1, "row 2: there's already a home")
-    expect list_with("place Mill Lane\nplace Market\n{elm_row}", ["--home", "Bakery"])
-      == refusal(1, "row 6: Bridge isn't a declared place")
-  })
+  expect list("home A\n{elm_row}", "--home Bakery") == refusal(1, "row 2: there's already a home")
+  expect list("place Mill Lane\nplace Market\n{elm_row}", "--home Bakery")
+    == refusal(1, "row 6: Bridge isn't a declared place")
 }
 
 test "a new home is joined to the file by a --walk" with scenarios {
@@ -674,10 +640,7 @@ test "a new home is joined to the file by a --walk" with scenarios {
       13  ride Tram 2 to Harbor
 
     """
-  with_tool(() => {
-    expect list_with(streets, ["--home", "5 Elm Row", "--walk", "5 Elm Row -3- Mill Lane"])
-      == CommandResult { stdout: listed }
-  })
+  expect list(streets, "--home '5 Elm Row' --walk '5 Elm Row -3- Mill Lane'") == printed(listed)
 }
 
 const ninth_door =
@@ -704,9 +667,7 @@ test "a --walk can pass through the file's home, or a place that the file doesn'
 
     """
   file = each(elm_row, "{elm_row}{elm_row_places}place Towpath")
-  with_tool(() => {
-    expect run_command("- --list {ninth_door}", input: file) == CommandResult { stdout: listed }
-  })
+  expect list(file, ninth_door) == printed(listed)
 }
 
 test "a --walk needs no --home, and replaces none of the file's walks" with scenarios {
@@ -723,10 +684,8 @@ test "a --walk needs no --home, and replaces none of the file's walks" with scen
       13  ride Tram 2 to Harbor
 
     """
-  options = ["--walk", "1 Elm Row -9- Mill Lane", "--walk", "1 elm row -14- SCHOOL"]
-  with_tool(() => {
-    expect list_with(elm_row, options) == CommandResult { stdout: listed }
-  })
+  options = "--walk '1 Elm Row -9- Mill Lane' --walk '1 elm row -14- SCHOOL'"
+  expect list(elm_row, options) == printed(listed)
 }
 
 test "--home and --walk work with a close-up" with scenarios {
@@ -751,20 +710,16 @@ test "--home and --walk work with a close-up" with scenarios {
        2  walk to School
 
     """
-  options = ["--walk", "2 quay street -1- Harbor", "--home", "2 Quay Street", "--close-up", "10"]
-  with_tool(() => {
-    expect list_with(streets, options) == CommandResult { stdout: listed }
-    picture = run_command("- {shlex.join(options)}", input: streets).stdout
-    expect picture.count("class=\"home\"") == 2
-    expect picture.count(">Journeys from 2 Quay Street<") == 2
-  })
+  options = "--walk '2 quay street -1- Harbor' --home '2 Quay Street' --close-up 10"
+  expect list(streets, options) == printed(listed)
+  picture = run_on(streets, options).stdout
+  expect picture.count("class=\"home\"") == 2
+  expect picture.count(">Journeys from 2 Quay Street<") == 2
 }
 
 test "a one-way --walk to the home doesn't lead away from it" with scenarios {
-  with_tool(() => {
-    expect list_with(elm_row, ["--home", "5 Elm Row", "--walk", "Mill Lane -3> 5 Elm Row"])
-      == refusal(1, "there's no way from home to Bakery, or to School, or to Harbor")
-  })
+  expect list(elm_row, "--home '5 Elm Row' --walk 'Mill Lane -3> 5 Elm Row'")
+    == refusal(1, "there's no way from home to Bakery, or to School, or to Harbor")
 }
 
 test "a --walk that can't be read exits with 2, and the message says which" with scenarios {
@@ -780,32 +735,28 @@ test "a --walk that can't be read exits with 2, and the message says which" with
     ("5 Elm Row -3- Bridge # by the park", "a # can't stand alone in it"),
     ("5 Elm Row -3- Bridge\nMarket -1- School", "there's a line break in it"),
   )
-  options = ["--home", "5 Elm Row", "--walk", walk][..]
-  with_tool(() => {
-    expect list_with(streets, options) == refusal(2, "--walk: {message}")
-    expect list_with(streets, options + ["--walk", "5 Elm Row -3- Mill Lane"])
-      == refusal(2, "--walk 1 of 2: {message}")
-  })
+  options = "--home '5 Elm Row' --walk '{walk}'"
+  expect list(streets, options) == refusal(2, "--walk: {message}")
+  expect list(streets, "{options} --walk '5 Elm Row -3- Mill Lane'")
+    == refusal(2, "--walk 1 of 2: {message}")
 }
 
 test "once the places are declared, a --walk can't bring in another" with scenarios {
   complaint = "--walk 2 of 2: Towpath isn't a declared place"
-  with_tool(() => {
-    expect run_command("- {ninth_door}", input: elm_row + elm_row_places) == refusal(2, complaint)
-    expect run_command("- {ninth_door}", input: "{elm_row}place Mill Lane\nplace Market")
-      == refusal(1, "row 4: Bridge isn't a declared place\njourneys: {complaint}")
-  })
+  expect run_on(elm_row + elm_row_places, ninth_door) == refusal(2, complaint)
+  expect run_on("{elm_row}place Mill Lane\nplace Market", ninth_door)
+    == refusal(1, "row 4: Bridge isn't a declared place\njourneys: {complaint}")
 }
 
 test "a listing leaves the file as it was, and nothing of it gets into the next" with scenarios {
   options = "--home '2 Quay Street' --walk '2 Quay Street -1- Harbor' --walk 'Harbor -1- Work'"
-  with_tool(() => {
-    printed = run_command("town {options}")
+  with_town_file(() => {
+    drawn = run_command("town {options}")
     expect run_command("town {options} -o quay.svg") == CommandResult {}
-    expect printed.exit_code == 0 and read_file("quay.svg") == printed.stdout
+    expect drawn.exit_code == 0 and read_file("quay.svg") == drawn.stdout
     expect run_command("town {options} -o town") == refusal(2, "--out would overwrite the input")
     expect read_file("town") == town
-    expect run_command("town --list") == CommandResult { stdout: town_journeys }
+    expect run_command("town --list") == printed(town_journeys)
   })
 }
 
@@ -832,11 +783,9 @@ test "the times are the model's, from the chosen home and by all the walks" (
 ) with scenarios {
   (rest, options, _) = split_listing(generated.full_file(), is_moved)
   file = if former_home is some(spot) { "home P{spot}\n{rest}" } else { rest }
-  with_tool(() => {
-    listed = run_command("- --list {options}", input: file).stdout
-    expect listed.lines().filter(row => row.starts_with("P")).join("\n")
-      == generated.least_costs().map((spot, cost) => "P{spot}: {cost.0} min").join("\n")
-  })
+  listed = list(file, options).stdout
+  expect listed.lines().filter(row => row.starts_with("P")).join("\n")
+    == generated.least_costs().map((spot, cost) => "P{spot}: {cost.0} min").join("\n")
 }
 
 test "a listing is drawn as a copy of the file with its own rows would be" (
@@ -845,20 +794,16 @@ test "a listing is drawn as a copy of the file with its own rows would be" (
   rim: Rim,
 ) with scenarios {
   (rest, options, rows) = split_listing(generated.full_file(), is_moved)
-  with_tool(() => {
-    expected = run_command("- --close-up {rim}", input: rest + rows)
-    expect expected.exit_code == 0
-    expect run_command("- --close-up {rim} {options}", input: rest) == expected
-  })
+  expected = run_on(rest + rows, "--close-up {rim}")
+  expect expected.exit_code == 0
+  expect run_on(rest, "--close-up {rim} {options}") == expected
 }
 
 const by_the_bakery = "home Door\nwalk Door -5- Bakery -20- School\ndestination School\n"
 
 test "a lone carriage return ends a comment" with scenarios {
-  with_tool(() => {
-    expect list_with("{by_the_bakery}place Bakery\n# New path\rwalk Door -9- School\n", [])
-      == CommandResult { stdout: "School: 9 min\n   9  walk to School\n" }
-  })
+  expect list("{by_the_bakery}place Bakery\n# New path\rwalk Door -9- School\n")
+    == printed("School: 9 min\n   9  walk to School\n")
 }
 
 test "a file can mix every kind of line break" with scenarios {
@@ -875,30 +820,20 @@ test "a file can mix every kind of line break" with scenarios {
        6  ride Tram to School
 
     """
-  with_tool(() => {
-    expect list_with(file, []) == CommandResult { stdout: listed }
-  })
+  expect list(file) == printed(listed)
 }
 
 test "each line break counts once in a row's number" with scenarios {
   file = "home Door\r\ndestination School\r\n# Checked in May\r"
     + "walk Door -5- School\u{2028}walk School -0- Park\n"
-  with_tool(() => {
-    expect list_with(file, []) == refusal(1, "row 5: a walk or a ride takes at least 1 minute")
-  })
+  expect list(file) == refusal(1, "row 5: a walk or a ride takes at least 1 minute")
 }
 
 test "a pasted line break in an option is refused" with scenarios {
-  with_tool(() => {
-    expect list_with(by_the_bakery, ["--walk", "Door -1- Bakery\rPark -1- School"])
-      == refusal(2, "--walk: there's a line break in it")
-    expect list_with(by_the_bakery, [
-      "--home",
-      "5 Elm\u{2028}Row",
-      "--walk",
-      "5 Elm Row -2- Bakery",
-    ]) == refusal(2, "--home: there's a line break in it")
-  })
+  expect list(by_the_bakery, "--walk 'Door -1- Bakery\rPark -1- School'")
+    == refusal(2, "--walk: there's a line break in it")
+  expect list(by_the_bakery, "--home '5 Elm\u{2028}Row' --walk '5 Elm Row -2- Bakery'")
+    == refusal(2, "--home: there's a line break in it")
 }
 
 table LineBreak       | text: Str {
@@ -920,49 +855,35 @@ test "whichever line break ends each row, the answer is the same" (
   rows = "# A note\n \n{generated.full_file()}{if has_mistake { "walk P0" } else { "" }}".lines()
   var file = ""
   for at, row in rows { file.add("{row}{breaks[at % breaks.size].text}") }
-  with_tool(() => {
-    for command in ["-", "- --list"] {
-      expect run_command(command, input: file) == run_command(command, input: rows.join("\n"))
-    }
-  })
+  _ = checked_same_answers(rows.join("\n"), file)
 }
 
 test "each line break acts as a line feed, anywhere in a file or an option" with scenarios {
   inputs = ["place A\n# B\nwalk A -2- C\ndestination C", " D E ", " D E -1- A "]
   (changed, line_break) = (each(0..inputs.size), each(LineBreak.all))
-  with_tool(() => {
-    for at in 0..=inputs[changed].size {
-      [actual, expected] = [line_break.text, "\n"].map(added => {
-        var texts = inputs.map(input => copy input)
-        texts[changed].insert(at, "{added} ")  // The space keeps a CR from joining an LF.
-        list_with(texts[0], ["--home", texts[1], "--walk", texts[2]])
-      }) else panic("there are two runs")
+  for at in 0..=inputs[changed].size {
+    [actual, expected] = [line_break.text, "\n"].map(added => {
+      var texts = inputs.map(input => copy input)
+      texts[changed].insert(at, "{added} ")  // The space keeps a CR from joining an LF.
+      list(texts[0], "--home '{texts[1]}' --walk '{texts[2]}'")
+    }) else panic("there are two runs")
 
-      expect actual == expected
-    }
-  })
+    expect actual == expected
+  }
 }
 
 test "line breaks at either end of an option are ignored" with scenarios {
   end = each(LineBreak.all).text
-  with_tool(() => {
-    expect list_with(by_the_bakery, [
-      "--home",
-      "{end}Gate{end}",
-      "--walk",
-      "{end}Gate -9- School{end}",
-    ]) == CommandResult { stdout: "School: 9 min\n   9  walk to School\n" }
-  })
+  expect list(by_the_bakery, "--home '{end}Gate{end}' --walk '{end}Gate -9- School{end}'")
+    == printed("School: 9 min\n   9  walk to School\n")
 }
 
 test "a mistyped arrow with a unit is refused, in a row or a --walk" with scenarios {
   name = each("Bakery - 4 mins - Mill", "Bakery-4m-Mill", "Bakery-4M-Mill")
   walk = "Door -5- {name} -1- School"
   message = "{name} seems to have an arrow in it, so write that as in A -4- B"
-  with_tool(() => {
-    expect list_with("{by_the_bakery}walk {walk}\n", []) == refusal(1, "row 4: {message}")
-    expect list_with(by_the_bakery, ["--walk", walk]) == refusal(2, "--walk: {message}")
-  })
+  expect list("{by_the_bakery}walk {walk}\n") == refusal(1, "row 4: {message}")
+  expect list(by_the_bakery, "--walk '{walk}'") == refusal(2, "--walk: {message}")
 }
 
 test "a destination's name can have a number and a unit between dashes" with scenarios {
@@ -980,8 +901,5 @@ test "a destination's name can have a number and a unit between dashes" with sce
        7  ride Bus to Pool - 25 m - Indoor
 
     """
-  with_tool(() => {
-    expect list_with(file, ["--walk", "Door -2- Route 5 - 42nd St - East\r"])
-      == CommandResult { stdout: listed }
-  })
+  expect list(file, "--walk 'Door -2- Route 5 - 42nd St - East\r'") == printed(listed)
 }
