@@ -1,21 +1,23 @@
 // These tests run the real main on a simulated machine.
-import server/scenarios { CommandResult, read_file, run_command }
+import server/scenarios { CommandResult, read_file, run_command, write_file }
 import ./towns { Rim, Spot, Town }
 
-const town = """
-  home 1 Elm Row
-  walk 1 Elm Row -3- Mill Lane
+// One neighborhood, with no home of its own.
+const streets = """
+  walk Mill Lane -2- Bakery
+  walk Mill Lane -12- Bridge
   walk Market -2> School
   line Tram 2
     wait 4
     color #d7263d
     stops Mill Lane -5- Bridge -2- Market -6- Harbor
-  line Ferry
-    wait 10
-    stops Harbor -12- Work
+  destination Bakery
   destination School
-  destination Work
+  destination Harbor
+
   """
+
+const town = "home 1 Elm Row\nwalk 1 Elm Row -3- Mill Lane\n{streets}"
 
 // The machine's disk has `town` in a file of that name.
 fn with_town_file(scene: fn()) {
@@ -53,34 +55,49 @@ fn refusal(exit_code: u8, message: Str) -> CommandResult {
 }
 
 const town_journeys = """
+  Bakery: 5 min
+     5  walk to Bakery
+
   School: 16 min
      3  walk to Mill Lane
      4  wait for Tram 2
      7  ride Tram 2 to Market
      2  walk to School
 
-  Work: 42 min
+  Harbor: 20 min
      3  walk to Mill Lane
      4  wait for Tram 2
     13  ride Tram 2 to Harbor
-    10  wait for Ferry
-    12  ride Ferry to Work
 
   """
 
+// It adds a transfer to the town.
+const ferry = "line Ferry\nwait 10\nstops Harbor -12- Work\ndestination Work\n"
+
 test "the journeys are listed" with scenarios {
   with_town_file(() => { expect run_command("town --list") == printed(town_journeys) })
+  to_work = """
+    Work: 42 min
+       3  walk to Mill Lane
+       4  wait for Tram 2
+      13  ride Tram 2 to Harbor
+      10  wait for Ferry
+      12  ride Ferry to Work
+
+    """
+  expect list(town + ferry) == printed("{town_journeys}\n{to_work}")
 }
 
 test "the picture has each shared leg once, and is the same printed or saved" with scenarios {
   with_town_file(() => {
+    write_file("town", town + ferry)
     drawn = run_command("town")
     expect drawn.exit_code == 0 and drawn.stdout.starts_with("<svg xmlns=")
     (drawing, _) = drawn.stdout.cut_text("<g id=\"key\">")
     counts = ["ring", "walk", "wait", "ride", "transfer", "destination"].map(
       kind => drawing.count("class=\"{kind}\"")
     )
-    expect counts == [5, 2, 2, 4, 1, 2]
+    expect counts == [5, 3, 2, 4, 1, 4]
 
     expect run_command("town -o town.svg") == CommandResult {}
     expect read_file("town.svg") == drawn.stdout
@@ -546,22 +563,6 @@ test "a close-up's page has two diagrams, and is the same printed or saved" with
   })
 }
 
-// One neighborhood, with no home of its own.
-const streets = """
-  walk Mill Lane -2- Bakery
-  walk Mill Lane -12- Bridge
-  walk Market -2> School
-  line Tram 2
-    wait 4
-    stops Mill Lane -5- Bridge -2- Market -6- Harbor
-  destination Bakery
-  destination School
-  destination Harbor
-
-  """
-
-const elm_row = "home 1 Elm Row\nwalk 1 Elm Row -3- Mill Lane\n{streets}"
-
 test "--home starts the journeys at one of the file's places" with scenarios {
   listed = """
     Bakery: 0 min
@@ -578,14 +579,14 @@ test "--home starts the journeys at one of the file's places" with scenarios {
       13  ride Tram 2 to Harbor
 
     """
-  file = each(streets, elm_row)
+  file = each(streets, town)
   expect list(file, "--home BAKERY") == printed(listed)
   picture = run_on(file, "--home BAKERY").stdout
   expect picture.count(">Journeys from Bakery<") == 2 and not picture.contains("Elm Row")
 }
 
 test "--home changes nothing if it names the file's home" with scenarios {
-  format = each("", "--list", "--close-up 20")
+  format = each("", "--list", "--close-up 10")
   with_town_file(() => {
     plain = run_command("town {format}")
     expect plain.exit_code == 0 and run_command("town --home ' 1  ELM row' {format}") == plain
@@ -600,7 +601,7 @@ test "the file's home is somewhere on the way, and is still a name that's meant"
 }
 
 test "a --home that leads nowhere reaches no destination" with scenarios {
-  expect list(elm_row, "--home '5 Elm Row'")
+  expect list(town, "--home '5 Elm Row'")
     == refusal(1, "there's no way from home to Bakery, or to School, or to Harbor")
 }
 
@@ -613,40 +614,25 @@ test "a --home that can't be read exits with 2, and names the option" with scena
     ("Bakery # for now", "a # can't stand alone in it"),
     ("Bakery\nwalk Bakery -1- School", "there's a line break in it"),
   )
-  file = each(streets, elm_row)
+  file = each(streets, town)
   expect list(file, "--home '{name}'") == refusal(2, "--home: {message}")
 }
 
 test "--home excuses no mistake in the file" with scenarios {
-  expect list("home A\n{elm_row}", "--home Bakery") == refusal(1, "row 2: there's already a home")
-  expect list("place Mill Lane\nplace Market\n{elm_row}", "--home Bakery")
+  expect list("home A\n{town}", "--home Bakery") == refusal(1, "row 2: there's already a home")
+  expect list("place Mill Lane\nplace Market\n{town}", "--home Bakery")
     == refusal(1, "row 6: Bridge isn't a declared place")
 }
 
 test "a new home is joined to the file by a --walk" with scenarios {
-  listed = """
-    Bakery: 5 min
-       5  walk to Bakery
-
-    School: 16 min
-       3  walk to Mill Lane
-       4  wait for Tram 2
-       7  ride Tram 2 to Market
-       2  walk to School
-
-    Harbor: 20 min
-       3  walk to Mill Lane
-       4  wait for Tram 2
-      13  ride Tram 2 to Harbor
-
-    """
-  expect list(streets, "--home '5 Elm Row' --walk '5 Elm Row -3- Mill Lane'") == printed(listed)
+  expect list(streets, "--home '5 Elm Row' --walk '5 Elm Row -3- Mill Lane'")
+    == printed(town_journeys)
 }
 
 const ninth_door =
   "--home '9 Elm Row' --walk '9 Elm Row -1- 1 Elm Row' --walk '9 Elm Row -2- Towpath -3> Bridge'"
 
-const elm_row_places = "place Mill Lane\nplace Bridge\nplace Market\n"
+const town_places = "place Mill Lane\nplace Bridge\nplace Market\n"
 
 test "a --walk can pass through the file's home, or a place that the file doesn't use"
     with scenarios {
@@ -666,7 +652,7 @@ test "a --walk can pass through the file's home, or a place that the file doesn'
        8  ride Tram 2 to Harbor
 
     """
-  file = each(elm_row, "{elm_row}{elm_row_places}place Towpath")
+  file = each(town, "{town}{town_places}place Towpath")
   expect list(file, ninth_door) == printed(listed)
 }
 
@@ -685,7 +671,7 @@ test "a --walk needs no --home, and replaces none of the file's walks" with scen
 
     """
   options = "--walk '1 Elm Row -9- Mill Lane' --walk '1 elm row -14- SCHOOL'"
-  expect list(elm_row, options) == printed(listed)
+  expect list(town, options) == printed(listed)
 }
 
 test "--home and --walk work with a close-up" with scenarios {
@@ -718,7 +704,7 @@ test "--home and --walk work with a close-up" with scenarios {
 }
 
 test "a one-way --walk to the home doesn't lead away from it" with scenarios {
-  expect list(elm_row, "--home '5 Elm Row' --walk 'Mill Lane -3> 5 Elm Row'")
+  expect list(town, "--home '5 Elm Row' --walk 'Mill Lane -3> 5 Elm Row'")
     == refusal(1, "there's no way from home to Bakery, or to School, or to Harbor")
 }
 
@@ -743,13 +729,13 @@ test "a --walk that can't be read exits with 2, and the message says which" with
 
 test "once the places are declared, a --walk can't bring in another" with scenarios {
   complaint = "--walk 2 of 2: Towpath isn't a declared place"
-  expect run_on(elm_row + elm_row_places, ninth_door) == refusal(2, complaint)
-  expect run_on("{elm_row}place Mill Lane\nplace Market", ninth_door)
+  expect run_on(town + town_places, ninth_door) == refusal(2, complaint)
+  expect run_on("{town}place Mill Lane\nplace Market", ninth_door)
     == refusal(1, "row 4: Bridge isn't a declared place\njourneys: {complaint}")
 }
 
 test "a listing leaves the file as it was, and nothing of it gets into the next" with scenarios {
-  options = "--home '2 Quay Street' --walk '2 Quay Street -1- Harbor' --walk 'Harbor -1- Work'"
+  options = "--home '2 Quay Street' --walk '2 Quay Street -1- Harbor' --walk 'Mill Lane -1- School'"
   with_town_file(() => {
     drawn = run_command("town {options}")
     expect run_command("town {options} -o quay.svg") == CommandResult {}
