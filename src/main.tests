@@ -1,23 +1,6 @@
-// These tests run the real main on a simulated machine.
+// These tests run the real main on a simulated machine. They're grouped by subject.
 import server/scenarios { CommandResult, read_file, run_command, write_file }
 import ./towns { Rim, Spot, Town }
-
-// One neighborhood, with no home of its own.
-const streets = """
-  walk Mill Lane -2- Bakery
-  walk Mill Lane -12- Bridge
-  walk Market -2> School
-  line Tram 2
-    wait 4
-    color #d7263d
-    stops Mill Lane -5- Bridge -2- Market -6- Harbor
-  destination Bakery
-  destination School
-  destination Harbor
-
-  """
-
-const town = "home 1 Elm Row\nwalk 1 Elm Row -3- Mill Lane\n{streets}"
 
 // The machine's disk has `town` in a file of that name.
 fn with_town_file(scene: fn()) {
@@ -54,6 +37,23 @@ fn refusal(exit_code: u8, message: Str) -> CommandResult {
   CommandResult { exit_code, stderr: "journeys: {message}\n" }
 }
 
+// One neighborhood, with no home of its own.
+const streets = """
+  walk Mill Lane -2- Bakery
+  walk Mill Lane -12- Bridge
+  walk Market -2> School
+  line Tram 2
+    wait 4
+    color #d7263d
+    stops Mill Lane -5- Bridge -2- Market -6- Harbor
+  destination Bakery
+  destination School
+  destination Harbor
+
+  """
+
+const town = "home 1 Elm Row\nwalk 1 Elm Row -3- Mill Lane\n{streets}"
+
 const town_journeys = """
   Bakery: 5 min
      5  walk to Bakery
@@ -70,6 +70,10 @@ const town_journeys = """
     13  ride Tram 2 to Harbor
 
   """
+
+const by_the_bakery = "home Door\nwalk Door -5- Bakery -20- School\ndestination School\n"
+
+// ---- The list and the picture -------------------------------------------------------------------
 
 // It adds a transfer to the town.
 const ferry = "line Ferry\nwait 10\nstops Harbor -12- Work\ndestination Work\n"
@@ -111,6 +115,22 @@ test "a name can't add markup to the picture" with scenarios {
   expect picture.contains("&lt;b&gt;R&amp;D&lt;/b&gt;s</text>") and not picture.contains("<b>")
 }
 
+// ---- Refusals, and sparing the input ------------------------------------------------------------
+
+test "a mistake in the file exits with 1, and a file that can't be read with 2" with scenarios {
+  expect run_on("home A\nwalk A -x1- B") == refusal(1, "row 2: expected a whole number of minutes")
+  expect run_on("") == refusal(1, "there's no home")
+  expect run_on([0xff]) == refusal(1, "the file isn't UTF-8 text")
+  with_town_file(() => {
+    expect run_command("x") == refusal(2, "\"x\": no such file or folder")
+  })
+}
+
+test "every destination that can't be reached is named" with scenarios {
+  file = "{town}\nwalk Hill -2> Market\ndestination Hill\ndestination Scool"
+  expect run_on(file) == refusal(1, "there's no way from home to Hill, or to Scool")
+}
+
 test "a refused run leaves the files as they were" with scenarios {
   with_town_file(() => {
     expect run_command("town -o ./town") == refusal(2, "--out would overwrite the input")
@@ -126,19 +146,7 @@ test "--out doesn't replace the file that came in on standard input" with scenar
   })
 }
 
-test "every destination that can't be reached is named" with scenarios {
-  file = "{town}\nwalk Hill -2> Market\ndestination Hill\ndestination Scool"
-  expect run_on(file) == refusal(1, "there's no way from home to Hill, or to Scool")
-}
-
-test "a mistake in the file exits with 1, and a file that can't be read with 2" with scenarios {
-  expect run_on("home A\nwalk A -x1- B") == refusal(1, "row 2: expected a whole number of minutes")
-  expect run_on("") == refusal(1, "there's no home")
-  expect run_on([0xff]) == refusal(1, "the file isn't UTF-8 text")
-  with_town_file(() => {
-    expect run_command("x") == refusal(2, "\"x\": no such file or folder")
-  })
-}
+// ---- Names, notes and mistyped arrows -----------------------------------------------------------
 
 test "a pasted curly apostrophe doesn't lose a stop" with scenarios {
   file = """
@@ -190,6 +198,113 @@ test "comment rows, colors and names can have a #" with scenarios {
     """
   expect list(file) == printed(listed)
 }
+
+test "a mistyped arrow with a unit is refused, in a row or a --walk" with scenarios {
+  name = each("Bakery - 4 mins - Mill", "Bakery-4m-Mill", "Bakery-4M-Mill")
+  walk = "Door -5- {name} -1- School"
+  message = "{name} seems to have an arrow in it, so write that as in A -4- B"
+  expect list("{by_the_bakery}walk {walk}\n") == refusal(1, "row 4: {message}")
+  expect list(by_the_bakery, "--walk '{walk}'") == refusal(2, "--walk: {message}")
+}
+
+test "a destination's name can have a number and a unit between dashes" with scenarios {
+  file = """
+    home Door
+    line Bus
+      wait 3
+      stops Route 5 - 42nd St - East -7- Pool - 25 m - Indoor
+    destination Pool - 25 m - Indoor
+    """
+  listed = """
+    Pool - 25 m - Indoor: 12 min
+       2  walk to Route 5 - 42nd St - East
+       3  wait for Bus
+       7  ride Bus to Pool - 25 m - Indoor
+
+    """
+  expect list(file, "--walk 'Door -2- Route 5 - 42nd St - East\r'") == printed(listed)
+}
+
+// ---- Line breaks --------------------------------------------------------------------------------
+
+test "a lone carriage return ends a comment" with scenarios {
+  expect list("{by_the_bakery}place Bakery\n# New path\rwalk Door -9- School\n")
+    == printed("School: 9 min\n   9  walk to School\n")
+}
+
+test "a file can mix every kind of line break" with scenarios {
+  file = "home Door\r\nwalk Door -1- Bakery\rwalk Door -2- Bridge\u{2028}walk Bridge -9- Bakery\n"
+    + "# The tram\u{85}line Tram\u{b}  wait 4\u{c}  stops Bridge -6- School\u{2029}"
+    + "destination Bakery\ndestination School\r"
+  listed = """
+    Bakery: 1 min
+       1  walk to Bakery
+
+    School: 12 min
+       2  walk to Bridge
+       4  wait for Tram
+       6  ride Tram to School
+
+    """
+  expect list(file) == printed(listed)
+}
+
+test "each line break counts once in a row's number" with scenarios {
+  file = "home Door\r\ndestination School\r\n# Checked in May\r"
+    + "walk Door -5- School\u{2028}walk School -0- Park\n"
+  expect list(file) == refusal(1, "row 5: a walk or a ride takes at least 1 minute")
+}
+
+test "a pasted line break in an option is refused" with scenarios {
+  expect list(by_the_bakery, "--walk 'Door -1- Bakery\rPark -1- School'")
+    == refusal(2, "--walk: there's a line break in it")
+  expect list(by_the_bakery, "--home '5 Elm\u{2028}Row' --walk '5 Elm Row -2- Bakery'")
+    == refusal(2, "--home: there's a line break in it")
+}
+
+table LineBreak       | text: Str {
+  crlf                | "\r\n"
+  carriage_return     | "\r"
+  vertical_tab        | "\u{b}"
+  form_feed           | "\u{c}"
+  next_line           | "\u{85}"
+  line_separator      | "\u{2028}"
+  paragraph_separator | "\u{2029}"
+  line_feed           | "\n"
+}
+
+test "whichever line break ends each row, the answer is the same" (
+  generated: Town,
+  breaks: [LineBreak; 8],
+  has_mistake: Bool,
+) with scenarios {
+  rows = "# A note\n \n{generated.full_file()}{if has_mistake { "walk P0" } else { "" }}".lines()
+  var file = ""
+  for at, row in rows { file.add("{row}{breaks[at % breaks.size].text}") }
+  _ = checked_same_answers(rows.join("\n"), file)
+}
+
+test "each line break acts as a line feed, anywhere in a file or an option" with scenarios {
+  inputs = ["place A\n# B\nwalk A -2- C\ndestination C", " D E ", " D E -1- A "]
+  (changed, line_break) = (each(0..inputs.size), each(LineBreak.all))
+  for at in 0..=inputs[changed].size {
+    [actual, expected] = [line_break.text, "\n"].map(added => {
+      var texts = inputs.map(input => copy input)
+      texts[changed].insert(at, "{added} ")  // The space keeps a CR from joining an LF.
+      list(texts[0], "--home '{texts[1]}' --walk '{texts[2]}'")
+    }) else panic("there are two runs")
+
+    expect actual == expected
+  }
+}
+
+test "line breaks at either end of an option are ignored" with scenarios {
+  end = each(LineBreak.all).text
+  expect list(by_the_bakery, "--home '{end}Gate{end}' --walk '{end}Gate -9- School{end}'")
+    == printed("School: 9 min\n   9  walk to School\n")
+}
+
+// ---- Declared places ----------------------------------------------------------------------------
 
 test "a misspelt place is refused once the places are declared" with scenarios {
   file = """
@@ -344,6 +459,236 @@ test "the order of declarations settles no tie and moves no branch" with scenari
   declarations = spots.map(spot => Declaration { spot, at: 0 })
   expect checked_same_answers(plain, with_declarations(plain, declarations)) == [0, 0]
 }
+
+// ---- --home -------------------------------------------------------------------------------------
+
+test "--home starts the journeys at one of the file's places" with scenarios {
+  listed = """
+    Bakery: 0 min
+
+    School: 15 min
+       2  walk to Mill Lane
+       4  wait for Tram 2
+       7  ride Tram 2 to Market
+       2  walk to School
+
+    Harbor: 19 min
+       2  walk to Mill Lane
+       4  wait for Tram 2
+      13  ride Tram 2 to Harbor
+
+    """
+  file = each(streets, town)
+  expect list(file, "--home BAKERY") == printed(listed)
+  picture = run_on(file, "--home BAKERY").stdout
+  expect picture.count(">Journeys from Bakery<") == 2 and not picture.contains("Elm Row")
+}
+
+test "--home changes nothing if it names the file's home" with scenarios {
+  format = each("", "--list", "--close-up 10")
+  with_town_file(() => {
+    plain = run_command("town {format}")
+    expect plain.exit_code == 0 and run_command("town --home ' 1  ELM row' {format}") == plain
+  })
+}
+
+test "the file's home is somewhere on the way, and is still a name that's meant" with scenarios {
+  name = each("1 Elm Row", "4-12-10 Jingumae")
+  file =
+    "{each("", "place Park")}\nhome {name}\nwalk 2-1-1 Ginza -1- {name} -3- Shop\ndestination Shop"
+  expect list(file, "--home '2-1-1 Ginza'") == printed("Shop: 4 min\n   4  walk to Shop\n")
+}
+
+test "a --home that leads nowhere reaches no destination" with scenarios {
+  expect list(town, "--home '5 Elm Row'")
+    == refusal(1, "there's no way from home to Bakery, or to School, or to Harbor")
+}
+
+test "a --home that can't be read exits with 2, and names the option" with scenarios {
+  (name, message) = each(
+    ("", "a name is missing"),
+    (" ", "a name is missing"),
+    ("\u{200b}\u{a0}", "a name is missing"),
+    ("Bakery\u{1b}", "a name has a control character in it"),
+    ("Bakery # for now", "a # can't stand alone in it"),
+    ("Bakery\nwalk Bakery -1- School", "there's a line break in it"),
+  )
+  file = each(streets, town)
+  expect list(file, "--home '{name}'") == refusal(2, "--home: {message}")
+}
+
+test "--home excuses no mistake in the file" with scenarios {
+  expect list("home A\n{town}", "--home Bakery") == refusal(1, "row 2: there's already a home")
+  expect list("place Mill Lane\nplace Market\n{town}", "--home Bakery")
+    == refusal(1, "row 6: Bridge isn't a declared place")
+}
+
+// ---- --walk -------------------------------------------------------------------------------------
+
+test "a new home is joined to the file by a --walk" with scenarios {
+  expect list(streets, "--home '5 Elm Row' --walk '5 Elm Row -3- Mill Lane'")
+    == printed(town_journeys)
+}
+
+const ninth_door =
+  "--home '9 Elm Row' --walk '9 Elm Row -1- 1 Elm Row' --walk '9 Elm Row -2- Towpath -3> Bridge'"
+
+const town_places = "place Mill Lane\nplace Bridge\nplace Market\n"
+
+test "a --walk can pass through the file's home, or a place that the file doesn't use"
+    with scenarios {
+  listed = """
+    Bakery: 6 min
+       6  walk to Bakery
+
+    School: 13 min
+       5  walk to Bridge
+       4  wait for Tram 2
+       2  ride Tram 2 to Market
+       2  walk to School
+
+    Harbor: 17 min
+       5  walk to Bridge
+       4  wait for Tram 2
+       8  ride Tram 2 to Harbor
+
+    """
+  file = each(town, "{town}{town_places}place Towpath")
+  expect list(file, ninth_door) == printed(listed)
+}
+
+test "once the places are declared, a --walk can't bring in another" with scenarios {
+  complaint = "--walk 2 of 2: Towpath isn't a declared place"
+  expect run_on(town + town_places, ninth_door) == refusal(2, complaint)
+  expect run_on("{town}place Mill Lane\nplace Market", ninth_door)
+    == refusal(1, "row 4: Bridge isn't a declared place\njourneys: {complaint}")
+}
+
+test "a --walk needs no --home, and replaces none of the file's walks" with scenarios {
+  listed = """
+    Bakery: 5 min
+       5  walk to Bakery
+
+    School: 14 min
+      14  walk to School
+
+    Harbor: 20 min
+       3  walk to Mill Lane
+       4  wait for Tram 2
+      13  ride Tram 2 to Harbor
+
+    """
+  options = "--walk '1 Elm Row -9- Mill Lane' --walk '1 elm row -14- SCHOOL'"
+  expect list(town, options) == printed(listed)
+}
+
+test "a one-way --walk to the home doesn't lead away from it" with scenarios {
+  expect list(town, "--home '5 Elm Row' --walk 'Mill Lane -3> 5 Elm Row'")
+    == refusal(1, "there's no way from home to Bakery, or to School, or to Harbor")
+}
+
+test "a --walk that can't be read exits with 2, and the message says which" with scenarios {
+  (walk, message) = each(
+    ("5 Elm Row -0- Mill Lane", "a walk or a ride takes at least 1 minute"),
+    ("", "expected places with minutes between them, as in A -4- B"),
+    ("5 Elm Row -3-", "a name is missing"),
+    ("-3- Bridge", "a name is missing"),
+    ("5 Elm Row -3- 5 elm row", "5 Elm Row is linked to itself"),
+    ("5 Elm Row <3- Bridge", "expected minutes as -4-, or as -4> for one way, but found <3-"),
+    ("5 Elm Row -4294967296- Bridge", "that's too many minutes"),
+    ("5 Elm Row -1- A-3-B", "A-3-B seems to have an arrow in it, so write that as in A -4- B"),
+    ("5 Elm Row -3- Bridge # by the park", "a # can't stand alone in it"),
+    ("5 Elm Row -3- Bridge\nMarket -1- School", "there's a line break in it"),
+  )
+  options = "--home '5 Elm Row' --walk '{walk}'"
+  expect list(streets, options) == refusal(2, "--walk: {message}")
+  expect list(streets, "{options} --walk '5 Elm Row -3- Mill Lane'")
+    == refusal(2, "--walk 1 of 2: {message}")
+}
+
+// ---- One file for many listings -----------------------------------------------------------------
+
+test "--home and --walk work with a close-up" with scenarios {
+  listed = """
+    == Within 10 min ==
+
+    Harbor: 1 min
+       1  walk to Harbor
+
+    == To Bakery and 1 more ==
+
+    Bakery: 20 min
+       1  walk to Harbor
+       4  wait for Tram 2
+      13  ride Tram 2 to Mill Lane
+       2  walk to Bakery
+
+    School: 13 min
+       1  walk to Harbor
+       4  wait for Tram 2
+       6  ride Tram 2 to Market
+       2  walk to School
+
+    """
+  options = "--walk '2 quay street -1- Harbor' --home '2 Quay Street' --close-up 10"
+  expect list(streets, options) == printed(listed)
+  picture = run_on(streets, options).stdout
+  expect picture.count("class=\"home\"") == 2
+  expect picture.count(">Journeys from 2 Quay Street<") == 2
+}
+
+test "a listing leaves the file as it was, and nothing of it gets into the next" with scenarios {
+  options = "--home '2 Quay Street' --walk '2 Quay Street -1- Harbor' --walk 'Mill Lane -1- School'"
+  with_town_file(() => {
+    drawn = run_command("town {options}")
+    expect run_command("town {options} -o quay.svg") == CommandResult {}
+    expect drawn.exit_code == 0 and read_file("quay.svg") == drawn.stdout
+    expect run_command("town {options} -o town") == refusal(2, "--out would overwrite the input")
+    expect read_file("town") == town
+    expect run_command("town --list") == printed(town_journeys)
+  })
+}
+
+// Takes the home out of a generated file, and each walk whose flag is set. Returns what's left, the
+// options that make up for that, and the same as rows.
+fn split_listing(file: Str, is_moved: [Bool]) -> (Text, Text, Text) {
+  var rest = "", options = "--home P0", rows = "home P0\n"
+  for at, row in file.lines()[1..] {
+    if row.strip_prefix("walk ") is some(walk) and is_moved[at] {
+      options.add(" --walk '{walk}'")
+      rows.add("{row}\n")
+    } else {
+      rest.add("{row}\n")
+    }
+  }
+
+  (rest, options, rows)
+}
+
+test "the times are the model's, from the chosen home and by all the walks" (
+  generated: Town,
+  is_moved: [Bool; 3],
+  former_home: Spot?,
+) with scenarios {
+  (rest, options, _) = split_listing(generated.full_file(), is_moved)
+  file = if former_home is some(spot) { "home P{spot}\n{rest}" } else { rest }
+  listed = list(file, options).stdout
+  expect listed.lines().filter(row => row.starts_with("P")).join("\n")
+    == generated.least_costs().map((spot, cost) => "P{spot}: {cost.0} min").join("\n")
+}
+
+test "a listing is drawn as a copy of the file with its own rows would be" (
+  generated: Town,
+  is_moved: [Bool; 3],
+  rim: Rim,
+) with scenarios {
+  (rest, options, rows) = split_listing(generated.full_file(), is_moved)
+  expected = run_on(rest + rows, "--close-up {rim}")
+  expect expected.exit_code == 0
+  expect run_on(rest, "--close-up {rim} {options}") == expected
+}
+
+// ---- --close-up ---------------------------------------------------------------------------------
 
 test "a close-up's list has the near journeys, and then each group under its sign" with scenarios {
   listed = """
@@ -561,331 +906,4 @@ test "a close-up's page has two diagrams, and is the same printed or saved" with
     expect read_file("page.svg") == drawn
     expect drawn.count("class=\"home\"") == 2 and drawn.count("class=\"title-text\"") == 1
   })
-}
-
-test "--home starts the journeys at one of the file's places" with scenarios {
-  listed = """
-    Bakery: 0 min
-
-    School: 15 min
-       2  walk to Mill Lane
-       4  wait for Tram 2
-       7  ride Tram 2 to Market
-       2  walk to School
-
-    Harbor: 19 min
-       2  walk to Mill Lane
-       4  wait for Tram 2
-      13  ride Tram 2 to Harbor
-
-    """
-  file = each(streets, town)
-  expect list(file, "--home BAKERY") == printed(listed)
-  picture = run_on(file, "--home BAKERY").stdout
-  expect picture.count(">Journeys from Bakery<") == 2 and not picture.contains("Elm Row")
-}
-
-test "--home changes nothing if it names the file's home" with scenarios {
-  format = each("", "--list", "--close-up 10")
-  with_town_file(() => {
-    plain = run_command("town {format}")
-    expect plain.exit_code == 0 and run_command("town --home ' 1  ELM row' {format}") == plain
-  })
-}
-
-test "the file's home is somewhere on the way, and is still a name that's meant" with scenarios {
-  name = each("1 Elm Row", "4-12-10 Jingumae")
-  file =
-    "{each("", "place Park")}\nhome {name}\nwalk 2-1-1 Ginza -1- {name} -3- Shop\ndestination Shop"
-  expect list(file, "--home '2-1-1 Ginza'") == printed("Shop: 4 min\n   4  walk to Shop\n")
-}
-
-test "a --home that leads nowhere reaches no destination" with scenarios {
-  expect list(town, "--home '5 Elm Row'")
-    == refusal(1, "there's no way from home to Bakery, or to School, or to Harbor")
-}
-
-test "a --home that can't be read exits with 2, and names the option" with scenarios {
-  (name, message) = each(
-    ("", "a name is missing"),
-    (" ", "a name is missing"),
-    ("\u{200b}\u{a0}", "a name is missing"),
-    ("Bakery\u{1b}", "a name has a control character in it"),
-    ("Bakery # for now", "a # can't stand alone in it"),
-    ("Bakery\nwalk Bakery -1- School", "there's a line break in it"),
-  )
-  file = each(streets, town)
-  expect list(file, "--home '{name}'") == refusal(2, "--home: {message}")
-}
-
-test "--home excuses no mistake in the file" with scenarios {
-  expect list("home A\n{town}", "--home Bakery") == refusal(1, "row 2: there's already a home")
-  expect list("place Mill Lane\nplace Market\n{town}", "--home Bakery")
-    == refusal(1, "row 6: Bridge isn't a declared place")
-}
-
-test "a new home is joined to the file by a --walk" with scenarios {
-  expect list(streets, "--home '5 Elm Row' --walk '5 Elm Row -3- Mill Lane'")
-    == printed(town_journeys)
-}
-
-const ninth_door =
-  "--home '9 Elm Row' --walk '9 Elm Row -1- 1 Elm Row' --walk '9 Elm Row -2- Towpath -3> Bridge'"
-
-const town_places = "place Mill Lane\nplace Bridge\nplace Market\n"
-
-test "a --walk can pass through the file's home, or a place that the file doesn't use"
-    with scenarios {
-  listed = """
-    Bakery: 6 min
-       6  walk to Bakery
-
-    School: 13 min
-       5  walk to Bridge
-       4  wait for Tram 2
-       2  ride Tram 2 to Market
-       2  walk to School
-
-    Harbor: 17 min
-       5  walk to Bridge
-       4  wait for Tram 2
-       8  ride Tram 2 to Harbor
-
-    """
-  file = each(town, "{town}{town_places}place Towpath")
-  expect list(file, ninth_door) == printed(listed)
-}
-
-test "a --walk needs no --home, and replaces none of the file's walks" with scenarios {
-  listed = """
-    Bakery: 5 min
-       5  walk to Bakery
-
-    School: 14 min
-      14  walk to School
-
-    Harbor: 20 min
-       3  walk to Mill Lane
-       4  wait for Tram 2
-      13  ride Tram 2 to Harbor
-
-    """
-  options = "--walk '1 Elm Row -9- Mill Lane' --walk '1 elm row -14- SCHOOL'"
-  expect list(town, options) == printed(listed)
-}
-
-test "--home and --walk work with a close-up" with scenarios {
-  listed = """
-    == Within 10 min ==
-
-    Harbor: 1 min
-       1  walk to Harbor
-
-    == To Bakery and 1 more ==
-
-    Bakery: 20 min
-       1  walk to Harbor
-       4  wait for Tram 2
-      13  ride Tram 2 to Mill Lane
-       2  walk to Bakery
-
-    School: 13 min
-       1  walk to Harbor
-       4  wait for Tram 2
-       6  ride Tram 2 to Market
-       2  walk to School
-
-    """
-  options = "--walk '2 quay street -1- Harbor' --home '2 Quay Street' --close-up 10"
-  expect list(streets, options) == printed(listed)
-  picture = run_on(streets, options).stdout
-  expect picture.count("class=\"home\"") == 2
-  expect picture.count(">Journeys from 2 Quay Street<") == 2
-}
-
-test "a one-way --walk to the home doesn't lead away from it" with scenarios {
-  expect list(town, "--home '5 Elm Row' --walk 'Mill Lane -3> 5 Elm Row'")
-    == refusal(1, "there's no way from home to Bakery, or to School, or to Harbor")
-}
-
-test "a --walk that can't be read exits with 2, and the message says which" with scenarios {
-  (walk, message) = each(
-    ("5 Elm Row -0- Mill Lane", "a walk or a ride takes at least 1 minute"),
-    ("", "expected places with minutes between them, as in A -4- B"),
-    ("5 Elm Row -3-", "a name is missing"),
-    ("-3- Bridge", "a name is missing"),
-    ("5 Elm Row -3- 5 elm row", "5 Elm Row is linked to itself"),
-    ("5 Elm Row <3- Bridge", "expected minutes as -4-, or as -4> for one way, but found <3-"),
-    ("5 Elm Row -4294967296- Bridge", "that's too many minutes"),
-    ("5 Elm Row -1- A-3-B", "A-3-B seems to have an arrow in it, so write that as in A -4- B"),
-    ("5 Elm Row -3- Bridge # by the park", "a # can't stand alone in it"),
-    ("5 Elm Row -3- Bridge\nMarket -1- School", "there's a line break in it"),
-  )
-  options = "--home '5 Elm Row' --walk '{walk}'"
-  expect list(streets, options) == refusal(2, "--walk: {message}")
-  expect list(streets, "{options} --walk '5 Elm Row -3- Mill Lane'")
-    == refusal(2, "--walk 1 of 2: {message}")
-}
-
-test "once the places are declared, a --walk can't bring in another" with scenarios {
-  complaint = "--walk 2 of 2: Towpath isn't a declared place"
-  expect run_on(town + town_places, ninth_door) == refusal(2, complaint)
-  expect run_on("{town}place Mill Lane\nplace Market", ninth_door)
-    == refusal(1, "row 4: Bridge isn't a declared place\njourneys: {complaint}")
-}
-
-test "a listing leaves the file as it was, and nothing of it gets into the next" with scenarios {
-  options = "--home '2 Quay Street' --walk '2 Quay Street -1- Harbor' --walk 'Mill Lane -1- School'"
-  with_town_file(() => {
-    drawn = run_command("town {options}")
-    expect run_command("town {options} -o quay.svg") == CommandResult {}
-    expect drawn.exit_code == 0 and read_file("quay.svg") == drawn.stdout
-    expect run_command("town {options} -o town") == refusal(2, "--out would overwrite the input")
-    expect read_file("town") == town
-    expect run_command("town --list") == printed(town_journeys)
-  })
-}
-
-// Takes the home out of a generated file, and each walk whose flag is set. Returns what's left, the
-// options that make up for that, and the same as rows.
-fn split_listing(file: Str, is_moved: [Bool]) -> (Text, Text, Text) {
-  var rest = "", options = "--home P0", rows = "home P0\n"
-  for at, row in file.lines()[1..] {
-    if row.strip_prefix("walk ") is some(walk) and is_moved[at] {
-      options.add(" --walk '{walk}'")
-      rows.add("{row}\n")
-    } else {
-      rest.add("{row}\n")
-    }
-  }
-
-  (rest, options, rows)
-}
-
-test "the times are the model's, from the chosen home and by all the walks" (
-  generated: Town,
-  is_moved: [Bool; 3],
-  former_home: Spot?,
-) with scenarios {
-  (rest, options, _) = split_listing(generated.full_file(), is_moved)
-  file = if former_home is some(spot) { "home P{spot}\n{rest}" } else { rest }
-  listed = list(file, options).stdout
-  expect listed.lines().filter(row => row.starts_with("P")).join("\n")
-    == generated.least_costs().map((spot, cost) => "P{spot}: {cost.0} min").join("\n")
-}
-
-test "a listing is drawn as a copy of the file with its own rows would be" (
-  generated: Town,
-  is_moved: [Bool; 3],
-  rim: Rim,
-) with scenarios {
-  (rest, options, rows) = split_listing(generated.full_file(), is_moved)
-  expected = run_on(rest + rows, "--close-up {rim}")
-  expect expected.exit_code == 0
-  expect run_on(rest, "--close-up {rim} {options}") == expected
-}
-
-const by_the_bakery = "home Door\nwalk Door -5- Bakery -20- School\ndestination School\n"
-
-test "a lone carriage return ends a comment" with scenarios {
-  expect list("{by_the_bakery}place Bakery\n# New path\rwalk Door -9- School\n")
-    == printed("School: 9 min\n   9  walk to School\n")
-}
-
-test "a file can mix every kind of line break" with scenarios {
-  file = "home Door\r\nwalk Door -1- Bakery\rwalk Door -2- Bridge\u{2028}walk Bridge -9- Bakery\n"
-    + "# The tram\u{85}line Tram\u{b}  wait 4\u{c}  stops Bridge -6- School\u{2029}"
-    + "destination Bakery\ndestination School\r"
-  listed = """
-    Bakery: 1 min
-       1  walk to Bakery
-
-    School: 12 min
-       2  walk to Bridge
-       4  wait for Tram
-       6  ride Tram to School
-
-    """
-  expect list(file) == printed(listed)
-}
-
-test "each line break counts once in a row's number" with scenarios {
-  file = "home Door\r\ndestination School\r\n# Checked in May\r"
-    + "walk Door -5- School\u{2028}walk School -0- Park\n"
-  expect list(file) == refusal(1, "row 5: a walk or a ride takes at least 1 minute")
-}
-
-test "a pasted line break in an option is refused" with scenarios {
-  expect list(by_the_bakery, "--walk 'Door -1- Bakery\rPark -1- School'")
-    == refusal(2, "--walk: there's a line break in it")
-  expect list(by_the_bakery, "--home '5 Elm\u{2028}Row' --walk '5 Elm Row -2- Bakery'")
-    == refusal(2, "--home: there's a line break in it")
-}
-
-table LineBreak       | text: Str {
-  crlf                | "\r\n"
-  carriage_return     | "\r"
-  vertical_tab        | "\u{b}"
-  form_feed           | "\u{c}"
-  next_line           | "\u{85}"
-  line_separator      | "\u{2028}"
-  paragraph_separator | "\u{2029}"
-  line_feed           | "\n"
-}
-
-test "whichever line break ends each row, the answer is the same" (
-  generated: Town,
-  breaks: [LineBreak; 8],
-  has_mistake: Bool,
-) with scenarios {
-  rows = "# A note\n \n{generated.full_file()}{if has_mistake { "walk P0" } else { "" }}".lines()
-  var file = ""
-  for at, row in rows { file.add("{row}{breaks[at % breaks.size].text}") }
-  _ = checked_same_answers(rows.join("\n"), file)
-}
-
-test "each line break acts as a line feed, anywhere in a file or an option" with scenarios {
-  inputs = ["place A\n# B\nwalk A -2- C\ndestination C", " D E ", " D E -1- A "]
-  (changed, line_break) = (each(0..inputs.size), each(LineBreak.all))
-  for at in 0..=inputs[changed].size {
-    [actual, expected] = [line_break.text, "\n"].map(added => {
-      var texts = inputs.map(input => copy input)
-      texts[changed].insert(at, "{added} ")  // The space keeps a CR from joining an LF.
-      list(texts[0], "--home '{texts[1]}' --walk '{texts[2]}'")
-    }) else panic("there are two runs")
-
-    expect actual == expected
-  }
-}
-
-test "line breaks at either end of an option are ignored" with scenarios {
-  end = each(LineBreak.all).text
-  expect list(by_the_bakery, "--home '{end}Gate{end}' --walk '{end}Gate -9- School{end}'")
-    == printed("School: 9 min\n   9  walk to School\n")
-}
-
-test "a mistyped arrow with a unit is refused, in a row or a --walk" with scenarios {
-  name = each("Bakery - 4 mins - Mill", "Bakery-4m-Mill", "Bakery-4M-Mill")
-  walk = "Door -5- {name} -1- School"
-  message = "{name} seems to have an arrow in it, so write that as in A -4- B"
-  expect list("{by_the_bakery}walk {walk}\n") == refusal(1, "row 4: {message}")
-  expect list(by_the_bakery, "--walk '{walk}'") == refusal(2, "--walk: {message}")
-}
-
-test "a destination's name can have a number and a unit between dashes" with scenarios {
-  file = """
-    home Door
-    line Bus
-      wait 3
-      stops Route 5 - 42nd St - East -7- Pool - 25 m - Indoor
-    destination Pool - 25 m - Indoor
-    """
-  listed = """
-    Pool - 25 m - Indoor: 12 min
-       2  walk to Route 5 - 42nd St - East
-       3  wait for Bus
-       7  ride Bus to Pool - 25 m - Indoor
-
-    """
-  expect list(file, "--walk 'Door -2- Route 5 - 42nd St - East\r'") == printed(listed)
 }
