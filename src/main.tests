@@ -608,6 +608,31 @@ test "a --walk that can't be read exits with 2, and the message says which" with
 
 // ---- One file for many listings -----------------------------------------------------------------
 
+test "the last --home wins, and a name is shown as the file's stops spell it" with scenarios {
+  file = """
+    home 1 Elm Row
+    place TOWPATH
+    walk 1 Elm Row -3- School
+    destination School
+    destination Pool
+    line Ferry
+      wait 4
+      stops Towpath -5- Pool
+    """
+  listed = """
+    School: 4 min
+       4  walk to School
+
+    Pool: 12 min
+       3  walk to Towpath
+       4  wait for Ferry
+       5  ride Ferry to Pool
+
+    """
+  options = "--home School --home '9 Elm Row' --walk '9 elm row -1- 1 elm row -2- towpath'"
+  expect list(file, options) == printed(listed)
+}
+
 test "--home and --walk work with a close-up" with scenarios {
   listed = """
     == Within 10 min ==
