@@ -29,15 +29,17 @@ These are the ones that neither SPEC.md nor README.md gives.
 
 ### The file and the options
 - The home can be a destination, at 0 minutes. A second `home` row is a mistake, with or without
-  `--home`, and so is naming a destination or a line twice. If `--home` is given twice, the last wins.
+  `--home`, and so is naming a destination or a line twice. If `--home` is given twice, the last
+  wins.
 - One walk, hop or wait can be at most 4,294,967,295 minutes.
 - In a name that seems to hold an arrow, the number may be followed by `m`, `min`, `mins`, `minute`
   or `minutes`, in any case, with or without a space before or a period after. Such a name is meant
-  if it counts as declared, so `4-12-10 Jingumae` can be a home or a destination. But one with a word
-  like a mistyped arrow, such as `Level -1`, can be in a walk or a line only if it has a `place` row.
-- `--home` and `--walk` are held to the rules of a `home` or a `walk` row, so a `#` that stands alone
-  is refused. So is a line break inside one, which could join two walks into a wrong one. At either
-  end it's ignored.
+  if it counts as declared, so `4-12-10 Jingumae` can be a home or a destination. But one with a
+  word like a mistyped arrow, such as `Level -1`, can be in a walk or a line only if it has a
+  `place` row.
+- `--home` and `--walk` are held to the rules of a `home` or a `walk` row, so a `#` that stands
+  alone is refused. So is a line break inside one, which could join two walks into a wrong one. At
+  either end it's ignored.
 - Undeclared names are reported once every row can be read and there's a home and a destination.
   Rows of stops that don't meet, and destinations that can't be reached, wait for the next run.
 - The file's rows are read before the options. If both have undeclared names, all are reported, and
@@ -61,16 +63,18 @@ These are the ones that neither SPEC.md nor README.md gives.
   The others get 30 pixels, or at least half of an equal share among all the diagram's branches.
 
 ### Labels and the key
-- A destination's label with no leader is plainly nearer its own dot than any other. One that doesn't
-  fit there gets a thin leader line, and is at least 25 pixels from the center of every other dot.
+- A destination's label with no leader is plainly nearer its own dot than any other. One that
+  doesn't fit there gets a thin leader line, and is at least 25 pixels from the center of every
+  other dot.
 - A leader crosses a branch only if no clear way is found. It crosses a label or another dot only if
-  it has to go out to the margin, or if that dot lies on top of its own. In a close-up, the same goes
-  for a sign and a stop's name, and a leader keeps off stops and arrowheads as it does off dots.
+  it has to go out to the margin, or if that dot lies on top of its own. In a close-up, the same
+  goes for a sign and a stop's name, and a leader keeps off stops and arrowheads as it does off
+  dots.
 - A ring's label is left out if there's no room beside it, and so is a stop's name outside a
   close-up. A stop's name is nearest to its own mark, or has a leader to it, though outside a
   close-up the home's mark may be nearer.
-- A line has at most one tag in each diagram. A tag by a wait only takes room that's left over, so it
-  never moves another label or makes the page larger.
+- A line has at most one tag in each diagram. A tag by a wait only takes room that's left over, so
+  it never moves another label or makes the page larger.
 - The key names every line that's drawn, and no others. A line has one color, with or without a
   close-up.
 - In a browser, pointing at a destination's dot shows its journey in words, unless another mark

@@ -932,3 +932,27 @@ test "a close-up's page has two diagrams, and is the same printed or saved" with
     expect drawn.count("class=\"home\"") == 2 and drawn.count("class=\"title-text\"") == 1
   })
 }
+
+// ---- README.md ----------------------------------------------------------------------------------
+
+const readme: [u8] = embed "../README.md"
+const examples = embed "../examples/"
+
+fn as_shown(text: Str) -> Text {
+  text.lines().map(row => if row.is_empty() { "\n" } else { "    {row}\n" }).join("")
+}
+
+test "each command in README.md prints what's shown below it" with scenarios {
+  page = readme.utf8() else panic("it's text")
+  commands = page.lines().filter_map(row => row.strip_prefix("    $ tmp/main "))
+  expect commands.size == 4
+  with_town_file(() => {
+    for (name, bytes) in examples { write_file("examples/{name}", bytes) }
+    write_file("tmp/journeys.svg", "")
+    expect page.contains(as_shown(read_file("examples/elm-row.txt") else panic("it's written")))
+    for command in commands {
+      outcome = run_command(command)
+      expect outcome.exit_code == 0 and page.contains("{command}\n{as_shown(outcome.stdout)}\n")
+    }
+  })
+}
